@@ -1,5 +1,61 @@
 #!/bin/sh
-# Tests the output and exit codes of the built program, $PROGRAM. It runs in an empty folder.
+# Checks that a command runs under the built program, $PROGRAM, as it would without it.
 set -eu
 
-"$PROGRAM" --print-table | grep -q '^timer  *hrtimer_nanosleep'
+# Runs a command, saves what it prints in the files out and err, and checks its exit code.
+expect_exit() {
+  expected_code=$1
+  shift
+  code=0
+  "$@" > out 2> err || code=$?
+  if [ "$code" != "$expected_code" ]; then
+    echo "$*: expected exit code $expected_code, but got $code: $(cat err)"
+    exit 1
+  fi
+}
+
+expect_text() {
+  grep -qF -- "$2" "$1" || { echo "expected '$2' in $1, but got: $(cat "$1")"; exit 1; }
+}
+
+# The output has to be the same with and without the profiler.
+expect_same() {
+  "$@" < in > expected 3< in
+  expect_exit 0 "$PROGRAM" run "$@" < in 3< in
+  cmp expected out || { echo "$*: expected $(cat expected), but got $(cat out)"; exit 1; }
+}
+
+await_file() {
+  for _ in $(seq 200); do
+    if [ -e "$1" ]; then return; fi
+    sleep 0.1
+  done
+  echo "$1 never appeared"
+  exit 1
+}
+
+"$PROGRAM" table | grep -q '^timer  *hrtimer_nanosleep'
+
+printf 'a\nb\n' > in
+expect_same cat
+expect_same sh -c 'cat <&3'
+expect_same printf '[%s]' --help '' -- 'two words' "$(printf '\377')"
+expect_same sh -c 'umask; ulimit -n; pwd; echo "$HOME"; ls /proc/self/fd'
+expect_same grep -E '^Sig(Blk|Ign)' /proc/self/status
+
+expect_exit 7 "$PROGRAM" run sh -c 'echo oops >&2; exit 7'
+expect_text err oops
+expect_exit 137 "$PROGRAM" run sh -c 'kill -KILL $$'
+expect_exit 127 "$PROGRAM" run no-such-program
+expect_exit 126 "$PROGRAM" run ./in
+
+# SIGTERM reaches the job, which decides how to end.
+expect_exit 9 "$PROGRAM" run sh -c 'trap "exit 9" TERM; kill $PPID; for _ in $(seq 99); do sleep 0.1; done'
+
+# Ctrl-C goes to the whole group. The job gets it, and has time to clean up.
+expect_exit 8 setsid -w env --default-signal=INT "$PROGRAM" run \
+  sh -c 'trap "sleep 0.3; exit 8" INT; kill -INT 0; sleep 10'
+
+# The job outlives a profiler that's killed.
+expect_exit 137 "$PROGRAM" run sh -c 'kill -KILL $PPID; sleep 0.3; touch finished'
+await_file finished

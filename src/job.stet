@@ -1,0 +1,64 @@
+// Runs the user's command, and disturbs it as little as possible.
+import exec
+import sockets
+import system
+import tasks
+import unix
+
+pub type Job { child: exec.ChildId, pub readonly pid: Int }
+
+pub type Ending = exited(Int) | killed(Int)
+
+pub type StartFailure = not_found | not_runnable | failed(system.FsError)
+
+// A terminal sends its keys' signals to the job too, so passing those on would deliver them twice.
+const from_the_terminal: List<unix.SignalKind> = [:int, :quit]
+const passed_on: List<unix.SignalKind> = [:term, :hup]
+
+// The profiler has to outlive these signals to print its profile.
+pub const caught_signals: List<unix.SignalKind> = from_the_terminal + passed_on
+
+pub fn start(program: Str, arguments: [Text]) -> Job {
+  options = exec.Start {
+    input: :inherit,
+    output: :inherit,
+    error: :inherit,
+    group: :inherit,
+    passes_inherited_fds: true,
+  }
+
+  // It's detached so that a profiler that's killed doesn't take a half-done job with it.
+  match exec.start_detached(exec.any_program(program, arguments), options) {
+    :started(child) => Job { child, pid: Exec.pid(child) }
+    :failed(:missing) => fail StartFailure.not_found
+    :not_runnable => fail StartFailure.not_runnable
+    :failed(reason) => fail StartFailure.failed(reason)
+  }
+}
+
+// Returns none if the job is still running after `limit`, or when a signal arrives.
+pub fn Job.wait(self, limit: Duration, signals: sockets.SignalQueue) -> Ending? {
+  (status, signal) = tasks.race(() => exec.wait_for_end(@child), () => signals.next(wait: limit))
+  match status {
+    :exited(code) => return :exited(code)
+    :killed(number) => return :killed(number)
+    :gone => panic("a job isn't waited for after it has ended")
+    :timed_out => {}
+  }
+
+  if signal is some(kind) and passed_on.has(kind) {
+    if Exec.signal(@child, kind, false) is :failed(reason) {
+      Log.line("waiting: couldn't pass a signal on to the command: {reason}")
+    }
+  }
+
+  none
+}
+
+// Returns the code that a shell would report.
+pub fn Ending.exit_code(self) -> u8 {
+  match self {
+    :exited(code) => u8(code)
+    :killed(number) => u8(128 + number)
+  }
+}
