@@ -1,0 +1,87 @@
+import system { FakeDisk }
+import ./fake_proc { add_process, add_thread }
+
+// Process 10 is a shell with two threads, each of which has started a child.
+fn family() -> FakeDisk {
+  var disk = FakeDisk.new()
+  add_process(edit disk, 10, "sh", parent: 1)
+  add_thread(edit disk, 10, 10, "S", "do_wait", children: "20 ")
+  add_thread(edit disk, 10, 11, "R", "stale_name", children: "30 20 ")
+  add_process(edit disk, 20, "a) R (b\n", parent: 10)
+  add_thread(edit disk, 20, 20, "D", "submit_bio_wait.isra.0")
+  add_process(edit disk, 30, "postdrop", parent: 10)
+  add_thread(edit disk, 30, 30, "S", "0")
+  disk
+}
+
+with Fs, Disk, FileInfo, FileControl = family()
+
+fn pids() -> List<Int> { read_tree(10).map(process => process.identity.pid) }
+
+test "each thread and each child is read once" {
+  [shell, odd, hidden] = read_tree(10) else panic("there are three processes")
+  expect shell.identity == Identity { pid: 10, start_time: 3415, name: "sh" }
+  expect shell.parent is none and odd.parent == 0 and hidden.parent == 0
+  expect shell.threads == [
+    Thread { id: 10, state: :sleeping, routine: "do_wait", switches: 7 },
+    Thread { id: 11, state: :running, switches: 7 },
+  ]
+
+  expect odd.identity.name == "a) R (b\n"
+  expect odd.threads
+    == [Thread { id: 20, state: :blocked, routine: "submit_bio_wait", switches: 7 }]
+  expect hidden.threads == [Thread { id: 30, state: :sleeping, switches: 7 }]
+}
+
+test "a child that has gone, or can't be read, isn't observed" {
+  file = each("/proc/20/stat", "/proc/20/task/20/status")
+  if each(true, false) { Fs.denied.push(file) } else { _ = Fs.files.swap_remove(file) }
+  expect pids() == [10, 30]
+}
+
+test "a process that ends in the middle of a read is gone, and any other error is reported" {
+  Fs.read.answer_next(:failed(:other))
+  FileInfo.take_cause.answer_next(unix.SystemError { number: 3 })
+  expect pids().is_empty()
+
+  Fs.read.answer_next(:failed(:too_many))
+  expect pids() fails io.Error { reason: :too_many, .. }
+}
+
+test "a routine that can't be read is hidden" {
+  Fs.denied.push("/proc/20/task/20/wchan")
+  expect read_tree(10)[1].threads[0].routine is none
+}
+
+fn with_change(change: fn(edit FakeDisk)) -> FakeDisk {
+  var disk = family()
+  change(edit disk)
+  disk
+}
+
+test "a zombie isn't observed"
+    with Fs, Disk, FileInfo, FileControl = with_change(d => add_thread(edit d, 20, 20, "Z", "0")) {
+  expect pids() == [10, 30]
+}
+
+test "a stranger with a child's old ID isn't observed"
+    with Fs, Disk, FileInfo, FileControl = with_change(d => add_process(edit d, 20, "x", 99)) {
+  expect pids() == [10, 30]
+}
+
+test "a damaged file is reported" {
+  Fs.write_file("/proc/20/stat", "20 (cut short) S 10")
+  expect read_tree(10) fails Malformed { file: "stat" }
+}
+
+test "a kernel that doesn't list children is refused" {
+  check_support(10)
+  _ = Fs.files.swap_remove("/proc/10/task/10/children")
+  expect check_support(10) fails io.Error { reason: :missing, .. }
+}
+
+test "no contents make a parser panic" (contents: List<u8>) {
+  _ = (parse_stat(contents), parse_status(contents), parse_routine(contents))
+}
+
+expect parse_routine(each("0", "", "0xffffffff8100")) is none

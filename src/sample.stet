@@ -1,0 +1,20 @@
+// What was seen of the command at one moment.
+
+// A thread that's `blocked` is in a sleep that signals can't interrupt.
+pub type State = running | sleeping | blocked | stopped
+
+pub data Thread {
+  id: Int,
+  state: State,
+  routine: Text? = none,  // where it sleeps, unless the kernel hides that
+  switches: Int = 0,      // how often it has left a processor, which grows each time that it wakes
+}
+
+// Process IDs are reused, and a process that executes another program starts a new story.
+pub data Identity { pid: Int, start_time: Int = 0, name: Text }
+
+pub data Process {
+  identity: Identity,
+  parent: Size? = none,  // its parent's position among the processes, which is before its own
+  threads: List<Thread>,
+}
