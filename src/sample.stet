@@ -18,3 +18,9 @@ pub data Process {
   parent: Size? = none,  // its parent's position among the processes, which is before its own
   threads: List<Thread>,
 }
+
+// A sample stands for the time from when it was taken until the next one.
+pub data Sample {
+  micros: Size,
+  processes: List<Process>,  // none, if nothing could be seen
+}
