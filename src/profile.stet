@@ -83,7 +83,7 @@ fn Profile.credit(edit self, taker: Taker, micros: Size) {
   for at, part in parts {
     invariant @total() == (old self).total() + parts[..at].sum()
 
-    place = Place { programs: taker.programs, wait: taker.waits[at] }
+    place = Place { programs: copy taker.programs, wait: taker.waits[at] }
     @micros_by_place.get_or_insert(place, 0) += part
   }
 }

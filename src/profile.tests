@@ -1,4 +1,4 @@
-import ./scenes { asleep, on_child, on_disk, on_pipe, on_timer, process, running, sample }
+import ./scenes { asleep, on_child, on_disk, on_pipe, on_timer, process, running, span }
 
 // Returns a line such as "sh/cat pipe 50" for each place.
 fn lines(samples: [Sample]) -> List<Text> {
@@ -12,47 +12,47 @@ fn shell() -> Process { process("sh", [asleep(1, on_child)]) }
 test "a wait for a child goes down through each generation" {
   make = process("make", [asleep(2, on_child)], parent: 0)
   compiler = process("cc", [asleep(3, on_disk)], parent: 1)
-  expect lines([sample(100, [shell(), make, compiler])]) == ["sh/make/cc disk 100"]
+  expect lines([span(100, [shell(), make, compiler])]) == ["sh/make/cc disk 100"]
 }
 
 test "a wait for a child that can't be seen stays with the parent" {
-  expect lines([sample(100, [shell()])]) == ["sh child 100"]
+  expect lines([span(100, [shell()])]) == ["sh child 100"]
 }
 
 test "a sibling isn't taken for a child" {
   sudo = process("sudo", [asleep(2, on_child)], parent: 0)
   cat = process("cat", [asleep(3, on_pipe)], parent: 0)
-  expect lines([sample(100, [shell(), sudo, cat])]) == ["sh/cat pipe 50", "sh/sudo child 50"]
+  expect lines([span(100, [shell(), sudo, cat])]) == ["sh/cat pipe 50", "sh/sudo child 50"]
 }
 
 test "a parent that does something else shares the time with its child" {
   parent = process("app", [asleep(1, on_child), running(2)])
   child = process("sleep", [asleep(3, on_timer)], parent: 0)
-  expect lines([sample(100, [parent, child])]) == ["app running 50", "app/sleep timer 50"]
+  expect lines([span(100, [parent, child])]) == ["app running 50", "app/sleep timer 50"]
 }
 
 test "processes share equally, and then their threads do" {
   one = process("one", [asleep(2, on_pipe)], parent: 0)
   two = process("two", [running(3), asleep(4, on_disk)], parent: 0)
-  expect lines([sample(100, [shell(), one, two])])
+  expect lines([span(100, [shell(), one, two])])
     == ["sh/one pipe 50", "sh/two disk 25", "sh/two running 25"]
 }
 
 test "a subshell counts as its shell" {
   subshell = process("sh", [asleep(2, on_child)], parent: 0)
   cat = process("cat", [asleep(3, on_pipe)], parent: 1)
-  expect lines([sample(100, [shell(), subshell, cat])]) == ["sh/cat pipe 100"]
+  expect lines([span(100, [shell(), subshell, cat])]) == ["sh/cat pipe 100"]
 }
 
 test "a hidden or unfamiliar name is unknown, even in a sleep that's usual for a disk" {
   routine: Str? = each(none, "brand_new_wait")
   thread = Thread { id: 1, state: each(:sleeping, :blocked), routine }
-  expect lines([sample(100, [process("app", [thread])])]) == ["app unknown 100"]
+  expect lines([span(100, [process("app", [thread])])]) == ["app unknown 100"]
 }
 
 test "samples count by their lengths, even those in which nothing was seen" {
   stopped = process("app", [Thread { id: 1, state: :stopped }])
-  samples = [sample(10, [stopped]), sample(7, []), sample(30, [stopped])]
+  samples = [span(10, [stopped]), span(7, []), span(30, [stopped])]
   expect lines(samples) == [" unknown 7", "app stopped 40"]
 }
 
@@ -73,7 +73,7 @@ test "in any tree, the time goes equally to all but the parents that wait" (draw
     if parent.threads[0].routine == on_child { _ = expected.swap_remove(parent.identity.name) }
   }
 
-  credited = build([sample(expected.size * 7, processes)], waits.built_in()).micros_by_place
+  credited = build([span(expected.size * 7, processes)], waits.built_in()).micros_by_place
   expect Set.of(credited.filter_map((place, _) => copy place.programs.last())) == expected
   expect credited.values() == List.filled(expected.size, 7)
 }

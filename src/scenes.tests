@@ -17,4 +17,4 @@ pub fn process(name: Str, threads: [Thread], parent: Size? = none) -> Process {
   Process { identity: Identity { pid: threads[0].id, name }, parent, threads }
 }
 
-pub fn sample(micros: Size, processes: [Process]) -> Sample { Sample { micros, processes } }
+pub fn span(micros: Size, processes: [Process]) -> Sample { Sample { micros, processes } }

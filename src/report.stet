@@ -1,0 +1,112 @@
+// Prints a profile as a tree.
+import printf
+import ./profile { Place, Profile }
+import ./shares
+import ./waits { Kind, Table }
+
+type Label = program(Text) | kind(Kind) | routine(Text?) | not_sampled
+
+fn Label.text(self, names: Table) -> Text {
+  text = match self {
+    :program(name) => copy name
+    :kind(kind) => "[{kind.name}]"
+    :routine(none) => "(name hidden)"
+    :routine(some(name)) => {
+      remark = names.look_up(name).remark
+      if remark.is_empty() { copy name } else { "{name} ({remark})" }
+    }
+    :not_sampled => "(not sampled)"
+  }
+
+  printf.replace_control_chars(text)
+}
+
+data Leaf { path: List<Label>, micros: Size }
+data Node { label: Label, micros: Size, children: List<Node> }
+
+fn path_to(place: Place) -> List<Label> {
+  if place.programs.is_empty() { return [:not_sampled] }
+  var path = place.programs.map(name => Label.program(name))
+  path.push(:kind(place.wait.kind))
+  if place.wait.kind is not :running | :stopped { path.push(:routine(place.wait.routine)) }
+  path
+}
+
+// Returns the nodes at `depth` above these leaves, largest first.
+fn branches(take leaves: List<Leaf>, depth: Size) -> List<Node> {
+  var groups = Map<Label, List<Leaf>>()
+  for leaf in take leaves {
+    if leaf.micros > 0 and depth < leaf.path.size {
+      label = copy leaf.path[depth]
+      groups.get_or_insert(label, []).push(leaf)
+    }
+  }
+
+  var nodes = List<Node>()
+  for label, group in take groups {
+    micros = group.sum(leaf => leaf.micros)
+    nodes.push(Node { label, micros, children: branches(group, depth + 1) })
+  }
+
+  nodes.sort_by(node => -node.micros)
+  nodes
+}
+
+// The two numbers that a line prints, in units of their last digits.
+data Amount { permille: Size, centiseconds: Size }
+
+fn Amount.text(self) -> Text {
+  percent = "{@permille / 10}.{@permille % 10}%"
+  "{percent.pad_start(6)} {seconds(@centiseconds).pad_start(10)}"
+}
+
+fn seconds(centiseconds: Size) -> Text {
+  "{centiseconds / 100}.{(centiseconds % 100).zero_pad(2)}s"
+}
+
+// Rounding each line by itself would give lines that don't add up.
+fn Amount.divide(self, nodes: [Node]) -> List<Amount> {
+  require nodes.sum(node => node.micros) > 0
+  claim result.size == nodes.size
+  claim result.sum(part => part.permille) == @permille
+  claim result.sum(part => part.centiseconds) == @centiseconds
+
+  weights = nodes.map(node => node.micros)
+  permilles = shares.apportion(@permille, weights)
+  times = shares.apportion(@centiseconds, weights)
+  List.filled_by(nodes.size, at => Amount { permille: permilles[at], centiseconds: times[at] })
+}
+
+// `indent` is none at the top level, whose lines aren't joined.
+fn draw(nodes: [Node], whole: Amount, indent: Str?, names: Table) -> Text {
+  if nodes.is_empty() { return "" }
+  var lines = ""
+  for at, amount in whole.divide(nodes) {
+    node = nodes[at]
+    (joint, below) = match indent {
+      none => ("", "")
+      some(above) if at == nodes.size - 1 => ("{above}└─ ", "{above}   ")
+      some(above) => ("{above}├─ ", "{above}│  ")
+    }
+
+    lines.add("{amount.text()}  {joint}{node.label.text(names)}")
+    if node.children is [only] and only.label is :routine(_) {
+      lines.add(" {only.label.text(names)}\n")
+    } else {
+      lines.add("\n{draw(node.children, amount, below, names)}")
+    }
+  }
+
+  lines
+}
+
+pub fn render(measured: Profile, sample_count: Size, names: Table) -> Text {
+  times = measured.micros_by_place
+  whole = Amount { permille: 1000, centiseconds: (times.values().sum() + 5000) / 10_000 }
+  by_program = times.map((place, micros) => Leaf { path: path_to(place), micros })
+  by_kind = times.map((place, micros) => Leaf { path: [:kind(place.wait.kind)], micros })
+
+  "Elapsed: {seconds(whole.centiseconds)}, from {sample_count.with_noun("sample", "samples")}\n"
+    + "\nBy program:\n{draw(branches(by_program, 0), whole, none, names)}"
+    + "\nBy kind of wait:\n{draw(branches(by_kind, 0), whole, none, names)}"
+}

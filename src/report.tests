@@ -1,0 +1,89 @@
+import ./sample { Sample }
+import ./scenes { asleep, on_child, on_disk, on_pipe, on_timer, process, running, span }
+
+fn printed(samples: [Sample]) -> Text {
+  names = waits.built_in()
+  render(profile.build(samples, names), samples.size, names)
+}
+
+test "a profile is a tree, and then the totals by kind" {
+  shell = process("mail.sh", [asleep(1, on_child)])
+  samples = [
+    span(100_000, []),
+    span(400_000, [process("mail.sh", [running(1)])]),
+    span(6_000_000, [shell, process("sleep", [asleep(2, on_timer)], parent: 0)]),
+    span(2_000_000, [shell, process("send", [asleep(3, "wait_woken")], parent: 0)]),
+    span(1_000_000, [shell, process("send", [asleep(3, none)], parent: 0)]),
+    span(500_000, [shell, process("send", [asleep(3, on_disk)], parent: 0)]),
+  ]
+
+  expect printed(samples) == """
+    Elapsed: 10.00s, from 6 samples
+
+    By program:
+     99.0%      9.90s  mail.sh
+     60.0%      6.00s  ├─ sleep
+     60.0%      6.00s  │  └─ [timer] hrtimer_nanosleep
+     35.0%      3.50s  ├─ send
+     30.0%      3.00s  │  ├─ [unknown]
+     20.0%      2.00s  │  │  ├─ wait_woken (often the network or a terminal)
+     10.0%      1.00s  │  │  └─ (name hidden)
+      5.0%      0.50s  │  └─ [disk] submit_bio_wait
+      4.0%      0.40s  └─ [running]
+      1.0%      0.10s  (not sampled)
+
+    By kind of wait:
+     60.0%      6.00s  [timer]
+     31.0%      3.10s  [unknown]
+      5.0%      0.50s  [disk]
+      4.0%      0.40s  [running]
+
+    """
+}
+
+test "a program's name can't add a line or control the terminal" {
+  text = printed([span(10, [process("a\nb\u{1b}[2J", [running(1)])])])
+  expect text.contains("a\u{fffd}b\u{fffd}[2J\n")
+}
+
+expect printed([span(0, [])]).starts_with("Elapsed: 0.00s, from 1 sample\n")
+
+// Reads a line's numbers back, in units of their last digits.
+fn amount_on(line: Str) -> Amount {
+  numbers =
+    line.words().filter_map(word => word.trim_chars(ascii_set("%s")).replace(".", "").to_int())
+  Amount { permille: numbers[0], centiseconds: numbers[1] }
+}
+
+fn sum_of(lines: [Str]) -> Amount {
+  amounts = lines.map(amount_on)
+  Amount { permille: amounts.sum(a => a.permille), centiseconds: amounts.sum(a => a.centiseconds) }
+}
+
+type Name = ann | bob | cy
+data Drawn { name: Name, routine: u8, micros: u32 }
+
+test "the printed lines add up, and each program gets its own time" (drawn: List<Drawn>) {
+  routines = [on_child, on_disk, on_pipe, on_timer]
+  var samples: List<Sample> = [span(1, [])]
+  for next in drawn {
+    samples.push(span(next.micros, [
+      process(next.name.name, [asleep(1, routines[next.routine % 4])]),
+    ]))
+  }
+
+  elapsed = samples.sum(interval => interval.micros)
+  whole = Amount { permille: 1000, centiseconds: (elapsed + 5000) / 10_000 }
+  text = printed(samples)
+  sections = text.split_text("\n\n").list()
+  tree = copy sections[1].lines()[1..]
+  expect sum_of(tree.filter(line => not line.contains("─"))) == whole
+  expect sum_of(tree.filter(line => line.contains("[") or line.contains("not sampled"))) == whole
+  expect sum_of(sections[2].lines()[1..]) == whole
+
+  for name in Name.all {
+    micros = drawn.filter(next => next.name == name).sum(next => Int(next.micros))
+    shown = sum_of(tree.filter(line => line.ends_with("  {name.name}")))
+    expect (shown.permille * elapsed - micros * 1000).abs() < elapsed
+  }
+}
