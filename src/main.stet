@@ -4,8 +4,13 @@ import cli
 import exec
 import io
 import sockets
+import system
 import unix
 import ./job
+import ./proc
+import ./profile
+import ./report
+import ./sampler
 import ./waits
 
 // Shows where a slow command's time goes.
@@ -13,38 +18,62 @@ type Action =
   | run(Options)  // run a command, and print its profile
   | table         // print the built-in table of waits, to edit
 
-data Options { program: Text, arguments: cli.Rest }
+data Options {
+  every: Period = 20ms,  // the average time between samples
+  program: Text,
+  arguments: cli.Rest,
+}
+
+type Period = Duration where it > 0s, "has to be more than 0s"
 
 Action is cli.Cli
-Options is cli.Cli { program as "PROGRAM", arguments as "ARGUMENTS" }
+
+Options is cli.Cli {
+  every as "--every TIME", program as "PROGRAM", arguments as "ARGUMENTS"
+}
+
+// Why the command wasn't started.
+data Refusal { exit_code: u8, message: Text }
+
+fn start_refusal(program: Str, failure: job.StartFailure) -> Refusal {
+  (exit_code, why): (u8, Text) = match failure {
+    :not_found => (127, "command not found")
+    :not_runnable => (126, "not a program, or a script without #!")
+    :failed(reason) => (126, "{reason}")
+  }
+
+  Refusal { exit_code, message: "{program}: {why}" }
+}
+
+fn warn(message: Str) { Log.line("waiting: {system.unquoted_line(message)}") }
+
+fn run(options: Options) -> job.Ending {
+  names = waits.built_in()
+  proc.check_support() catch e {
+    fail Refusal { exit_code: 2, message: "this system's threads can't be sampled: {e}" }
+  }
+
+  sockets.receive_signals(job.caught_signals, signals => {
+    outcome = sampler.watch(
+      options.program,
+      options.arguments.texts(),
+      options.every,
+      signals,
+    ) catch failure {
+      fail start_refusal(options.program, failure)
+    }
+
+    if outcome.trouble is some(why) { warn("some time wasn't sampled: {why}") }
+
+    samples = outcome.recorded.samples
+    io.print_error(report.render(profile.build(samples, names), samples.size, names).trim_end())
+    outcome.ending
+  })
+}
 
 fn print_table() -> u8 {
   io.write_stdout(waits.built_in_text) catch e { return io.report(1, "waiting: {e}") }
   0
-}
-
-fn watch(program: Str, arguments: [Text]) -> job.Ending {
-  sockets.receive_signals(job.caught_signals, signals => {
-    started = job.start(program, arguments)
-    loop {
-      if started.wait(forever, signals) is some(ending) { return ending }
-    }
-  })
-}
-
-fn run(options: Options) -> u8 {
-  program = options.program
-  ending = watch(program, options.arguments.texts()) catch failure {
-    return match failure {
-      :not_found => io.report(127, "waiting: {program}: command not found")
-      :not_runnable => io.report(126, "waiting: {program}: not a program, or a script without #!")
-      :failed(reason) => io.report(126, "waiting: {program}: {reason}")
-    }
-  }
-
-  // A shell only stops its script at Ctrl-C if its child ends by that signal.
-  if ending == :killed(unix.SignalKind.int.number) { Signals.exit_with_signal(:int) }
-  ending.exit_code()
 }
 
 fn main() -> u8 {
@@ -52,8 +81,13 @@ fn main() -> u8 {
   claim exec.start_detached.calls.size <= 1
 
   action = cli.read<Action>("waiting") catch e { return cli.report(e) }
-  match action {
-    :run(options) => run(options)
-    :table => print_table()
+  :run(options) = action else return print_table()
+  ending = run(options) catch refusal {
+    warn(refusal.message)
+    return refusal.exit_code
   }
+
+  // A shell only stops its script at Ctrl-C if its child ends by that signal.
+  if ending == :killed(unix.SignalKind.int.number) { Signals.exit_with_signal(:int) }
+  ending.exit_code()
 }

@@ -1,8 +1,25 @@
 // These tests run the real main on a simulated machine.
 import exec { Script }
-import server/scenarios { CommandResult, run_command }
+import server/scenarios { CommandResult, main_host, run_command, write_file }
+import ./fake_proc { add_process, add_thread }
 
-fn with_tool(scene: fn()) { scenarios.run(main, autostart: false, scene) }
+const job_pid = 4_000_001  // This is the ID that the simulated machine gives it.
+
+const mail = Script { steps: [:sleep(10s)], code: 3 }
+
+// In the machine's /proc, the job sleeps in a routine called nap.
+fn with_tool(scene: fn()) {
+  scenarios.run(main, autostart: false, () => {
+    write_file("/proc/thread-self/wchan", "0")
+    write_file("/proc/thread-self/children", "")
+    main_host().edit_disk(disk => {
+      add_process(edit disk, job_pid, "mail", parent: 1)
+      add_thread(edit disk, job_pid, job_pid, "S", "nap")
+    })
+
+    scene()
+  })
+}
 
 test "the built-in table is printed" with scenarios {
   with_tool(() => {
@@ -12,7 +29,7 @@ test "the built-in table is printed" with scenarios {
 
 test "the command runs once with its own options, and its exit code is kept" with scenarios {
   with_tool(() => {
-    Exec.register("mail", Script { steps: [:sleep(1s)], code: 3 })
+    Exec.register("mail", mail)
     expect run_command("run mail --help -x").exit_code == 3
     expect Exec.calls == [["mail", "--help", "-x"]]
   })
@@ -20,7 +37,37 @@ test "the command runs once with its own options, and its exit code is kept" wit
 
 test "a wrong command line runs nothing" with scenarios {
   with_tool(() => {
-    expect run_command(each("", "run", "table mail", "run --nonsense mail")).exit_code == 2
+    expect run_command(
+      each("", "run", "table mail", "run --nonsense mail", "run --every 0s mail")
+    ).exit_code == 2
     expect Exec.calls.is_empty()
+  })
+}
+
+test "the profile covers the whole run, whatever the time between samples" with scenarios {
+  with_tool(() => {
+    Exec.register("mail", mail)
+    run = run_command("run --every {each("20ms", "3s", "1h")} mail")
+    expect run.stdout == "" and run.stderr.starts_with("Elapsed: 10.00s, from ")
+    expect run.stderr.contains("100.0%     10.00s  mail\n100.0%     10.00s  └─ [unknown] nap\n")
+  })
+}
+
+test "samples that fail are reported, and the job still finishes" with scenarios {
+  with_tool(() => {
+    Exec.register("mail", mail)
+    write_file("/proc/{job_pid}/stat", "nonsense")
+    run = run_command("run mail")
+    expect run.exit_code == 3
+    expect run.stderr.starts_with("waiting: some time wasn't sampled: a stat file in /proc isn't")
+    expect run.stderr.contains("100.0%     10.00s  (not sampled)\n")
+  })
+}
+
+test "a system that can't be sampled is refused before the job starts" with scenarios {
+  with_tool(() => {
+    main_host().edit_disk(disk => disk.denied.push("/proc/thread-self/wchan"))
+    run = run_command("run mail")
+    expect run.exit_code == 2 and run.stderr.contains("can't be sampled") and Exec.calls.is_empty()
   })
 }

@@ -136,8 +136,7 @@ pub fn read_tree(root: Int) -> List<Process> {
 }
 
 // Fails if /proc isn't mounted, or if the kernel was built without a file that's needed.
-pub fn check_support(own_pid: Int) {
-  for file in ["status", "wchan", "children"] {
-    _ = io.read("/proc/{own_pid}/task/{own_pid}/{file}")
-  }
+pub fn check_support() {
+  _ = io.read("/proc/thread-self/wchan")
+  _ = io.read("/proc/thread-self/children")
 }

@@ -75,9 +75,10 @@ test "a damaged file is reported" {
 }
 
 test "a kernel that doesn't list children is refused" {
-  check_support(10)
-  _ = Fs.files.swap_remove("/proc/10/task/10/children")
-  expect check_support(10) fails io.Error { reason: :missing, .. }
+  Fs.write_file("/proc/thread-self/wchan", "0")
+  expect check_support() fails io.Error { reason: :missing, .. }
+  Fs.write_file("/proc/thread-self/children", "")
+  check_support()
 }
 
 test "no contents make a parser panic" (contents: List<u8>) {

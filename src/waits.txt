@@ -30,6 +30,8 @@ disk     __iomap_dio_rw
 disk     __wait_on_buffer
 disk     __lock_buffer
 disk     __sync_dirty_buffer
+disk     sync_mapping_buffers
+disk     mmb_sync
 disk     balance_dirty_pages
 disk     wb_wait_for_completion
 disk     jbd2_log_wait_commit

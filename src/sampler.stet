@@ -1,0 +1,36 @@
+// Samples a job until it ends.
+import sockets
+import ./job { Ending }
+import ./proc
+import ./recording { Recording }
+
+pub data Outcome {
+  ending: Ending,
+  recorded: Recording,
+  trouble: Text?,  // why the latest sample that failed did so
+}
+
+// A fixed pause could fall into step with a job's own rhythm, and always see the same part of it.
+fn pause_around(period: Duration) -> Duration { period * (50 + Random.below(101)) / 100 }
+
+pub fn watch(
+  program: Str,
+  arguments: [Text],
+  period: Duration,
+  signals: sockets.SignalQueue,
+) -> Outcome {
+  began = Clock.monotonic()
+  started = job.start(program, arguments)
+  var recorded = Recording.new(), trouble: Text? = none
+  loop {
+    // A sample that fails is no reason to abandon the job. Its time is shown as not sampled.
+    processes = proc.read_tree(started.pid) catch e {
+      trouble = "{e}"
+      []
+    }
+
+    status = started.wait(pause_around(period), signals)
+    recorded.add(processes, until: (Clock.monotonic() - began).micros())
+    if status is some(ending) { return Outcome { ending, recorded, trouble } }
+  }
+}
