@@ -19,6 +19,8 @@ type Action =
   | table         // print the built-in table of waits, to edit
 
 data Options {
+  table: cli.File?,      // use this table of waits in place of the built-in one
+  out: cli.File?,        // save the profile here, and not on standard error
   every: Period = 20ms,  // the average time between samples
   program: Text,
   arguments: cli.Rest,
@@ -29,11 +31,17 @@ type Period = Duration where it > 0s, "has to be more than 0s"
 Action is cli.Cli
 
 Options is cli.Cli {
-  every as "--every TIME", program as "PROGRAM", arguments as "ARGUMENTS"
+  table as "-t --table FILE",
+  out as "-o --out FILE",
+  every as "--every TIME",
+  program as "PROGRAM",
+  arguments as "ARGUMENTS"
 }
 
 // Why the command wasn't started.
 data Refusal { exit_code: u8, message: Text }
+
+fn bad_setup(message: Str) -> Refusal { Refusal { exit_code: 2, message } }
 
 fn start_refusal(program: Str, failure: job.StartFailure) -> Refusal {
   (exit_code, why): (u8, Text) = match failure {
@@ -47,10 +55,36 @@ fn start_refusal(program: Str, failure: job.StartFailure) -> Refusal {
 
 fn warn(message: Str) { Log.line("waiting: {system.unquoted_line(message)}") }
 
+fn read_table(path: Path, out: Path?) -> waits.Table {
+  text = {
+    if out is some(saved) and io.is_same_file(path, saved) {
+      fail bad_setup("the profile would be saved over the table")
+    }
+
+    io.read_text(path)
+  } catch io.Error(e) {
+    fail bad_setup("{e}")
+  }
+
+  waits.parse(text) catch e {
+    fail bad_setup("{path}: line {e.line_number}: {e.problem.message}")
+  }
+}
+
+// The job may have taken an hour, and may not be safe to repeat, so its profile is never dropped.
+fn deliver(text: Str, out: Path?) {
+  path = out else return io.print_error(text.trim_end())
+  io.save_or_print(path, add => add(text)) catch e {
+    warn("couldn't save the profile: {e}")
+    io.print_error(text.trim_end())
+  }
+}
+
 fn run(options: Options) -> job.Ending {
-  names = waits.built_in()
+  out = options.out?.path()
+  names = if options.table is some(file) { read_table(file.path(), out) } else { waits.built_in() }
   proc.check_support() catch e {
-    fail Refusal { exit_code: 2, message: "this system's threads can't be sampled: {e}" }
+    fail bad_setup("this system's threads can't be sampled: {e}")
   }
 
   sockets.receive_signals(job.caught_signals, signals => {
@@ -66,7 +100,7 @@ fn run(options: Options) -> job.Ending {
     if outcome.trouble is some(why) { warn("some time wasn't sampled: {why}") }
 
     samples = outcome.recorded.samples
-    io.print_error(report.render(profile.build(samples, names), samples.size, names).trim_end())
+    deliver(report.render(profile.build(samples, names), samples.size, names), out)
     outcome.ending
   })
 }

@@ -34,7 +34,10 @@ await_file() {
   exit 1
 }
 
-"$PROGRAM" table | grep -q '^timer  *hrtimer_nanosleep'
+"$PROGRAM" table | sed 's/^timer /disk /' > edited
+expect_exit 0 "$PROGRAM" run -t edited -o profile sleep 0.5
+expect_text profile '[disk] '
+test ! -s err
 
 printf 'a\nb\n' > in
 expect_same cat
