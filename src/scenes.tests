@@ -4,6 +4,8 @@ import ./sample { Identity, Process, Sample, Thread }
 pub const on_disk: Str = "submit_bio_wait"
 pub const on_pipe: Str = "anon_pipe_read"
 pub const on_timer: Str = "hrtimer_nanosleep"
+pub const on_file_lock: Str = "locks_lock_inode_wait"
+pub const on_futex: Str = "__futex_wait"
 pub const on_child: Str = "do_wait"
 
 pub fn asleep(id: Int, routine: Str?, switches: Int = 0) -> Thread {

@@ -14,13 +14,17 @@ pub table Kind | can_be_listed: Bool = true {
   stopped      | false
 }
 
-pub data Entry { kind: Kind, remark: Text = "" }
+pub data Entry {
+  kind: Kind,
+  remark: Text = "",
+  is_parking: Bool = false,  // it's a lock in which threads also wait to be given work
+}
 
 pub type Table { entries: Map<Text, Entry> }
 
 pub table Problem | message: Str {
   not_two_words   | "expected a kind and a routine's name"
-  bad_kind        | "the kind has to be disk, pipe, lock, timer, child or unknown"
+  bad_kind        | "the kind has to be disk, pipe, lock, parking, timer, child or unknown"
   bad_name        | "a name has only letters, digits and underscores, and doesn't begin with a digit"
   repeated_name   | "this routine is already listed"
 }
@@ -37,11 +41,12 @@ fn Table.add_line(edit self, line: Str) {
   (rule, remark) = line.cut('#')
   if rule.is_blank() { return }
   [label, name] = rule.words().list() else fail Problem.not_two_words
-  kind = Kind.from_name(label) else fail Problem.bad_kind
+  is_parking = label == "parking"
+  kind = if is_parking { Kind.lock } else { Kind.from_name(label) else fail Problem.bad_kind }
   if not kind.can_be_listed { fail Problem.bad_kind }
   if not is_routine_name(name) { fail Problem.bad_name }
   if @entries.has(name) { fail Problem.repeated_name }
-  @entries[name] = Entry { kind, remark: (remark else "").trim() }
+  @entries[name] = Entry { kind, remark: (remark else "").trim(), is_parking }
 }
 
 pub fn parse(text: Str) -> Table {
@@ -65,7 +70,7 @@ pub fn Table.look_up(self, routine: Str?) -> Entry {
   claim if routine is some(name) and @lists(name) {
     result == @entries[name]
   } else {
-    result.kind == :unknown
+    result.kind == :unknown and not result.is_parking
   }
 
   name = routine else return Entry { kind: :unknown }

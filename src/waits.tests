@@ -24,6 +24,7 @@ test "a table may have comments, remarks, tabs and Windows' line ends" {
   expect parsed.look_up("nap") == Entry { kind: :timer }
 }
 
+expect parse("parking bay").look_up("bay") == Entry { kind: :lock, is_parking: true }
 expect parse("").look_up("do_wait").kind == :unknown
 expect parse("\ndisk") fails InvalidLine { line_number: 2, problem: :not_two_words }
 expect parse("disk a b") fails InvalidLine { line_number: 1, problem: :not_two_words }

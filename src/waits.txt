@@ -1,7 +1,7 @@
 # This table sorts the kernel routines in which threads sleep into kinds of wait.
 #
 # Each line has a kind, a routine's name and, after a #, a remark that the profile prints with it.
-# The kinds are disk, pipe, lock, timer, child and unknown. A name that isn't here is unknown.
+# The kinds are disk, pipe, lock, parking, timer, child and unknown. A name not here is unknown.
 # Leave off the suffix that a compiler adds to a name, such as .isra.0.
 # Names differ between versions of Linux, so several lines may be about the same wait.
 
@@ -67,11 +67,14 @@ lock     do_semtimedop                 # a semaphore
 lock     __do_semtimedop               # a semaphore
 lock     rwsem_down_read_slowpath      # in the kernel
 lock     rwsem_down_write_slowpath     # in the kernel
-lock     __futex_wait                  # for another thread, or a timeout
-lock     futex_do_wait                 # for another thread, or a timeout
-lock     futex_wait                    # for another thread, or a timeout
-lock     futex_wait_queue              # for another thread, or a timeout
-lock     futex_wait_queue_me           # for another thread, or a timeout
+
+# A parking place is a lock in which threads also wait to be given work. A thread that stays in
+# one may be set aside as spare. One that waits for any other lock never is.
+parking  __futex_wait                  # for another thread, or a timeout
+parking  futex_do_wait                 # for another thread, or a timeout
+parking  futex_wait                    # for another thread, or a timeout
+parking  futex_wait_queue              # for another thread, or a timeout
+parking  futex_wait_queue_me           # for another thread, or a timeout
 
 timer    hrtimer_nanosleep
 timer    do_nanosleep

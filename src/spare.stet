@@ -1,0 +1,105 @@
+// Finds the threads that were idle throughout a run, which is only known once it's over.
+import ./sample { Identity, Process, Sample, Thread }
+import ./waits { Table }
+
+// Returns true if this sleep could be idleness. However long it lasts, a wait for a disk, a child
+// or a lock that isn't a parking place is a wait for something that the thread has asked for.
+fn could_be_idle(thread: Thread, names: Table) -> Bool {
+  entry = names.look_up(thread.routine)
+  thread.state == :sleeping and (entry.is_parking or entry.kind is :pipe | :timer | :unknown)
+}
+
+fn is_parked(thread: Thread, names: Table) -> Bool {
+  thread.state == :sleeping and names.look_up(thread.routine).is_parking
+}
+
+// A sleep from which the thread didn't wake, even between samples.
+data Sleep { routine: Text? = none, switches: Int? = none, micros: Size = 0 }
+
+data ThreadHistory { latest: Sleep = Sleep {}, longest: Sleep = Sleep {}, parked_micros: Size = 0 }
+
+fn ThreadHistory.add(edit self, thread: Thread, micros: Size, names: Table) {
+  if not could_be_idle(thread, names) { return }
+  if is_parked(thread, names) { @parked_micros += micros }
+  if @latest.switches != thread.switches or @latest.routine != thread.routine {
+    @latest = Sleep { routine: thread.routine, switches: thread.switches }
+  }
+
+  @latest.micros += micros
+  if @latest.micros > @longest.micros { @longest = @latest }
+}
+
+data ProcessHistory { micros: Size = 0, threads: Map<Int, ThreadHistory> = Map() }
+
+// The other tenth allows for starting and stopping. It's measured against the process, since a
+// thread that lives for one short wait was asleep for all of its own life.
+fn ProcessHistory.is_nearly_all(self, micros: Size) -> Bool { micros * 10 >= @micros * 9 }
+
+pub type History { processes: Map<Identity, ProcessHistory> }
+
+pub fn History.of(samples: [Sample], names: Table) -> History {
+  var processes = Map<Identity, ProcessHistory>()
+  for interval in samples {
+    for process in interval.processes {
+      edit life = processes.get_or_insert(process.identity, ProcessHistory {})
+      life.micros += interval.micros
+      for thread in process.threads {
+        life.threads.get_or_insert(thread.id, ThreadHistory {}).add(thread, interval.micros, names)
+      }
+    }
+  }
+
+  History { processes }
+}
+
+// The lower the rank, the more a thread says about what its process is waiting for.
+table Activity | rank: Int {
+  active       | 0
+  dormant      | 1  // in one long sleep, on a pipe, a timer or something unknown
+  parked       | 2  // waiting for another thread, or to be given work
+}
+
+fn History.activity(self, process: Identity, thread: Thread, names: Table) -> Activity {
+  if not could_be_idle(thread, names) { return :active }
+  life = @processes.get(process) else panic("the history covers every process")
+  past = life.threads.get(thread.id) else panic("the history covers every thread")
+  never_wakes = past.longest.routine == thread.routine and life.is_nearly_all(past.longest.micros)
+
+  // A runtime's helpers wake briefly for housekeeping. A main thread that wakes is doing the job,
+  // and is only idle while it waits for the other threads to finish.
+  is_main = thread.id == process.pid
+  if is_parked(thread, names) {
+    stays_parked = if is_main { never_wakes } else { life.is_nearly_all(past.parked_micros) }
+    if stays_parked { :parked } else { :active }
+  } else if never_wakes and not is_main {
+    :dormant
+  } else {
+    :active
+  }
+}
+
+pub data Sorted { counted: List<Thread>, spare: List<Thread> }
+
+// Work, and waits for a disk, a child or a file lock.
+pub spec fn must_be_shown(thread: Thread, names: Table) -> Bool {
+  entry = names.look_up(thread.routine)
+  thread.state != :sleeping or (entry.kind is :disk | :child | :lock and not entry.is_parking)
+}
+
+// An idle thread is only set aside while its process has a thread that says more. If they're all
+// idle, then one of them is in the wait that holds the process up.
+pub fn History.sort_threads(self, process: Process, names: Table) -> Sorted {
+  claim result.counted.size + result.spare.size == process.threads.size
+  claim if process.threads.size > 0 { result.counted.size > 0 }
+  claim every thread in result.spare { not must_be_shown(thread, names) }
+  claim every thread in process.threads { result.counted.has(thread) or result.spare.has(thread) }
+
+  ranks = process.threads.map(thread => @activity(process.identity, thread, names).rank)
+  best = ranks.min()
+  var sorted = Sorted { counted: [], spare: [] }
+  for at, thread in process.threads {
+    if ranks[at] == best { sorted.counted.push(thread) } else { sorted.spare.push(thread) }
+  }
+
+  sorted
+}

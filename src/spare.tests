@@ -1,0 +1,78 @@
+import ./scenes {
+  asleep, on_child, on_disk, on_file_lock, on_futex, on_pipe, on_timer, process, running, span,
+}
+
+// Samples one process 100 times, and returns the threads that are spare in the sample `moment`.
+fn spare_at(moment: Int, threads_at: fn(Int) -> List<Thread>) -> List<Int> {
+  names = waits.built_in()
+  samples = List.filled_by(100, at => span(10, [process("app", threads_at(at))]))
+  sorted = History.of(samples, names).sort_threads(samples[moment].processes[0], names)
+  sorted.spare.map(thread => thread.id)
+}
+
+// A thread that wakes between every two samples.
+fn waking(id: Int, routine: Str, at: Int) -> Thread { asleep(id, routine, switches: at) }
+
+test "a thread that never wakes is spare" {
+  routine: Str? = each(on_futex, on_pipe, on_timer, "do_epoll_wait", none)
+  expect spare_at(50, at => [waking(1, on_timer, at), asleep(2, routine)]) == [2]
+}
+
+test "a thread that wakes between samples isn't, though it's always seen in one place" {
+  routine = each(on_pipe, on_timer, "wait_woken")
+  expect spare_at(50, at => [running(1), waking(2, routine, at)]).is_empty()
+}
+
+test "a thread that's stuck on a disk, a file lock or a child is never spare" {
+  routine = each(on_disk, on_file_lock, on_child)
+  expect spare_at(50, at => [waking(1, on_timer, at), asleep(2, routine)]).is_empty()
+}
+
+test "nor is one in a sleep that can't be interrupted" {
+  expect spare_at(50, _ => [running(1), Thread { id: 2, state: :blocked }]).is_empty()
+}
+
+test "a main thread's one long wait is the real one" {
+  routine = each(on_pipe, on_timer, "wait_woken")
+  expect spare_at(50, _ => [asleep(1, routine), asleep(2, on_futex), asleep(3, on_timer)]) == [2, 3]
+}
+
+test "a main thread that only waits for a worker gives way to it" {
+  expect spare_at(50, _ => [asleep(1, on_futex), asleep(2, on_pipe), asleep(3, on_futex)]) == [1, 3]
+}
+
+test "a main thread that keeps waiting for a lock is counted" {
+  expect spare_at(50, at => [waking(1, on_futex, at), waking(2, on_timer, at)]).is_empty()
+}
+
+test "if every thread is parked, they're all counted" {
+  expect spare_at(50, _ => [asleep(1, on_futex), asleep(2, on_futex)]).is_empty()
+}
+
+test "a helper that only wakes for housekeeping is spare" {
+  expect spare_at(50, at => [waking(1, on_pipe, at), waking(2, on_futex, at)]) == [2]
+}
+
+test "a spare thread may be busy for a tenth of the time, and is counted while it is" {
+  (busy_for, moment, expected): (Int, Int, List<Int>) =
+    each((10, 50, [2]), (10, 5, []), (11, 50, []))
+  routine = each(on_futex, on_timer)
+  spare = spare_at(moment, at => {
+    [running(1), if at < busy_for { waking(2, on_pipe, at) } else { asleep(2, routine) }]
+  })
+
+  expect spare == expected
+}
+
+test "a thread that's started for one short wait isn't spare" {
+  expect spare_at(50, at => [running(1), asleep(2 + at / 10, on_pipe)]).is_empty()
+}
+
+test "a process doesn't inherit the history of an earlier one with its ID" {
+  names = waits.built_in()
+  earlier = process("app", [running(1), asleep(2, on_futex)])
+  later = Process { ..earlier, identity: Identity { ..earlier.identity, start_time: 9 } }
+  busy = Process { ..later, threads: [running(1), running(2)] }
+  history = History.of([span(1000, [earlier]), span(10, [later]), span(10, [busy])], names)
+  expect history.sort_threads(later, names).spare.is_empty()
+}
