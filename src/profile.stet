@@ -1,6 +1,7 @@
 // Divides each sample's time among the threads that were seen in it, and adds up the parts.
 import ./sample { Process, Sample, Thread }
 import ./shares
+import ./spare { History }
 import ./waits { Kind, Table }
 
 pub data Wait { kind: Kind, routine: Text? = none }
@@ -9,7 +10,13 @@ pub data Wait { kind: Kind, routine: Text? = none }
 // and is empty for time when nothing could be seen.
 pub data Place { programs: List<Text>, wait: Wait }
 
-pub type Profile { pub readonly micros_by_place: Map<Place, Size> }
+// The threads of one process that were set aside together, with a kind of wait for each.
+data SpareGroup { programs: List<Text>, kinds: List<Kind> }
+
+pub type Profile {
+  pub readonly micros_by_place: Map<Place, Size> = Map(),
+  micros_by_spare_group: Map<SpareGroup, Size> = Map(),
+}
 
 pub spec fn Profile.total(self) -> Int { @micros_by_place.values().sum() }
 
@@ -58,22 +65,29 @@ fn own_waits(processes: [Process], position: Size, take seen: List<Wait>) -> Lis
 // A process that takes a part of a sample's time.
 data Taker { programs: List<Text>, waits: List<Wait> } where waits.size > 0
 
-fn takers(processes: [Process], names: Table) -> List<Taker> {
-  claim result.size > 0
+// How one sample's threads are accounted for.
+data Roll { takers: List<Taker>, spare_groups: List<SpareGroup> } where takers.size > 0
 
-  var found = List<Taker>()
+fn call_roll(processes: [Process], history: History, names: Table) -> Roll {
+  var takers = List<Taker>(), spare_groups = List<SpareGroup>()
   for at, process in processes {
-    waits = own_waits(processes, at, process.threads.map(thread => wait_of(thread, names)))
+    threads = history.sort_threads(process, names)
+    if threads.spare.size > 0 {
+      kinds = threads.spare.map(thread => wait_of(thread, names).kind).sorted_by(kind => Int(kind))
+      spare_groups.push(SpareGroup { programs: programs_down_to(processes, at), kinds })
+    }
+
+    waits = own_waits(processes, at, threads.counted.map(thread => wait_of(thread, names)))
     if waits.size > 0 {
-      found.push(Taker { programs: programs_down_to(processes, at), waits })
+      takers.push(Taker { programs: programs_down_to(processes, at), waits })
     }
   }
 
-  if found.is_empty() {
-    found.push(Taker { programs: [], waits: [Wait { kind: :unknown }] })
+  if takers.is_empty() {
+    takers.push(Taker { programs: [], waits: [Wait { kind: :unknown }] })
   }
 
-  found
+  Roll { takers, spare_groups }
 }
 
 fn Profile.credit(edit self, taker: Taker, micros: Size) {
@@ -89,15 +103,19 @@ fn Profile.credit(edit self, taker: Taker, micros: Size) {
 }
 
 // Processes share equally whatever their numbers of threads, so one can't drown out the others.
-fn Profile.add(edit self, interval: Sample, names: Table) {
+fn Profile.add(edit self, interval: Sample, history: History, names: Table) {
   claim @total() == (old self).total() + interval.micros
 
-  found = takers(interval.processes, names)
-  parts = shares.split_evenly(interval.micros, found.size)
+  roll = call_roll(interval.processes, history, names)
+  for group in roll.spare_groups {
+    @micros_by_spare_group.get_or_insert(group, 0) += interval.micros
+  }
+
+  parts = shares.split_evenly(interval.micros, roll.takers.size)
   for at, part in parts {
     invariant @total() == (old self).total() + parts[..at].sum()
 
-    @credit(found[at], part)
+    @credit(roll.takers[at], part)
   }
 }
 
@@ -105,12 +123,22 @@ pub fn build(samples: [Sample], names: Table) -> Profile {
   // Each sampled interval is divided exactly once.
   claim result.total() == samples.sum(interval => interval.micros)
 
-  var profile = Profile { micros_by_place: Map() }
+  history = History.of(samples, names)
+  var profile = Profile {}
   for at, interval in samples {
     invariant profile.total() == samples[..at].sum(done => done.micros)
 
-    profile.add(interval, names)
+    profile.add(interval, history, names)
   }
 
   profile
+}
+
+// Returns a kind of wait for each spare thread of each program. A program's spare threads come and
+// go, so this is the group that was set aside for longest.
+pub fn Profile.spare_threads(self) -> Map<List<Text>, List<Kind>> {
+  shortest_first = @micros_by_spare_group.entry_list().sorted_by(entry => entry.value)
+  var usual = Map<List<Text>, List<Kind>>()
+  for entry in shortest_first { usual[entry.key.programs] = entry.key.kinds }
+  usual
 }

@@ -1,4 +1,4 @@
-import ./scenes { asleep, on_child, on_disk, on_pipe, on_timer, process, running, span }
+import ./scenes { asleep, on_child, on_disk, on_futex, on_pipe, on_timer, process, running, span }
 
 // Returns a line such as "sh/cat pipe 50" for each place.
 fn lines(samples: [Sample]) -> List<Text> {
@@ -54,6 +54,16 @@ test "samples count by their lengths, even those in which nothing was seen" {
   stopped = process("app", [Thread { id: 1, state: :stopped }])
   samples = [span(10, [stopped]), span(7, []), span(30, [stopped])]
   expect lines(samples) == [" unknown 7", "app stopped 40"]
+}
+
+test "any number of idle threads leaves the profile as it was" (pool: u8, lengths: List<u16>) {
+  real_wait = each(on_disk, on_pipe, on_timer, on_child, "wait_woken")
+  idle = List.filled_by(pool, at => asleep(100 + at, if at % 2 == 0 { on_futex } else { on_timer }))
+  child = process("cat", [running(2)], parent: 0)
+  alone = process("app", [asleep(1, real_wait)])
+  crowded = Process { ..alone, threads: alone.threads + idle }
+  expect lines(lengths.map(micros => span(Int(micros) + 1, [crowded, child])))
+    == lines(lengths.map(micros => span(Int(micros) + 1, [alone, child])))
 }
 
 // Each process has one thread, and a parent among those before it.

@@ -4,11 +4,19 @@ import ./profile { Place, Profile }
 import ./shares
 import ./waits { Kind, Table }
 
-type Label = program(Text) | kind(Kind) | routine(Text?) | not_sampled
+type Label = program(name: Text, spare: List<Kind>) | kind(Kind) | routine(Text?) | not_sampled
+
+// Spare threads take no time, but their kinds are named in case one of them was the real wait.
+fn folded(spare: [Kind]) -> Text {
+  counts = Kind.all
+    .filter(kind => spare.has(kind))
+    .map(kind => "{spare.count(of => of == kind)} {kind.name}")
+  "(+ {spare.size.with_noun("spare thread", "spare threads")}: {counts.join(", ")})"
+}
 
 fn Label.text(self, names: Table) -> Text {
   text = match self {
-    :program(name) => copy name
+    :program(name, spare) => if spare.is_empty() { copy name } else { "{name}  {folded(spare)}" }
     :kind(kind) => "[{kind.name}]"
     :routine(none) => "(name hidden)"
     :routine(some(name)) => {
@@ -24,9 +32,13 @@ fn Label.text(self, names: Table) -> Text {
 data Leaf { path: List<Label>, micros: Size }
 data Node { label: Label, micros: Size, children: List<Node> }
 
-fn path_to(place: Place) -> List<Label> {
+fn path_to(place: Place, spare: Map<List<Text>, List<Kind>>) -> List<Label> {
   if place.programs.is_empty() { return [:not_sampled] }
-  var path = place.programs.map(name => Label.program(name))
+  var path = List<Label>()
+  for at, name in place.programs {
+    path.push(:program(name, spare.get(place.programs[..at + 1]) else []))
+  }
+
   path.push(:kind(place.wait.kind))
   if place.wait.kind is not :running | :stopped { path.push(:routine(place.wait.routine)) }
   path
@@ -103,7 +115,8 @@ fn draw(nodes: [Node], whole: Amount, indent: Str?, names: Table) -> Text {
 pub fn render(measured: Profile, sample_count: Size, names: Table) -> Text {
   times = measured.micros_by_place
   whole = Amount { permille: 1000, centiseconds: (times.values().sum() + 5000) / 10_000 }
-  by_program = times.map((place, micros) => Leaf { path: path_to(place), micros })
+  spare = measured.spare_threads()
+  by_program = times.map((place, micros) => Leaf { path: path_to(place, spare), micros })
   by_kind = times.map((place, micros) => Leaf { path: [:kind(place.wait.kind)], micros })
 
   "Elapsed: {seconds(whole.centiseconds)}, from {sample_count.with_noun("sample", "samples")}\n"

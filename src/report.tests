@@ -1,5 +1,5 @@
 import ./sample { Sample }
-import ./scenes { asleep, on_child, on_disk, on_pipe, on_timer, process, running, span }
+import ./scenes { asleep, on_child, on_disk, on_futex, on_pipe, on_timer, process, running, span }
 
 fn printed(samples: [Sample]) -> Text {
   names = waits.built_in()
@@ -39,6 +39,14 @@ test "a profile is a tree, and then the totals by kind" {
       4.0%      0.40s  [running]
 
     """
+}
+
+test "spare threads are folded into their program's line" {
+  pool = [asleep(1, on_child), asleep(2, on_futex), asleep(3, on_pipe), asleep(4, on_futex)]
+  child = process("cat", [running(5)], parent: 0)
+  text = printed([span(5, [process("app", pool[..2])]), span(95, [process("app", pool), child])])
+  expect text.contains("s  app  (+ 3 spare threads: 1 pipe, 2 lock)\n")
+  expect text.contains("─ cat\n") and not text.contains("[lock]") and not text.contains("[pipe]")
 }
 
 test "a program's name can't add a line or control the terminal" {

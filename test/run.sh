@@ -36,7 +36,9 @@ await_file() {
 
 "$PROGRAM" table | sed 's/^timer /disk /' > edited
 expect_exit 0 "$PROGRAM" run -t edited -o profile sleep 0.5
-expect_text profile '[disk] '
+expect_text profile '[disk]'
+expect_text profile hrtimer_nanosleep
+if grep -F '[timer]' profile; then exit 1; fi
 test ! -s err
 
 printf 'a\nb\n' > in

@@ -3,6 +3,7 @@
 import os
 import re
 import subprocess
+import sys
 import time
 
 LINE = re.compile(r" *([\d.]+)% +([\d.]+)s  ([│├└─ ]*)(\S+)")
@@ -42,6 +43,20 @@ def shell(script):
     return ["sh", "-c", script]
 
 
+def python(script):
+    """The command's name is "job", and it has a pool of 20 idle threads."""
+    return ["./job", "-S", "-c", f"""
+import fcntl, subprocess, threading, time
+def start(work, *arguments):
+    thread = threading.Thread(target=work, args=arguments, daemon=True)
+    thread.start()
+    return thread
+for _ in range(20): start(threading.Event().wait)
+{script}"""]
+
+
+os.symlink(sys.executable, "job")
+
 text = expect(["sleep", "1"], {"sleep/[timer]": 80})
 assert float(re.match(r"Elapsed: ([\d.]+)s", text)[1]) >= 1, text
 
@@ -55,6 +70,18 @@ expect(shell("(sleep 1; kill -CONT $$) & kill -STOP $$"), {"sh/[stopped]": 38})
 with subprocess.Popen(["flock", "held", "sh", "-c", "echo; sleep 2"], stdout=subprocess.PIPE) as holder:
     holder.stdout.readline()
     expect(["flock", "held", "true"], {"flock/[lock]": 75})
+
+text = expect(python("start(time.sleep, 99); time.sleep(3)"), {"job/[timer]": 80})
+assert "job  (+ 21 spare threads: 20 lock, 1 timer)" in text, text
+expect(python("start(time.sleep, 3).join()"), {"job/[timer]": 80})
+expect(python("start(subprocess.run, ['sleep', '3']).join()"), {"job/sleep/[timer]": 80})
+
+# A worker that's stuck for the whole run shows beside a main thread that keeps ticking.
+expect(python("""
+held = open("held"); fcntl.flock(held, fcntl.LOCK_EX)
+start(fcntl.flock, open("held"), fcntl.LOCK_EX)
+for _ in range(30): time.sleep(0.1)
+"""), {"job/[lock]": 38, "job/[timer]": 38})
 
 # Processes that end while they're being read don't spoil a sample.
 profile("--every", "100us", *shell("for i in $(seq 2000); do /bin/true; done"))
