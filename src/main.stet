@@ -99,8 +99,9 @@ fn run(options: Options) -> job.Ending {
 
     if outcome.trouble is some(why) { warn("some time wasn't sampled: {why}") }
 
-    samples = outcome.recorded.samples
-    deliver(report.render(profile.build(samples, names), samples.size, names), out)
+    measured = profile.build(outcome.samples, names)
+    sample_count = outcome.samples.count(interval => interval.processes.size > 0)
+    deliver(report.render(measured, sample_count, names), out)
     outcome.ending
   })
 }

@@ -1,10 +1,45 @@
 // Keeps the samples of a run, which cover its time with no gap and no overlap.
+//
+// Spare threads are only known at the end, so samples are kept until then. To fit a run of any
+// length in memory, a full recording drops every other sample, and asks for them half as often.
 import ./sample { Process, Sample }
 
-pub type Recording { pub readonly samples: List<Sample>, pub readonly elapsed: Size }
-  claim @samples.sum(interval => interval.micros) == @elapsed
+const usual_capacity = 200_000  // This many sightings of threads take some tens of megabytes.
+const fewest_to_thin = 200      // Below this, the shares would be too rough.
 
-pub fn Recording.new() -> Recording { Recording { samples: [], elapsed: 0 } }
+pub type Recording {
+  samples: List<Sample> = [],
+  unseen: Size = 0,  // the time that no sample stands for
+  sightings: Size = 0,
+  capacity: Size,
+  pub readonly period: Duration,   // how often samples are wanted
+  pub readonly elapsed: Size = 0,  // in microseconds
+}
+  claim @samples.sum(interval => interval.micros) + @unseen == @elapsed
+
+pub fn Recording.new(period: Duration, capacity: Size = usual_capacity) -> Recording {
+  claim result.elapsed == 0
+
+  Recording { period, capacity }
+}
+
+fn thread_count(processes: [Process]) -> Size { processes.sum(process => process.threads.size) }
+
+// Each sample that's kept also stands for the time of the one after it.
+fn thinned(take samples: List<Sample>) -> List<Sample> {
+  claim result.sum(interval => interval.micros) == (old samples).sum(interval => interval.micros)
+  claim result.size == ((old samples).size + 1) / 2
+
+  var kept = List<Sample>()
+  for at, next in take samples {
+    invariant kept.size == (at + 1) / 2
+    invariant kept.sum(done => done.micros) == (old samples)[..at].sum(done => done.micros)
+
+    if at % 2 == 0 { kept.push(next) } else { kept[at / 2].micros += next.micros }
+  }
+
+  kept
+}
 
 // `processes` stands for the time from the end of the recording to `until`, which is in
 // microseconds from the start of the run.
@@ -12,6 +47,32 @@ pub fn Recording.add(edit self, take processes: List<Process>, until: Size) {
   require until >= @elapsed
   claim @elapsed == until
 
-  @samples.push(Sample { micros: until - @elapsed, processes })
+  // If the next sample is far overdue, as after Ctrl-Z, nobody knows what happened meanwhile.
+  length = until - @elapsed
+  is_overdue = 1us * length > @period * 2 + 2s
+  if processes.is_empty() or is_overdue {
+    @unseen += length
+  } else {
+    @sightings += thread_count(processes)
+    @samples.push(Sample { micros: length, processes })
+  }
+
   @elapsed = until
+  if @sightings > @capacity and @samples.size >= fewest_to_thin { @thin() }
+}
+
+fn Recording.thin(edit self) {
+  claim @elapsed == old @elapsed
+
+  @samples = thinned(replace(edit @samples, []))
+  @sightings = @samples.sum(interval => thread_count(interval.processes))
+  @period = max(@period, 1us * (@elapsed - @unseen) / @samples.size)
+}
+
+// Returns the samples, and then one with no processes for all the time that they don't cover.
+pub fn Recording.finish(take self) -> List<Sample> {
+  claim result.sum(interval => interval.micros) == old @elapsed
+
+  unseen = Sample { micros: @unseen, processes: [] }
+  @samples + [unseen]
 }

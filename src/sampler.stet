@@ -3,10 +3,11 @@ import sockets
 import ./job { Ending }
 import ./proc
 import ./recording { Recording }
+import ./sample { Sample }
 
 pub data Outcome {
   ending: Ending,
-  recorded: Recording,
+  samples: List<Sample>,
   trouble: Text?,  // why the latest sample that failed did so
 }
 
@@ -21,7 +22,7 @@ pub fn watch(
 ) -> Outcome {
   began = Clock.monotonic()
   started = job.start(program, arguments)
-  var recorded = Recording.new(), trouble: Text? = none
+  var recorded = Recording.new(period), trouble: Text? = none
   loop {
     // A sample that fails is no reason to abandon the job. Its time is shown as not sampled.
     processes = proc.read_tree(started.pid) catch e {
@@ -29,8 +30,10 @@ pub fn watch(
       []
     }
 
-    status = started.wait(pause_around(period), signals)
+    status = started.wait(pause_around(recorded.period), signals)
     recorded.add(processes, until: (Clock.monotonic() - began).micros())
-    if status is some(ending) { return Outcome { ending, recorded, trouble } }
+    if status is some(ending) {
+      return Outcome { ending, samples: recorded.finish(), trouble }
+    }
   }
 }

@@ -1,0 +1,41 @@
+import ./scenes { asleep, on_disk, on_timer, process, span }
+
+fn waiting_on(routine: Str) -> List<Process> { [process("app", [asleep(1, routine)])] }
+
+test "each sample stands for the time until the next" {
+  var recorded = Recording.new(20ms)
+  recorded.add(waiting_on(on_disk), until: 15_000)
+  recorded.add([], until: 20_000)
+  recorded.add(waiting_on(on_timer), until: 50_000)
+  expect recorded.finish()
+    == [span(15_000, waiting_on(on_disk)), span(30_000, waiting_on(on_timer)), span(5000, [])]
+}
+
+test "no sample stands for an hour during which the profiler was suspended" {
+  var recorded = Recording.new(20ms)
+  recorded.add(waiting_on(on_disk), until: 1h.micros())
+  expect recorded.finish() == [span(1h.micros(), [])]
+}
+
+test "a week's run stays within its capacity, and keeps its proportions" {
+  var recorded = Recording.new(20ms, capacity: 1000), taken = 0
+  day = 24h.micros()
+  while recorded.elapsed < 7 * day {
+    routine = if recorded.elapsed < day { on_disk } else { on_timer }
+    recorded.add(waiting_on(routine), until: recorded.elapsed + recorded.period.micros())
+    taken += 1
+    expect recorded.samples.size <= 1000
+  }
+
+  samples = recorded.finish()
+  on_disk_for =
+    samples.filter(seen => seen.processes == waiting_on(on_disk)).sum(seen => seen.micros)
+  expect taken < 10_000 and samples.size > 500 and samples.last()?.micros == 0
+  expect (on_disk_for - day).abs() < 7 * day / 500
+}
+
+test "a job with more threads than the capacity still keeps enough samples" {
+  var recorded = Recording.new(20ms, capacity: 0)
+  for at in 1..=1000 { recorded.add(waiting_on(on_disk), until: at * 20_000) }
+  expect 100 <= recorded.samples.size < 200
+}

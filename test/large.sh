@@ -1,0 +1,15 @@
+#!/bin/sh
+# Profiles a job with thousands of threads and hundreds of processes, with the built program.
+set -eu
+
+"$PROGRAM" run -o profile python3 -S -c '
+import subprocess, threading, time
+threading.stack_size(1 << 16)
+for _ in range(2000):
+    threading.Thread(target=threading.Event().wait, daemon=True).start()
+for child in [subprocess.Popen(["sleep", "20"]) for _ in range(200)]:
+    child.wait()
+'
+cat profile
+grep -q 'spare threads: [0-9]* lock)' profile
+awk '/^By kind/ { getline; is_right = $3 == "[timer]" && $1 + 0 > 75 } END { exit !is_right }' profile
