@@ -98,6 +98,8 @@ pub fn History.sort_threads(self, process: Process, names: Table) -> Sorted {
   best = ranks.min()
   var sorted = Sorted { counted: [], spare: [] }
   for at, thread in process.threads {
+    invariant sorted.counted.size > 0 or every done in 0..at { ranks[done] != best }
+
     if ranks[at] == best { sorted.counted.push(thread) } else { sorted.spare.push(thread) }
   }
 
