@@ -71,12 +71,15 @@ fn read_table(path: Path, out: Path?) -> waits.Table {
   }
 }
 
+// The job's own output, or the terminal's ^C, may have left a line unfinished.
+fn print_profile(text: Str) { io.print_error("\n{text.trim_end()}") }
+
 // The job may have taken an hour, and may not be safe to repeat, so its profile is never dropped.
 fn deliver(text: Str, out: Path?) {
-  path = out else return io.print_error(text.trim_end())
+  path = out else return print_profile(text)
   io.save_or_print(path, add => add(text)) catch e {
     warn("couldn't save the profile: {e}")
-    io.print_error(text.trim_end())
+    print_profile(text)
   }
 }
 

@@ -48,7 +48,7 @@ test "the profile covers the whole run, whatever the time between samples" with 
   with_tool(() => {
     Exec.register("mail", mail)
     run = run_command("run --every {each("20ms", "3s", "1h")} mail")
-    expect run.stdout == "" and run.stderr.starts_with("Elapsed: 10.00s, from ")
+    expect run.stdout == "" and run.stderr.starts_with("\nElapsed: 10.00s, from ")
     expect run.stderr.contains("100.0%     10.00s  mail\n100.0%     10.00s  └─ [unknown] nap\n")
   })
 }

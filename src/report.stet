@@ -10,7 +10,7 @@ type Label = program(name: Text, spare: List<Kind>) | kind(Kind) | routine(Text?
 fn folded(spare: [Kind]) -> Text {
   counts = Kind.all
     .filter(kind => spare.has(kind))
-    .map(kind => "{spare.count(of => of == kind)} {kind.name}")
+    .map(kind => "{spare.count(of => of == kind).with_commas()} {kind.name}")
   "(+ {spare.size.with_noun("spare thread", "spare threads")}: {counts.join(", ")})"
 }
 

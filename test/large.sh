@@ -11,5 +11,5 @@ for child in [subprocess.Popen(["sleep", "20"]) for _ in range(200)]:
     child.wait()
 '
 cat profile
-grep -q 'spare threads: [0-9]* lock)' profile
+grep -q 'spare threads: [0-9,]* lock)' profile
 awk '/^By kind/ { getline; is_right = $3 == "[timer]" && $1 + 0 > 75 } END { exit !is_right }' profile

@@ -14,7 +14,7 @@ def profile(*arguments):
     began = time.monotonic()
     run = subprocess.run([os.environ["PROGRAM"], "run", *arguments], capture_output=True, check=True)
     took = time.monotonic() - began
-    text = run.stderr.decode()
+    text = run.stderr.decode().removeprefix("\n")
     assert text.startswith("Elapsed: "), text
     heading, tree = text.split("\n\n")[:2]
     elapsed = float(re.match(r"Elapsed: ([\d.]+)s", heading)[1])
