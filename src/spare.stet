@@ -52,11 +52,13 @@ pub fn History.of(samples: [Sample], names: Table) -> History {
   History { processes }
 }
 
-// The lower the rank, the more a thread says about what its process is waiting for.
+// The lower the rank, the more a thread says about what its process is waiting for. The middle two
+// tie because either may be the job: a worker in one long read, or one that pauses between tasks.
 table Activity | rank: Int {
   active       | 0
   dormant      | 1  // in one long sleep, on a pipe, a timer or something unknown
-  parked       | 2  // waiting for another thread, or to be given work
+  ticking      | 1  // nearly always parked, though it wakes, as a runtime's helpers do
+  parked       | 2  // in one long wait for another thread, or to be given work
 }
 
 fn History.activity(self, process: Identity, thread: Thread, names: Table) -> Activity {
@@ -65,17 +67,13 @@ fn History.activity(self, process: Identity, thread: Thread, names: Table) -> Ac
   past = life.threads.get(thread.id) else panic("the history covers every thread")
   never_wakes = past.longest.routine == thread.routine and life.is_nearly_all(past.longest.micros)
 
-  // A runtime's helpers wake briefly for housekeeping. A main thread that wakes is doing the job,
-  // and is only idle while it waits for the other threads to finish.
-  is_main = thread.id == process.pid
-  if is_parked(thread, names) {
-    stays_parked = if is_main { never_wakes } else { life.is_nearly_all(past.parked_micros) }
-    if stays_parked { :parked } else { :active }
-  } else if never_wakes and not is_main {
-    :dormant
-  } else {
-    :active
-  }
+  if never_wakes and is_parked(thread, names) { return :parked }
+
+  // Unless it's only waiting for the other threads to finish, the main thread is doing the job.
+  if thread.id == process.pid { return :active }
+  if never_wakes { return :dormant }
+  if is_parked(thread, names) and life.is_nearly_all(past.parked_micros) { return :ticking }
+  :active
 }
 
 pub data Sorted { counted: List<Thread>, spare: List<Thread> }

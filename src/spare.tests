@@ -53,6 +53,14 @@ test "a helper that only wakes for housekeeping is spare" {
   expect spare_at(50, at => [waking(1, on_pipe, at), waking(2, on_futex, at)]) == [2]
 }
 
+test "a worker that pauses in a parking place doesn't give way to a thread that never wakes" {
+  spare = spare_at(50, at => {
+    [asleep(1, on_futex), waking(2, on_futex, at), asleep(3, on_pipe), asleep(4, on_futex)]
+  })
+
+  expect spare == [1, 4]
+}
+
 test "a spare thread may be busy for a tenth of the time, and is counted while it is" {
   (busy_for, moment, expected): (Int, Int, List<Int>) =
     each((10, 50, [2]), (10, 5, []), (11, 50, []))
