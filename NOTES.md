@@ -17,3 +17,27 @@
 5. Setting threads aside never hides work, a wait for a disk, a file lock or a child, or a whole
    program.
 6. My job runs once, as it would have without the profiler, and I get its exit code.
+
+## Other rules that a user would notice
+- A thread is idle if one unbroken sleep fills nine tenths of its process's time, or if it spends that
+  long in `parking` routines. It's only set aside while it's asleep there.
+- The main thread is only idle in one unbroken sleep in a `parking` routine, as when it joins a worker.
+- If all of a process's threads are idle, those in one unbroken `parking` sleep give way to the rest.
+  If there are no others, they all count.
+- A program's line shows the group of spare threads that was set aside for longest in one process.
+- The kernel doesn't say which child a parent waits for, so all its live children share the time.
+- A child with its parent's name shares the parent's line. Names are the kernel's, cut to 15 bytes.
+- The profile ends when the command's own process does. A process whose parent has ended is no longer
+  followed, and is left running. One that lives between two samples is missed.
+- Once 200,000 sightings of threads and 200 samples are held, every other sample is merged into the one
+  before it, and samples are taken half as often. The heading counts those that were kept.
+- An interval of more than twice the sampling period plus 2s is `(not sampled)`, which counts as
+  unknown in the totals by kind.
+- Lines are rounded so that they add up, so a last digit may differ from the plainly rounded one.
+- SIGTERM and SIGHUP are passed on to the command. SIGINT and SIGQUIT aren't, since a terminal sends
+  them to both. If the profiler is killed, the command runs on.
+- A command that a signal ends gives 128 plus that signal's number. A profile that couldn't be saved
+  doesn't change the exit code, so that nothing retries a job that succeeded.
+- The command doesn't get variables whose names begin with STET_, and never inherits an ignored SIGPIPE.
+- A kernel without /proc/thread-self/wchan or children is refused before the command starts.
+- A table with a wrong or repeated line is refused, with that line's number.
