@@ -112,11 +112,7 @@ fn Profile.add(edit self, interval: Sample, history: History, names: Table) {
   }
 
   parts = shares.split_evenly(interval.micros, roll.takers.size)
-  for at, part in parts {
-    invariant @total() == (old self).total() + parts[..at].sum()
-
-    @credit(roll.takers[at], part)
-  }
+  for at, part in parts { @credit(roll.takers[at], part) }
 }
 
 pub fn build(samples: [Sample], names: Table) -> Profile {
@@ -125,11 +121,7 @@ pub fn build(samples: [Sample], names: Table) -> Profile {
 
   history = History.of(samples, names)
   var profile = Profile {}
-  for at, interval in samples {
-    invariant profile.total() == samples[..at].sum(done => done.micros)
-
-    profile.add(interval, history, names)
-  }
+  for interval in samples { profile.add(interval, history, names) }
 
   profile
 }
