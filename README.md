@@ -62,12 +62,13 @@ Routines' names differ between kernels. If you know what an unknown one is, add 
 
 ## What's proved, and what's tested
 Proved, for every input:
-- The samples' lengths add up to the last reading of the clock, even after a long run's are thinned,
-  and the profile's times add up to the samples' lengths, to the microsecond.
+- The samples' lengths add up to the time that was recorded, even after a long run's are thinned,
+  and the profile's times add up to the samples' lengths, to the microsecond. Reading the clock is
+  only tested.
 - Dividing a printed line's percentage and seconds among the lines below it loses nothing to rounding.
   Grouping the times into a tree and writing it out are only tested.
-- A process with an observed child has its waits for children left out, and keeps all its other
-  waits. Finding the children, and that the time then reaches them, are only tested.
+- A process with an observed child has its waits for children left out, and keeps the other waits
+  of its counted threads. Finding the children, and that the time then reaches them, are only tested.
 - A sleep whose name is hidden, or isn't in the table, is unknown. Reading the names and the table is
   only tested.
 - A process never has all its threads set aside. Nor is a thread set aside while it's running, or
