@@ -5,7 +5,8 @@
   kernel also gives a TCP read the same name as a terminal read. So these waits are unknown, and the
   profile prints the routine's name with a remark from the table.
 - **When is a thread "permanently idle"?** Pools run briefly as they start and stop, so this is taken
-  to mean at rest for nine tenths of its process's time. A whole process is never set aside.
+  to mean at rest for nine tenths of the time from its start to its process's end. A whole process is
+  never set aside.
 - **Is reading a child's output a wait for that child?** The kernel calls it a wait for a pipe, and so
   does the profile. The parent and the child then share the time.
 
@@ -19,8 +20,8 @@
 6. My job runs once, as it would have without the profiler, and I get its exit code.
 
 ## Other rules that a user would notice
-- A thread is idle if one unbroken sleep fills nine tenths of its process's time, or if it spends that
-  long in `parking` routines. It's only set aside while it's asleep there.
+- A thread is at rest in `parking` routines, or in one unbroken sleep that fills over half of its
+  process's life. An idle thread is only set aside while it's asleep there.
 - The main thread is only idle in one unbroken sleep in a `parking` routine, as when it joins a worker.
 - If all of a process's threads are idle, those in one unbroken `parking` sleep give way to the rest.
   If there are no others, they all count.

@@ -45,7 +45,7 @@ option or table, 127 if it wasn't found, and otherwise 126. Ctrl-C still gives y
   threads share its part. Above, `sleep` and `cat` share one second.
 - **A wait for a child goes to the child,** so `sh` has no time of its own. `[child]` is left only
   when no child could be seen.
-- **Spare threads take no time.** They were idle for nearly all of their program's life, and are
+- **Spare threads take no time.** They were idle nearly from start to finish, and are
   summed up on its line. A thread that's stuck on a pipe or a socket for the whole run can look the
   same, so their kinds are given too.
 - **`[unknown]`** is a routine that the table doesn't sort, or whose name the kernel hides, as it does

@@ -16,7 +16,12 @@ fn is_parked(thread: Thread, names: Table) -> Bool {
 // A sleep from which the thread didn't wake, even between samples.
 data Sleep { routine: Text? = none, switches: Int? = none, micros: Size = 0 }
 
-data ThreadHistory { latest: Sleep = Sleep {}, longest: Sleep = Sleep {}, parked_micros: Size = 0 }
+data ThreadHistory {
+  born: Size,  // how long its process had been seen for
+  latest: Sleep = Sleep {},
+  longest: Sleep = Sleep {},
+  parked_micros: Size = 0,
+}
 
 fn ThreadHistory.add(edit self, thread: Thread, micros: Size, names: Table) {
   if not could_be_idle(thread, names) { return }
@@ -31,9 +36,8 @@ fn ThreadHistory.add(edit self, thread: Thread, micros: Size, names: Table) {
 
 data ProcessHistory { micros: Size = 0, threads: Map<Int, ThreadHistory> = Map() }
 
-// The other tenth allows for starting and stopping. It's measured against the process, since a
-// thread that lives for one short wait was asleep for all of its own life.
-fn ProcessHistory.is_nearly_all(self, micros: Size) -> Bool { micros * 10 >= @micros * 9 }
+// The other tenth allows for starting and stopping.
+fn is_nearly_all(part: Int, whole: Int) -> Bool { part * 10 >= whole * 9 }
 
 pub type History { processes: Map<Identity, ProcessHistory> }
 
@@ -42,10 +46,12 @@ pub fn History.of(samples: [Sample], names: Table) -> History {
   for interval in samples {
     for process in interval.processes {
       edit life = processes.get_or_insert(process.identity, ProcessHistory {})
-      life.micros += interval.micros
       for thread in process.threads {
-        life.threads.get_or_insert(thread.id, ThreadHistory {}).add(thread, interval.micros, names)
+        edit past = life.threads.get_or_insert(thread.id, ThreadHistory { born: life.micros })
+        past.add(thread, interval.micros, names)
       }
+
+      life.micros += interval.micros
     }
   }
 
@@ -65,14 +71,19 @@ fn History.activity(self, process: Identity, thread: Thread, names: Table) -> Ac
   if not could_be_idle(thread, names) { return :active }
   life = @processes.get(process) else panic("the history covers every process")
   past = life.threads.get(thread.id) else panic("the history covers every thread")
-  never_wakes = past.longest.routine == thread.routine and life.is_nearly_all(past.longest.micros)
 
+  // This runs to the end of the process, since a thread that ends sooner has woken to do so.
+  since_birth = life.micros - past.born
+  sleep = past.longest
+  never_wakes = sleep.routine == thread.routine and is_nearly_all(sleep.micros, since_birth)
   if never_wakes and is_parked(thread, names) { return :parked }
 
   // Unless it's only waiting for the other threads to finish, the main thread is doing the job.
   if thread.id == process.pid { return :active }
-  if never_wakes { return :dormant }
-  if is_parked(thread, names) and life.is_nearly_all(past.parked_micros) { return :ticking }
+
+  // A thread that's started late for one wait, such as the job's last task, isn't idle.
+  if never_wakes and sleep.micros * 2 > life.micros { return :dormant }
+  if is_parked(thread, names) and is_nearly_all(past.parked_micros, since_birth) { return :ticking }
   :active
 }
 

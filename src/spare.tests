@@ -73,7 +73,14 @@ test "a spare thread may be busy for a tenth of the time, and is counted while i
 }
 
 test "a thread that's started for one short wait isn't spare" {
-  expect spare_at(50, at => [running(1), asleep(2 + at / 10, on_pipe)]).is_empty()
+  expect spare_at(each(50, 95), at => [running(1), asleep(2 + at / 10, on_pipe)]).is_empty()
+}
+
+test "a pool that's started late is spare" {
+  (born, routine) = each((30, on_futex), (80, on_futex), (30, on_timer))
+  spare =
+    spare_at(90, at => if at < born { [running(1)] } else { [running(1), asleep(2, routine)] })
+  expect spare == [2]
 }
 
 test "a process doesn't inherit the history of an earlier one with its ID" {
