@@ -1,6 +1,10 @@
 // These tests run the real main on a simulated machine.
 import exec { Script }
-import server/scenarios { CommandResult, main_host, read_file, run_command, write_file }
+import server/scenarios {
+  CommandResult, main_host, read_file, run_command, start_command, write_file,
+}
+import sim
+import tasks
 import ./fake_proc { add_process, add_thread }
 
 const job_pid = 4_000_001  // The simulated machine gives this ID to its first command's child.
@@ -32,6 +36,47 @@ test "the command runs once with its own options, and its exit code is kept" wit
     Exec.register("mail", mail)
     expect run_command("run mail --help -x").exit_code == 3
     expect Exec.calls == [["mail", "--help", "-x"]]
+  })
+}
+
+test "SIGTERM and SIGHUP are passed on each time, and the job decides when to end" with scenarios {
+  with_tool(() => {
+    Exec.register("mail", Script { ..mail, ignores_signals: true })
+    (kind, passed_on): (unix.SignalKind, List<unix.SignalKind>) =
+      each((:term, [:term, :term]), (:hup, [:hup, :hup]), (:int, []), (:quit, []))
+    tool = start_command("run mail")
+    for _ in 0..2 {
+      _ = tasks.sleep(1s)
+      tool.signal(kind)
+    }
+
+    expect tool.wait_for_exit(1m) == 3 and Exec.signals == passed_on and Exec.calls.size == 1
+    expect tool.stderr().contains("100.0%     10.00s  mail\n")
+  })
+}
+
+test "a job that a signal ends has its profile so far, and a shell's exit code" with scenarios {
+  sim.set_max_delay(0ms)  // Otherwise the signal takes some milliseconds to arrive.
+  with_tool(() => {
+    Exec.register("mail", mail)
+    (kind, code): (unix.SignalKind, Int) = each((:term, 143), (:hup, 129))
+    tool = start_command("run --every 1h mail")
+    _ = tasks.sleep(4s)
+    tool.signal(kind)
+    expect tool.wait_for_exit(1s) == code and tool.stderr().contains("100.0%      4.00s  mail\n")
+  })
+}
+
+test "a command that can't be started has a shell's exit code, and no profile" with scenarios {
+  with_tool(() => {
+    Exec.only_scripts = true
+    Exec.register("notes", Script { runnable: false })
+    expect run_command("run mail")
+      == CommandResult { exit_code: 127, stderr: "waiting: mail: command not found\n" }
+    expect run_command("run notes") == CommandResult {
+      exit_code: 126,
+      stderr: "waiting: notes: not a program, or a script without #!\n",
+    }
   })
 }
 

@@ -1,0 +1,82 @@
+#!/usr/bin/env python3
+"""Sends real signals to the built program, $PROGRAM, as a terminal, a shell or `kill` would."""
+import os
+import signal
+import subprocess
+import sys
+from signal import SIGHUP, SIGINT, SIGQUIT, SIGTERM
+
+SIGNALS = [SIGHUP, SIGINT, SIGQUIT, SIGTERM]
+
+# This job prints the number of each signal that it gets, until its input ends.
+LISTENER = [sys.executable, "-S", "-c", f"""
+import os, signal
+for number in {[int(number) for number in SIGNALS]}:
+    signal.signal(number, lambda got, _: os.write(1, b"%d\\n" % got))
+os.write(1, b"ready\\n")
+os.read(0, 1)
+os._exit(5)"""]
+
+# This one is ended by any of them.
+SLEEPER = ["sh", "-c", "ulimit -c 0; echo ready; exec sleep 30"]
+
+
+def start(job, wrapper=()):
+    """Starts the profiler in a group of its own, and waits for its job to be ready."""
+    run = subprocess.Popen(
+        ["env", "--default-signal", *wrapper, os.environ["PROGRAM"], "run", *job],
+        stdin=subprocess.PIPE, stdout=subprocess.PIPE, stderr=subprocess.PIPE,
+        bufsize=0, start_new_session=True)
+    assert run.stdout.readline() == b"ready\n"
+    return run
+
+
+def expect_heard(run, number):
+    assert run.stdout.readline() == b"%d\n" % number, number
+
+
+def expect_end(run, status):
+    """A negative status is an end by that signal, and not an exit code."""
+    output, errors = run.communicate()
+    assert (run.returncode, output) == (status, b""), (status, run.returncode, output, errors)
+    assert errors.startswith(b"\nElapsed: "), errors
+
+
+signal.alarm(120)  # A signal that's lost would leave this script waiting for it.
+
+# `kill` sends its signal to the profiler alone, which passes it on each time.
+for number in [SIGTERM, SIGHUP]:
+    run = start(LISTENER)
+    for _ in range(2):
+        run.send_signal(number)
+        expect_heard(run, number)
+    expect_end(run, 5)
+
+    run = start(SLEEPER)
+    run.send_signal(number)
+    expect_end(run, 128 + number)
+
+# A terminal's keys signal the whole group, so the job mustn't get a second copy from the profiler.
+for number in [SIGINT, SIGQUIT]:
+    run = start(LISTENER)
+    os.killpg(run.pid, number)
+    expect_heard(run, number)
+    run.send_signal(number)
+    run.send_signal(SIGTERM)
+    expect_heard(run, SIGTERM)
+    expect_end(run, 5)
+
+# A shell only stops its script at Ctrl-C if the profiler ends by SIGINT, as its job did.
+for number, status in [(SIGINT, -SIGINT), (SIGQUIT, 128 + SIGQUIT)]:
+    run = start(SLEEPER)
+    os.killpg(run.pid, number)
+    expect_end(run, status)
+
+# A job that only exits with that code wasn't interrupted.
+expect_end(start(["sh", "-c", "echo ready; exit 130"]), 130)
+
+# Under nohup, a hangup ends neither the profiler nor the job.
+run = start(SLEEPER, wrapper=["nohup"])
+os.killpg(run.pid, SIGHUP)
+run.send_signal(SIGTERM)
+expect_end(run, 128 + SIGTERM)
