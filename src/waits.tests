@@ -12,6 +12,30 @@ test "the built-in table has every kind of wait" {
   expect built_in().look_up(usual_routine(kind)).kind == kind
 }
 
+// The kernel names a routine after the part of it that the routine is in. These words come from
+// those parts, and not from the table, so a line with the wrong kind disagrees with them.
+const words_by_label: List<(Text, Text)> = [
+  ("disk", "folio page filemap io_schedule blk_ rq_qos bio dio buffer mmb_ wb_"),
+  ("disk", "jbd2 transaction write_access xlog xfs btrfs commit nfs rpc"),
+  ("pipe", "pipe fifo partner"),
+  ("lock", "lock_inode setlk lock_file semtimedop rwsem"),
+  ("parking", "futex"),
+  ("timer", "nanosleep nsleep timerfd"),
+  ("child", "do_wait wait4 clone fork sigsuspend"),
+  ("unknown", "woken sk_ inet skb unix poll select"),
+]
+
+test "each line of the built-in table has the kind that its routine's name suggests" {
+  (name, entry) = each(built_in().entries.map((name, entry) => (copy name, copy entry)))
+  suggested = words_by_label.first_where(((_, words)) => words.words().any(w => name.contains(w)))
+  expect suggested?.0 == if entry.is_parking { "parking" } else { entry.kind.name }
+}
+
+test "the built-in table has a line for each of those parts of the kernel" {
+  word = each(words_by_label.flat_map(((_, words)) => words.words().map(word => copy word)))
+  expect built_in().entries.any((name, _) => name.contains(word))
+}
+
 test "only a whole name matches" {
   name = each("do_wait_intr", "do_wai", "DO_WAIT", "0", "")
   expect built_in().look_up(name) == Entry { kind: :unknown }

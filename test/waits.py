@@ -3,59 +3,8 @@
 import os
 import re
 import subprocess
-import sys
-import time
 
-LINE = re.compile(r" *([\d.]+)% +([\d.]+)s  ([│├└─ ]*)(\S+)")
-
-
-def profile(*arguments):
-    """Returns the report, and each line's percentage by its path, such as "sh/sleep/[timer]"."""
-    began = time.monotonic()
-    run = subprocess.run([os.environ["PROGRAM"], "run", *arguments], capture_output=True, check=True)
-    took = time.monotonic() - began
-    text = run.stderr.decode().removeprefix("\n")
-    assert text.startswith("Elapsed: "), text
-    heading, tree = text.split("\n\n")[:2]
-    elapsed = float(re.match(r"Elapsed: ([\d.]+)s", heading)[1])
-    assert elapsed <= took + 0.005, (took, text)
-
-    shares, path, top_level = {}, [], 0
-    for line in tree.splitlines()[1:]:
-        percent, seconds, indent, label = LINE.match(line).groups()
-        path[len(indent) // 3:] = [label]
-        shares["/".join(path)] = float(percent)
-        if not indent:
-            top_level += float(seconds)
-    assert round(top_level, 2) == elapsed, text
-    return text, shares
-
-
-def expect(arguments, minimums):
-    """The minimums leave room for the time that programs take to start on a busy machine."""
-    text, shares = profile(*arguments)
-    for path, minimum in minimums.items():
-        assert shares.get(path, 0) >= minimum, f"expected {minimum}% in {path}:\n{text}"
-    return text
-
-
-def shell(script):
-    return ["sh", "-c", script]
-
-
-def python(script):
-    """The command's name is "job", and it has a pool of 20 idle threads."""
-    return ["./job", "-S", "-c", f"""
-import fcntl, subprocess, threading, time
-def start(work, *arguments):
-    thread = threading.Thread(target=work, args=arguments, daemon=True)
-    thread.start()
-    return thread
-for _ in range(20): start(threading.Event().wait)
-{script}"""]
-
-
-os.symlink(sys.executable, "job")
+from profiling import expect, profile, python, shell
 
 text = expect(["sleep", "1"], {"sleep/[timer]": 80})
 assert float(re.match(r"Elapsed: ([\d.]+)s", text)[1]) >= 1, text
@@ -82,6 +31,19 @@ held = open("held"); fcntl.flock(held, fcntl.LOCK_EX)
 start(fcntl.flock, open("held"), fcntl.LOCK_EX)
 for _ in range(30): time.sleep(0.1)
 """), {"job/[lock]": 38, "job/[timer]": 38})
+
+# Other ways to wait have their kinds too, and a socket isn't taken for a pipe.
+expect(shell("mkfifo fifo; (sleep 1; echo > fifo) & cat fifo"), {"sh/cat/[pipe]": 38})
+expect(python("""
+held = open("record", "w"); fcntl.lockf(held, fcntl.LOCK_EX)
+waiter = subprocess.Popen(["./job", "-S", "-c", "import fcntl; fcntl.lockf(1, fcntl.LOCK_EX)"], stdout=held)
+time.sleep(2); held.close(); waiter.wait()
+"""), {"job/[lock]": 35, "job/[timer]": 35})
+expect(python("""
+import signal, socket, os
+signal.signal(signal.SIGALRM, lambda *_: os._exit(0)); signal.alarm(2)
+near, far = socket.socketpair(); near.recv(1)
+"""), {"job/[unknown]": 75})
 
 # Processes that end while they're being read don't spoil a sample.
 profile("--every", "100us", *shell("for i in $(seq 2000); do /bin/true; done"))

@@ -1,0 +1,31 @@
+#!/usr/bin/env python3
+"""Profiles jobs that wait for a real disk, with the built program, $PROGRAM."""
+import os
+import subprocess
+import sys
+
+from profiling import profile, python
+
+file_system = subprocess.check_output(["stat", "-f", "-c", "%T", "."], text=True).strip()
+if file_system not in ["ext2/ext3", "xfs", "btrfs"]:
+    with open(os.environ["SKIP_FILE"], "w") as reason:
+        reason.write(f"this folder is on {file_system}, which may never wait for a disk")
+    sys.exit()
+
+SYNCED_WRITES = ("os.O_CREAT", "os.pwritev(file, [page], turn % 1000 * 4096); os.fsync(file)")
+DIRECT_READS = ("os.O_DIRECT", "os.preadv(file, [page], 0)")
+
+for flag, work in [SYNCED_WRITES, DIRECT_READS]:
+    text, shares = profile("--every", "2ms", *python(f"""
+import mmap, os
+file, page = os.open("data", os.O_RDWR | {flag}), mmap.mmap(-1, 4096)
+turn, end = 0, time.monotonic() + 2
+while time.monotonic() < end:
+    {work}
+    turn += 1
+"""))
+
+    # The time that's running depends on the machine, but this job only sleeps for its disk.
+    disk, running = shares.get("job/[disk]", 0), shares.get("job/[running]", 0)
+    assert disk > 0 and disk >= 0.75 * (100 - running), text
+    assert not any(kind in text for kind in ["[timer]", "[pipe]", "[child]"]), text

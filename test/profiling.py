@@ -1,0 +1,57 @@
+"""Helpers for the scripts that profile real commands with the built program, $PROGRAM."""
+import os
+import re
+import subprocess
+import sys
+import time
+
+LINE = re.compile(r" *([\d.]+)% +([\d.]+)s  ([│├└─ ]*)(\S+)")
+
+
+def profile(*arguments, wrapper=()):
+    """Returns the report, and each line's percentage by its path, such as "sh/sleep/[timer]"."""
+    began = time.monotonic()
+    command = [*wrapper, os.environ["PROGRAM"], "run", *arguments]
+    run = subprocess.run(command, capture_output=True, check=True)
+    took = time.monotonic() - began
+    text = run.stderr.decode().removeprefix("\n")
+    assert text.startswith("Elapsed: "), text
+    heading, tree = text.split("\n\n")[:2]
+    elapsed = float(re.match(r"Elapsed: ([\d.]+)s", heading)[1])
+    assert elapsed <= took + 0.005, (took, text)
+
+    shares, path, top_level = {}, [], 0
+    for line in tree.splitlines()[1:]:
+        percent, seconds, indent, label = LINE.match(line).groups()
+        path[len(indent) // 3:] = [label]
+        shares["/".join(path)] = float(percent)
+        if not indent:
+            top_level += float(seconds)
+    assert round(top_level, 2) == elapsed, text
+    return text, shares
+
+
+def expect(arguments, minimums, wrapper=()):
+    """The minimums leave room for the time that programs take to start on a busy machine."""
+    text, shares = profile(*arguments, wrapper=wrapper)
+    for path, minimum in minimums.items():
+        assert shares.get(path, 0) >= minimum, f"expected {minimum}% in {path}:\n{text}"
+    return text
+
+
+def shell(script):
+    return ["sh", "-c", script]
+
+
+def python(script):
+    """The command's name is "job", and it has a pool of 20 idle threads."""
+    if not os.path.exists("job"):
+        os.symlink(sys.executable, "job")
+    return ["./job", "-S", "-c", f"""
+import fcntl, subprocess, threading, time
+def start(work, *arguments):
+    thread = threading.Thread(target=work, args=arguments, daemon=True)
+    thread.start()
+    return thread
+for _ in range(20): start(threading.Event().wait)
+{script}"""]
