@@ -30,8 +30,8 @@
 - A child with its parent's name shares the parent's line. Names are the kernel's, cut to 15 bytes.
 - The profile ends when the command's own process does. A process whose parent has ended is no longer
   followed, and is left running. One that lives between two samples is missed.
-- Once 200,000 sightings of threads and 200 samples are held, every other sample is merged into the one
-  before it, and samples are taken half as often. The heading counts those that were kept.
+- Once 200,000 sightings of threads and 200 samples are held, one of every two, chosen at random,
+  stands for both, and samples are taken half as often. The heading counts those that were kept.
 - An interval of more than twice the sampling period plus 2s is `(not sampled)`, which counts as
   unknown in the totals by kind.
 - Lines are rounded so that they add up, so a last digit may differ from the plainly rounded one.

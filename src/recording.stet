@@ -1,7 +1,7 @@
 // Keeps the samples of a run, which cover its time with no gap and no overlap.
 //
 // Spare threads are only known at the end, so samples are kept until then. To fit a run of any
-// length in memory, a full recording drops every other sample, and asks for them half as often.
+// length in memory, a full recording drops one of every two samples, and asks for half as many.
 import ./sample { Process, Sample }
 
 const usual_capacity = 200_000  // This many sightings of threads take some tens of megabytes.
@@ -25,7 +25,8 @@ pub fn Recording.new(period: Duration, capacity: Size = usual_capacity) -> Recor
 
 fn thread_count(processes: [Process]) -> Size { processes.sum(process => process.threads.size) }
 
-// Each sample that's kept also stands for the time of the one after it.
+// One sample of each pair stands for the time of both. It's chosen at random, by their lengths, so
+// that it's as fair a draw of that time as each was of its own.
 fn thinned(take samples: List<Sample>) -> List<Sample> {
   claim result.sum(interval => interval.micros) == (old samples).sum(interval => interval.micros)
   claim result.size == ((old samples).size + 1) / 2
@@ -35,7 +36,13 @@ fn thinned(take samples: List<Sample>) -> List<Sample> {
     invariant kept.size == (at + 1) / 2
     invariant kept.sum(done => done.micros) == (old samples)[..at].sum(done => done.micros)
 
-    if at % 2 == 0 { kept.push(next) } else { kept[at / 2].micros += next.micros }
+    if at % 2 == 0 {
+      kept.push(next)
+    } else {
+      edit pair = kept[at / 2]
+      pair.micros += next.micros
+      if Random.below(pair.micros) < next.micros { pair.processes = next.processes }
+    }
   }
 
   kept

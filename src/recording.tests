@@ -2,6 +2,10 @@ import ./scenes { asleep, on_disk, on_timer, process, span }
 
 fn waiting_on(routine: Str) -> List<Process> { [process("app", [asleep(1, routine)])] }
 
+fn time_on(routine: Str, samples: [Sample]) -> Int {
+  samples.filter(seen => seen.processes == waiting_on(routine)).sum(seen => seen.micros)
+}
+
 test "each sample stands for the time until the next" {
   var recorded = Recording.new(20ms)
   recorded.add(waiting_on(on_disk), until: 15_000)
@@ -28,14 +32,32 @@ test "a week's run stays within its capacity, and keeps its proportions" {
   }
 
   samples = recorded.finish()
-  on_disk_for =
-    samples.filter(seen => seen.processes == waiting_on(on_disk)).sum(seen => seen.micros)
   expect taken < 10_000 and samples.size > 500 and samples.last()?.micros == 0
-  expect (on_disk_for - day).abs() < 7 * day / 500
+  expect (time_on(on_disk, samples) - day).abs() < 7 * day / 500
 }
 
 test "a job with more threads than the capacity still keeps enough samples" {
   var recorded = Recording.new(20ms, capacity: 0)
   for at in 1..=1000 { recorded.add(waiting_on(on_disk), until: at * 20_000) }
   expect 100 <= recorded.samples.size < 200
+}
+
+// With 500 samples or more, chance moves a share of a quarter by about 2 points.
+test "thinning favors no part of a job's rhythm, and no sample beyond its length" {
+  // Each step has its length in halves of the period.
+  rhythm: List<(Text, Size)> = each(
+    [(on_disk, 2), (on_timer, 2), (on_timer, 2), (on_timer, 2)],
+    [(on_disk, 1), (on_timer, 3)],
+    [(on_timer, 3), (on_disk, 1)],
+  )
+
+  var recorded = Recording.new(20ms, capacity: 999)
+  for at in 0..4000 {
+    (routine, halves) = rhythm[at % rhythm.size]
+    until = recorded.elapsed + (recorded.period * halves / 2).micros()
+    recorded.add(waiting_on(routine), until)
+  }
+
+  percent = time_on(on_disk, recorded.samples) * 100 / recorded.elapsed
+  expect recorded.samples.size <= 1000 and 15 <= percent <= 35
 }
