@@ -18,6 +18,7 @@
 5. Setting threads aside never hides work, a wait for a disk, a file lock or a child, or a whole
    program.
 6. My job runs once, as it would have without the profiler, and I get its exit code.
+7. The samples are a fair draw of the run: its start, its end and its rhythm aren't favored.
 
 ## Other rules that a user would notice
 - A thread is at rest in `parking` routines, or in one unbroken sleep that fills over half of its
@@ -30,6 +31,9 @@
 - A child with its parent's name shares the parent's line. Names are the kernel's, cut to 15 bytes.
 - The profile ends when the command's own process does. A process whose parent has ended is no longer
   followed, and is left running. One that lives between two samples is missed.
+- The run is cut into slots, and each is sampled once, at a random moment. A slot is a tenth of the time
+  so far, but at least 1ms and at most `--every`, plus the time to read its sample. If the job ends before
+  a slot's sample, the one before stands for that time. With no sample at all, it's `(not sampled)`.
 - Once 200,000 sightings of threads and 200 samples are held, one of every two, chosen at random,
   stands for both, and samples are taken half as often. The heading counts those that were kept.
 - An interval of more than twice the sampling period plus 2s is `(not sampled)`, which counts as

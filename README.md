@@ -14,7 +14,7 @@ front of a command:
 
 When the command ends, a profile like this one goes to standard error:
 
-    Elapsed: 4.04s, from 205 samples
+    Elapsed: 4.04s, from 233 samples
 
     By program:
     100.0%      4.04s  sh
@@ -35,7 +35,7 @@ When the command ends, a profile like this one goes to standard error:
 |-|-|
 | `-o FILE` | Saves the profile there. If that fails, it's printed. |
 | `-t FILE` | Uses your table of waits in place of the built-in one. |
-| `--every TIME` | Sets the average time between samples, which is 20ms by default. |
+| `--every TIME` | Sets the average time between samples, which is 20ms by default. They're closer together at first, so a short run has enough. |
 
 The command keeps its input, output and exit code. If it wasn't started, the code is 2 for a wrong
 option or table, 127 if it wasn't found, and otherwise 126. Ctrl-C still gives you the profile so far.

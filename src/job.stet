@@ -36,23 +36,27 @@ pub fn start(program: Str, arguments: [Text]) -> Job {
   }
 }
 
-// Returns none if the job is still running after `limit`, or when a signal arrives.
+// Returns none if the job is still running after `limit`. A signal doesn't cut the wait short, or a
+// sample would be taken just as the job wakes to handle it.
 pub fn Job.wait(self, limit: Duration, signals: sockets.SignalQueue) -> Ending? {
-  (status, signal) = tasks.race(() => exec.wait_for_end(@child), () => signals.next(wait: limit))
-  match status {
-    :exited(code) => return :exited(code)
-    :killed(number) => return :killed(number)
-    :gone => panic("a job isn't waited for after it has ended")
-    :timed_out => {}
-  }
+  deadline = Clock.monotonic() + limit
+  loop {
+    left = max(deadline - Clock.monotonic(), 0s)
+    (status, signal) = tasks.race(() => exec.wait_for_end(@child), () => signals.next(wait: left))
+    match status {
+      :exited(code) => return :exited(code)
+      :killed(number) => return :killed(number)
+      :gone => panic("a job isn't waited for after it has ended")
+      :timed_out => {}
+    }
 
-  if signal is some(kind) and passed_on.has(kind) {
-    if Exec.signal(@child, kind, false) is :failed(reason) {
+    kind = try signal
+    if passed_on.has(kind) and Exec.signal(@child, kind, false) is :failed(reason) {
       Log.line("waiting: couldn't pass a signal on to the command: {reason}")
     }
-  }
 
-  none
+    if left == 0s { return none }
+  }
 }
 
 // Returns the code that a shell would report.

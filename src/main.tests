@@ -6,13 +6,18 @@ import server/scenarios {
 import sim
 import tasks
 import ./fake_proc { add_process, add_thread }
+import ./scenes { on_disk, on_timer }
+
+with scenarios
 
 const job_pid = 4_000_001  // The simulated machine gives this ID to its first command's child.
 
 const mail = Script { steps: [:sleep(10s)], code: 3 }
 
-// In the machine's /proc, the job sleeps in a routine called nap.
+// In the machine's /proc, the job sleeps in a routine called nap. Calls take no time, so that
+// the elapsed time is exact even if the job ends while a sample is being read.
 fn with_tool(scene: fn()) {
+  sim.set_max_delay(0ms)
   scenarios.run(main, autostart: false, () => {
     write_file("/proc/thread-self/wchan", "0")
     write_file("/proc/thread-self/children", "")
@@ -25,13 +30,13 @@ fn with_tool(scene: fn()) {
   })
 }
 
-test "the built-in table is printed" with scenarios {
+test "the built-in table is printed" {
   with_tool(() => {
     expect run_command("table") == CommandResult { stdout: waits.built_in_text }
   })
 }
 
-test "the command runs once with its own options, and its exit code is kept" with scenarios {
+test "the command runs once with its own options, and its exit code is kept" {
   with_tool(() => {
     Exec.register("mail", mail)
     expect run_command("run mail --help -x").exit_code == 3
@@ -39,7 +44,7 @@ test "the command runs once with its own options, and its exit code is kept" wit
   })
 }
 
-test "SIGTERM and SIGHUP are passed on each time, and the job decides when to end" with scenarios {
+test "SIGTERM and SIGHUP are passed on each time, and the job decides when to end" {
   with_tool(() => {
     Exec.register("mail", Script { ..mail, ignores_signals: true })
     (kind, passed_on): (unix.SignalKind, List<unix.SignalKind>) =
@@ -55,8 +60,7 @@ test "SIGTERM and SIGHUP are passed on each time, and the job decides when to en
   })
 }
 
-test "a job that a signal ends has its profile so far, and a shell's exit code" with scenarios {
-  sim.set_max_delay(0ms)  // Otherwise the signal takes some milliseconds to arrive.
+test "a job that a signal ends has its profile so far, and a shell's exit code" {
   with_tool(() => {
     Exec.register("mail", mail)
     (kind, code): (unix.SignalKind, Int) = each((:term, 143), (:hup, 129))
@@ -67,7 +71,7 @@ test "a job that a signal ends has its profile so far, and a shell's exit code" 
   })
 }
 
-test "a command that can't be started has a shell's exit code, and no profile" with scenarios {
+test "a command that can't be started has a shell's exit code, and no profile" {
   with_tool(() => {
     Exec.only_scripts = true
     Exec.register("notes", Script { runnable: false })
@@ -80,7 +84,7 @@ test "a command that can't be started has a shell's exit code, and no profile" w
   })
 }
 
-test "a wrong command line runs nothing" with scenarios {
+test "a wrong command line runs nothing" {
   with_tool(() => {
     expect run_command(
       each("", "run", "table mail", "run --nonsense mail", "run --every 0s mail")
@@ -89,7 +93,7 @@ test "a wrong command line runs nothing" with scenarios {
   })
 }
 
-test "the profile covers the whole run, whatever the time between samples" with scenarios {
+test "the profile covers the whole run, whatever the time between samples" {
   with_tool(() => {
     Exec.register("mail", mail)
     run = run_command("run --every {each("20ms", "3s", "1h")} mail")
@@ -98,7 +102,99 @@ test "the profile covers the whole run, whatever the time between samples" with 
   })
 }
 
-test "samples that fail are reported, and the job still finishes" with scenarios {
+test "the time that samples take to read is the job's too" {
+  with_tool(() => {
+    sim.set_max_delay(2ms)  // A sample then takes about 10ms.
+    Exec.register("mail", mail)
+    text = run_command("run --every {each("1ms", "20ms", "1h")} mail").stderr
+    expect text.starts_with("\nElapsed: 10.00s, ") or text.starts_with("\nElapsed: 10.01s, ")
+    expect text.contains("s  └─ [unknown] nap\n") and not text.contains("not sampled")
+  })
+}
+
+test "a job that ends before any sample isn't guessed at" {
+  with_tool(() => {
+    Exec.register("mail", Script {})
+    run = run_command("run mail")
+    expect run.exit_code == 0 and run.stderr.starts_with("\nElapsed: 0.00s, from 0 samples\n")
+  })
+}
+
+// A part of a job's life. It runs if the routine is "0", and otherwise sleeps there.
+data Phase { routine: Text, length: Duration }
+
+// Profiles a job that goes through these phases, and returns its share of `kind` in permille.
+fn share_of(kind: waits.Kind, period: Str, phases: [Phase]) -> Int {
+  var text = ""
+  with_tool(() => {
+    whole = 1us * phases.sum(phase => phase.length.micros())
+    Exec.register("mail", Script { steps: [:sleep(whole)] })
+    tool = start_command("run --every {period} mail")
+    for phase in phases {
+      state = if phase.routine == "0" { "R" } else { "S" }
+      main_host().edit_disk(disk => add_thread(edit disk, job_pid, job_pid, state, phase.routine))
+      _ = tasks.sleep(phase.length)
+    }
+
+    expect tool.wait_for_exit(1s) == 0
+    text = tool.stderr()
+  })
+
+  line = text.lines().last_where(line => line.ends_with("s  [{kind.name}]")) else return 0
+  line.cut('%').0.trim().replace(".", "").to_int() else panic("a line begins with its share")
+}
+
+test "a job's start doesn't stand for the rest, however seldom samples are taken" {
+  phases = [Phase { routine: "0", length: 30ms }, Phase { routine: on_timer, length: 2970ms }]
+  expect 985 <= share_of(:timer, each("20ms", "5s", "1h"), phases) <= 995
+}
+
+// Over 500 samples, chance moves a share of a fifth by about 20 permille.
+test "samples don't fall into step with a job's rhythm" {
+  beat = each(50ms, 100ms, 200ms)
+  var phases = List<Phase>()
+  for _ in 0..50s / beat {
+    phases.push(Phase { routine: on_disk, length: beat / 5 })
+    phases.push(Phase { routine: on_timer, length: beat * 4 / 5 })
+  }
+
+  expect 120 <= share_of(:disk, "100ms", phases) <= 280
+}
+
+// If each sample stood for the time after it, the first phase would average some 520 permille.
+// Chance moves the average of 100 runs by about 2.
+test "on average, neither the earlier nor the later of two waits is favored" {
+  phases = [Phase { routine: on_disk, length: 500ms }, Phase { routine: on_timer, length: 500ms }]
+  shares = List.filled_by(100, _ => share_of(:disk, "1s", phases))
+  expect 490 <= shares.sum() / shares.size <= 510
+}
+
+fn sample_count(text: Str) -> Int {
+  text.replace(",", "").words().get(3)?.to_int() else panic("the fourth word is the count")
+}
+
+test "samples are taken as often as was asked, after some extra ones at the start" {
+  with_tool(() => {
+    Exec.register("mail", Script { steps: [:sleep(1000s)] })
+    expect 1000 <= sample_count(run_command("run --every 1s mail").stderr) <= 1100
+  })
+}
+
+test "a signal doesn't bring on a sample" {
+  with_tool(() => {
+    Exec.register("mail", Script { ..mail, ignores_signals: true })
+    tool = start_command("run --every 1s mail")
+    for _ in 0..500 {
+      _ = tasks.sleep(10ms)
+      tool.signal(:hup)
+    }
+
+    expect tool.wait_for_exit(1m) == 3 and Exec.signals.size == 500
+    expect sample_count(tool.stderr()) < 100
+  })
+}
+
+test "samples that fail are reported, and the job still finishes" {
   with_tool(() => {
     Exec.register("mail", mail)
     write_file("/proc/{job_pid}/stat", "nonsense")
@@ -109,7 +205,7 @@ test "samples that fail are reported, and the job still finishes" with scenarios
   })
 }
 
-test "a system that can't be sampled is refused before the job starts" with scenarios {
+test "a system that can't be sampled is refused before the job starts" {
   with_tool(() => {
     main_host().edit_disk(disk => disk.denied.push("/proc/thread-self/wchan"))
     run = run_command("run mail")
@@ -117,7 +213,7 @@ test "a system that can't be sampled is refused before the job starts" with scen
   })
 }
 
-test "an edited table sorts a name that was unknown" with scenarios {
+test "an edited table sorts a name that was unknown" {
   with_tool(() => {
     Exec.register("mail", mail)
     write_file("mine", waits.built_in_text + "timer nap  # a short one\n")
@@ -125,7 +221,7 @@ test "an edited table sorts a name that was unknown" with scenarios {
   })
 }
 
-test "a table that can't be used is refused before the job starts" with scenarios {
+test "a table that can't be used is refused before the job starts" {
   with_tool(() => {
     write_file("mine", "timer nap\ndisk nap\n")
     (options, message) = each(
@@ -140,7 +236,7 @@ test "a table that can't be used is refused before the job starts" with scenario
   })
 }
 
-test "a profile is saved, or else printed" with scenarios {
+test "a profile is saved, or else printed" {
   with_tool(() => {
     Exec.register("mail", mail)
     write_file("mine", "timer nap\n")

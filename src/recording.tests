@@ -6,7 +6,7 @@ fn time_on(routine: Str, samples: [Sample]) -> Int {
   samples.filter(seen => seen.processes == waiting_on(routine)).sum(seen => seen.micros)
 }
 
-test "each sample stands for the time until the next" {
+test "each sample stands for the time since the one before it ended" {
   var recorded = Recording.new(20ms)
   recorded.add(waiting_on(on_disk), until: 15_000)
   recorded.add([], until: 20_000)

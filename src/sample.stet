@@ -19,7 +19,7 @@ pub data Process {
   threads: List<Thread>,
 }
 
-// A sample stands for the time from when it was taken until the next one.
+// A sample stands for a stretch of time around the moment when it was taken.
 pub data Sample {
   micros: Size,
   processes: List<Process>,  // none, if nothing could be seen

@@ -1,9 +1,12 @@
 // Samples a job until it ends.
+//
+// The run is cut into slots. Each has one sample, which is taken at a random moment in it and
+// stands for all of it. So no part of a job is favored, be it the start or a beat in its rhythm.
 import sockets
 import ./job { Ending }
 import ./proc
 import ./recording { Recording }
-import ./sample { Sample }
+import ./sample { Process, Sample }
 
 pub data Outcome {
   ending: Ending,
@@ -11,8 +14,12 @@ pub data Outcome {
   trouble: Text?,  // why the latest sample that failed did so
 }
 
-// A fixed pause could fall into step with a job's own rhythm, and always see the same part of it.
-fn pause_around(period: Duration) -> Duration { period * (50 + Random.below(101)) / 100 }
+const shortest_slot = 1ms
+
+// Slots begin short, so that a job that ends within a period or two still gets many samples.
+fn slot_length(period: Duration, start: Duration) -> Duration {
+  min(period, max(shortest_slot, start / 10))
+}
 
 pub fn watch(
   program: Str,
@@ -23,17 +30,28 @@ pub fn watch(
   began = Clock.monotonic()
   started = job.start(program, arguments)
   var recorded = Recording.new(period), trouble: Text? = none
+  var latest: List<Process>? = none, rest_of_slot = 0s
   loop {
-    // A sample that fails is no reason to abandon the job. Its time is shown as not sampled.
-    processes = proc.read_tree(started.pid) catch e {
-      trouble = "{e}"
-      []
+    next_slot = Clock.monotonic() - began + rest_of_slot
+    length = slot_length(recorded.period, next_slot)
+    offset = 1us * Random.below(length.micros())
+    status = started.wait(rest_of_slot + offset, signals)
+    now = Clock.monotonic() - began
+
+    // The job has ended before its last slot's sample, so the one before stands for that too.
+    if status is some(ending) {
+      recorded.add(latest else [], until: now.micros())
+      return Outcome { ending, samples: recorded.finish(), trouble }
     }
 
-    status = started.wait(pause_around(recorded.period), signals)
-    recorded.add(processes, until: (Clock.monotonic() - began).micros())
-    if status is some(ending) {
-      return Outcome { ending, samples: recorded.finish(), trouble }
+    // The first slot also has the time that the job took to start.
+    if latest.take() is some(seen) { recorded.add(seen, until: min(next_slot, now).micros()) }
+    rest_of_slot = length - offset
+
+    // A sample that fails is no reason to abandon the job. Its time is shown as not sampled.
+    latest = proc.read_tree(started.pid) catch e {
+      trouble = "{e}"
+      []
     }
   }
 }

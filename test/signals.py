@@ -1,9 +1,11 @@
 #!/usr/bin/env python3
 """Sends real signals to the built program, $PROGRAM, as a terminal, a shell or `kill` would."""
 import os
+import re
 import signal
 import subprocess
 import sys
+import time
 from signal import SIGHUP, SIGINT, SIGQUIT, SIGTERM
 
 SIGNALS = [SIGHUP, SIGINT, SIGQUIT, SIGTERM]
@@ -36,10 +38,11 @@ def expect_heard(run, number):
 
 
 def expect_end(run, status):
-    """A negative status is an end by that signal, and not an exit code."""
+    """Returns the profile. A negative status is an end by that signal, and not an exit code."""
     output, errors = run.communicate()
     assert (run.returncode, output) == (status, b""), (status, run.returncode, output, errors)
     assert errors.startswith(b"\nElapsed: "), errors
+    return errors
 
 
 signal.alarm(120)  # A signal that's lost would leave this script waiting for it.
@@ -80,3 +83,11 @@ run = start(SLEEPER, wrapper=["nohup"])
 os.killpg(run.pid, SIGHUP)
 run.send_signal(SIGTERM)
 expect_end(run, 128 + SIGTERM)
+
+# Nothing is known of the time for which the profiler was stopped, so no sample may stand for it.
+run = start(LISTENER)
+os.killpg(run.pid, signal.SIGSTOP)
+time.sleep(3)
+os.killpg(run.pid, signal.SIGCONT)
+unseen = re.search(rb"([\d.]+)s  \(not sampled\)", expect_end(run, 5))
+assert unseen and float(unseen[1]) >= 2.5, unseen

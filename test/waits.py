@@ -9,6 +9,9 @@ from profiling import expect, profile, python, shell
 text = expect(["sleep", "1"], {"sleep/[timer]": 80})
 assert float(re.match(r"Elapsed: ([\d.]+)s", text)[1]) >= 1, text
 
+# A job that's shorter than the period isn't judged by how it began.
+expect(["--every", "5s", "sleep", "1"], {"sleep/[timer]": 80})
+
 expect(shell("timeout 9 sleep 1; true"), {"sh/timeout/sleep/[timer]": 75})
 expect(shell("sleep 1 & wait"), {"sh/sleep/[timer]": 75})
 expect(shell("sleep 1 | cat"), {"sh/sleep/[timer]": 38, "sh/cat/[pipe]": 38})
