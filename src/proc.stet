@@ -2,7 +2,7 @@
 import io
 import system
 import unix
-import ./sample { Identity, Process, State, Thread }
+import ./sample { Identity, Process, State, Thread, Tree }
 
 pub data Malformed { file: Text }
 
@@ -109,7 +109,7 @@ fn read_children(pid: Int, thread_id: Int) -> List<Int> {
 }
 
 // Returns the process `root` and those of its descendants that are alive and can be seen.
-pub fn read_tree(root: Int) -> List<Process> {
+pub fn read_tree(root: Int) -> Tree {
   var processes = List<Process>(), seen = Set<Int>(), pending = Deque<(Int, Size?)>()
   pending.push_back((root, none))
   while pending.pop_front() is some((pid, parent)) {

@@ -33,6 +33,47 @@ test "each thread and each child is read once" {
   expect hidden.threads == [Thread { id: 30, state: :sleeping, switches: 7 }]
 }
 
+type Draws = List<u8> where it.size <= 20
+
+// Process 100 is the root, and each that follows has a parent among those before it.
+test "in any tree, each process is found once, below its own parent" (drawn: Draws) {
+  parents = [1] + List.filled_by(drawn.size, at => 100 + Int(drawn[at]) % (at + 1))
+  var disk = FakeDisk.new()
+  for at, parent in parents {
+    pid = 100 + at
+    children =
+      List.filled_by(parents.size, of => if parents[of] == pid { "{100 + of} " } else { "" })
+    add_process(edit disk, pid, "app", parent)
+    add_thread(edit disk, pid, pid, "S", "do_wait", children: children.join(""))
+  }
+
+  with Fs, Disk, FileInfo, FileControl = take disk {
+    tree = read_tree(100)
+    expect tree.map(process => process.identity.pid).sorted()
+      == List.filled_by(parents.size, at => 100 + at)
+    for process in tree {
+      parent = process.parent.map(at => tree[at].identity.pid) else 1
+      expect parent == parents[process.identity.pid - 100]
+    }
+  }
+}
+
+test state_of {
+  'R' => :running
+  'S' => :sleeping
+  'D' => :blocked
+  'I' => :blocked
+  'T' => :stopped
+  't' => :stopped
+  'Z' => none
+  'X' => none
+}
+
+test "a routine is only called hidden after three looks, since its thread may just have woken" {
+  expect read_thread(30, 30) == Thread { id: 30, state: :sleeping, switches: 7 }
+  expect Fs.read.calls.size == 6
+}
+
 test "a child that has gone, or can't be read, isn't observed" {
   file = each("/proc/20/stat", "/proc/20/task/20/status")
   if each(true, false) { Fs.denied.push(file) } else { _ = Fs.files.swap_remove(file) }
@@ -72,6 +113,10 @@ test "a stranger with a child's old ID isn't observed"
 test "a damaged file is reported" {
   Fs.write_file("/proc/20/stat", "20 (cut short) S 10")
   expect read_tree(10) fails Malformed { file: "stat" }
+
+  name = each("status", "children")
+  Fs.write_file("/proc/10/task/11/{name}", "nonsense")
+  expect read_tree(10) fails Malformed { file: name }
 }
 
 test "a kernel that doesn't list children is refused" {

@@ -2,7 +2,7 @@
 //
 // Spare threads are only known at the end, so samples are kept until then. To fit a run of any
 // length in memory, a full recording drops one of every two samples, and asks for half as many.
-import ./sample { Process, Sample }
+import ./sample { Process, Sample, Tree }
 
 const usual_capacity = 200_000  // This many sightings of threads take some tens of megabytes.
 const fewest_to_thin = 200      // Below this, the shares would be too rough.
@@ -50,7 +50,7 @@ fn thinned(take samples: List<Sample>) -> List<Sample> {
 
 // `processes` stands for the time from the end of the recording to `until`, which is in
 // microseconds from the start of the run.
-pub fn Recording.add(edit self, take processes: List<Process>, until: Size) {
+pub fn Recording.add(edit self, take processes: Tree, until: Size) {
   require until >= @elapsed
   claim @elapsed == until
 

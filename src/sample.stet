@@ -15,12 +15,18 @@ pub data Identity { pid: Int, start_time: Int = 0, name: Text }
 
 pub data Process {
   identity: Identity,
-  parent: Size? = none,  // its parent's position among the processes, which is before its own
+  parent: Size? = none,  // its parent's position in the tree
   threads: List<Thread>,
-}
+} where threads.size > 0
+
+// Each process comes after its parent.
+pub type Tree = List<Process>
+  where every at, process in it {
+    if process.parent is some(above) { above < at }
+  }
 
 // A sample stands for a stretch of time around the moment when it was taken.
 pub data Sample {
   micros: Size,
-  processes: List<Process>,  // none, if nothing could be seen
+  processes: Tree,  // none, if nothing could be seen
 }

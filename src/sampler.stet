@@ -6,7 +6,7 @@ import sockets
 import ./job { Ending }
 import ./proc
 import ./recording { Recording }
-import ./sample { Process, Sample }
+import ./sample { Sample, Tree }
 
 pub data Outcome {
   ending: Ending,
@@ -30,7 +30,7 @@ pub fn watch(
   began = Clock.monotonic()
   started = job.start(program, arguments)
   var recorded = Recording.new(period), trouble: Text? = none
-  var latest: List<Process>? = none, rest_of_slot = 0s
+  var latest: Tree? = none, rest_of_slot = 0s
   loop {
     next_slot = Clock.monotonic() - began + rest_of_slot
     length = slot_length(recorded.period, next_slot)
