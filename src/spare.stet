@@ -1,4 +1,6 @@
 // Finds the threads that were idle throughout a run, which is only known once it's over.
+part proofs/spare
+
 import ./sample { Identity, Process, Sample, Thread }
 import ./waits { Table }
 
@@ -36,26 +38,56 @@ fn ThreadHistory.add(edit self, thread: Thread, micros: Size, names: Table) {
 
 data ProcessHistory { micros: Size = 0, threads: Map<Int, ThreadHistory> = Map() }
 
+fn ProcessHistory.add(edit self, process: Process, micros: Size, names: Table) {
+  claim every id: Int {
+    @threads.has(id) == ((old self).threads.has(id) or has_id(process.threads, id))
+      and @age(id) == (if @threads.has(id) { (old self).age(id) + micros } else { 0 })
+      and @parked(id) >= (old self).parked(id) + parked_for(process.threads, micros, id, names)
+  }
+
+  for at, thread in process.threads {
+    invariant @micros == old @micros
+    invariant every id: Int {
+      done = process.threads[..at]
+      @threads.has(id) == ((old self).threads.has(id) or has_id(done, id))
+        and @age(id) == (old self).age(id)
+        and @parked(id) >= (old self).parked(id) + parked_for(done, micros, id, names)
+    }
+
+    edit past = @threads.get_or_insert(thread.id, ThreadHistory { born: @micros })
+    past.add(thread, micros, names)
+  }
+
+  @micros += micros
+}
+
 // The other tenth allows for starting and stopping.
 fn is_nearly_all(part: Int, whole: Int) -> Bool { part * 10 >= whole * 9 }
 
 pub type History { processes: Map<Identity, ProcessHistory> }
 
-pub fn History.of(samples: [Sample], names: Table) -> History {
-  var processes = Map<Identity, ProcessHistory>()
-  for interval in samples {
-    for process in interval.processes {
-      edit life = processes.get_or_insert(process.identity, ProcessHistory {})
-      for thread in process.threads {
-        edit past = life.threads.get_or_insert(thread.id, ThreadHistory { born: life.micros })
-        past.add(thread, interval.micros, names)
-      }
+fn History.add(edit self, interval: Sample, names: Table) {
+  claim @follows(old self, interval.processes, interval.micros, names)
 
-      life.micros += interval.micros
-    }
+  for at, process in interval.processes {
+    invariant @follows(old self, interval.processes[..at], interval.micros, names)
+
+    edit life = @processes.get_or_insert(process.identity, ProcessHistory {})
+    life.add(process, interval.micros, names)
+  }
+}
+
+pub fn History.of(samples: [Sample], names: Table) -> History {
+  claim result.is_of(samples, names)
+
+  var history = History { processes: Map() }
+  for at, interval in samples {
+    invariant history.is_of(samples[..at], names)
+
+    history.add(interval, names)
   }
 
-  History { processes }
+  history
 }
 
 // The lower the rank, the more a thread says about what its process is waiting for. The middle two
@@ -67,37 +99,44 @@ table Activity | rank: Int {
   parked       | 2  // in one long wait for another thread, or to be given work
 }
 
-fn History.activity(self, process: Identity, thread: Thread, names: Table) -> Activity {
+// `life` is how long the thread's process was seen for.
+fn ThreadHistory.activity(
+  self,
+  thread: Thread,
+  is_main: Bool,
+  life: Size,
+  names: Table,
+) -> Activity {
   if not could_be_idle(thread, names) { return :active }
-  life = @processes.get(process) else panic("the history covers every process")
-  past = life.threads.get(thread.id) else panic("the history covers every thread")
 
   // This runs to the end of the process, since a thread that ends sooner has woken to do so.
-  since_birth = life.micros - past.born
-  sleep = past.longest
-  never_wakes = sleep.routine == thread.routine and is_nearly_all(sleep.micros, since_birth)
+  since_birth = life - @born
+  never_wakes = @longest.routine == thread.routine and is_nearly_all(@longest.micros, since_birth)
   if never_wakes and is_parked(thread, names) { return :parked }
 
   // Unless it's only waiting for the other threads to finish, the main thread is doing the job.
-  if thread.id == process.pid { return :active }
+  if is_main { return :active }
 
   // A thread that's started late for one wait, such as the job's last task, isn't idle.
-  if never_wakes and sleep.micros * 2 > life.micros { return :dormant }
-  if is_parked(thread, names) and is_nearly_all(past.parked_micros, since_birth) { return :ticking }
+  if never_wakes and @longest.micros * 2 > life { return :dormant }
+  if is_parked(thread, names) and is_nearly_all(@parked_micros, since_birth) { return :ticking }
   :active
+}
+
+fn History.activity(self, process: Identity, thread: Thread, names: Table) -> Activity {
+  claim result.rank == @rank(process, thread, names)
+
+  life = @processes.get(process) else panic("the history covers every process")
+  past = life.threads.get(thread.id) else panic("the history covers every thread")
+  past.activity(thread, thread.id == process.pid, life.micros, names)
 }
 
 pub data Sorted { counted: List<Thread>, spare: List<Thread> }
 
-// Work, and waits for a disk, a child or a file lock.
-pub spec fn must_be_shown(thread: Thread, names: Table) -> Bool {
-  entry = names.look_up(thread.routine)
-  thread.state != :sleeping or (entry.kind is :disk | :child | :lock and not entry.is_parking)
-}
-
 // An idle thread is only set aside while its process has a thread that says more. If they're all
 // idle, then one of them is in the wait that holds the process up.
 pub fn History.sort_threads(self, process: Process, names: Table) -> Sorted {
+  claim result.counted == process.threads.filter(thread => @counts(process, thread, names))
   claim result.counted.size + result.spare.size == process.threads.size
   claim if process.threads.size > 0 { result.counted.size > 0 }
   claim every thread in result.spare { not must_be_shown(thread, names) }
@@ -105,8 +144,14 @@ pub fn History.sort_threads(self, process: Process, names: Table) -> Sorted {
 
   ranks = process.threads.map(thread => @activity(process.identity, thread, names).rank)
   best = ranks.min()
+  prove every at, thread in process.threads { ranks[at] == @rank(process.identity, thread, names) }
+  prove every at, thread in process.threads {
+    (ranks[at] == best) == @counts(process, thread, names)
+  }
+
   var sorted = Sorted { counted: [], spare: [] }
   for at, thread in process.threads {
+    invariant sorted.counted == process.threads[..at].filter(done => @counts(process, done, names))
     invariant sorted.counted.size > 0 or every done in 0..at { ranks[done] != best }
 
     if ranks[at] == best { sorted.counted.push(thread) } else { sorted.spare.push(thread) }

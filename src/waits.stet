@@ -18,7 +18,7 @@ pub data Entry {
   kind: Kind,
   remark: Text = "",
   is_parking: Bool = false,  // it's a lock in which threads also wait to be given work
-}
+} where kind == :lock or not is_parking
 
 pub type Table { entries: Map<Text, Entry> }
 

@@ -1,0 +1,149 @@
+// Says which threads have to be counted and which have to be set aside, and proves that they are.
+part of spare
+
+// Work, and waits for a disk, a child or a file lock.
+pub spec fn must_be_shown(thread: Thread, names: Table) -> Bool {
+  entry = names.look_up(thread.routine)
+  thread.state != :sleeping or (entry.kind is :disk | :child | :lock and not entry.is_parking)
+}
+
+spec fn sleeps_parked(thread: Thread, names: Table) -> Bool {
+  thread.state is :sleeping and names.look_up(thread.routine).is_parking
+}
+
+// This thread is plainly doing the job, or waiting for it.
+pub spec fn is_real(process: Process, thread: Thread, names: Table) -> Bool {
+  must_be_shown(thread, names)
+    or (thread.id == process.identity.pid and not sleeps_parked(thread, names))
+}
+
+// This helper is parked, as it was for nine tenths of the time from its start to its process's end.
+pub spec fn is_idle(samples: [Sample], identity: Identity, thread: Thread, names: Table) -> Bool {
+  id = thread.id
+  id != identity.pid
+    and sleeps_parked(thread, names)
+    and was_seen(samples, identity, id)
+    and time_parked(samples, identity, id, names) * 10 >= age(samples, identity, id) * 9
+}
+
+// Whether `sort_threads` counts this thread, and doesn't set it aside.
+pub spec fn History.counts(self, process: Process, thread: Thread, names: Table) -> Bool {
+  rank = @rank(process.identity, thread, names)
+  every other in process.threads { rank <= @rank(process.identity, other, names) }
+}
+
+pub proof fn real_threads_count(history: History, process: Process, thread: Thread, names: Table) {
+  require is_real(process, thread, names)
+  claim history.counts(process, thread, names)
+}
+
+pub proof fn idle_threads_give_way(
+  history: History,
+  samples: [Sample],
+  process: Process,
+  names: Table,
+) {
+  require history.is_of(samples, names)
+  require any thread in process.threads { is_real(process, thread, names) }
+  claim every thread in process.threads {
+    if is_idle(samples, process.identity, thread, names) {
+      not history.counts(process, thread, names)
+    }
+  }
+}
+
+// What the samples say of one thread.
+
+spec fn has_id(threads: [Thread], id: Int) -> Bool { threads.any(thread => thread.id == id) }
+
+spec fn shows(processes: [Process], identity: Identity, id: Int) -> Bool {
+  processes.any(process => process.identity == identity and has_id(process.threads, id))
+}
+
+spec fn was_seen(samples: [Sample], identity: Identity, id: Int) -> Bool {
+  samples.any(interval => shows(interval.processes, identity, id))
+}
+
+spec fn alive_in(processes: [Process], micros: Int, identity: Identity) -> Int {
+  processes.sum(process => if process.identity == identity { micros } else { 0 })
+}
+
+// The time for which the thread's process was seen, from the first sample that has the thread.
+spec fn age(samples: [Sample], identity: Identity, id: Int) -> Int {
+  last = samples.last() else return 0
+  if not was_seen(samples, identity, id) { return 0 }
+  age(samples[..samples.size - 1], identity, id) + alive_in(last.processes, last.micros, identity)
+}
+
+spec fn parked_for(threads: [Thread], micros: Int, id: Int, names: Table) -> Int {
+  if threads.any(thread => thread.id == id and sleeps_parked(thread, names)) { micros } else { 0 }
+}
+
+spec fn parked_in(
+  processes: [Process],
+  micros: Int,
+  identity: Identity,
+  id: Int,
+  names: Table,
+) -> Int {
+  processes.sum(process => if process.identity == identity {
+    parked_for(process.threads, micros, id, names)
+  } else {
+    0
+  })
+}
+
+spec fn time_parked(samples: [Sample], identity: Identity, id: Int, names: Table) -> Int {
+  samples.sum(interval => parked_in(interval.processes, interval.micros, identity, id, names))
+}
+
+// What a history says of it.
+
+spec fn ProcessHistory.age(self, id: Int) -> Int {
+  if @threads.get(id) is some(past) { @micros - past.born } else { 0 }
+}
+
+spec fn ProcessHistory.parked(self, id: Int) -> Int { @threads.get(id)?.parked_micros else 0 }
+
+spec fn History.knows(self, identity: Identity, id: Int) -> Bool {
+  @processes.get(identity) is some(life) and life.threads.has(id)
+}
+
+spec fn History.age(self, identity: Identity, id: Int) -> Int {
+  if @processes.get(identity) is some(life) { life.age(id) } else { 0 }
+}
+
+spec fn History.parked(self, identity: Identity, id: Int) -> Int {
+  if @processes.get(identity) is some(life) { life.parked(id) } else { 0 }
+}
+
+spec fn History.rank(self, identity: Identity, thread: Thread, names: Table) -> Int {
+  life = @processes.get(identity) else return 0
+  past = life.threads.get(thread.id) else return 0
+  past.activity(thread, thread.id == identity.pid, life.micros, names).rank
+}
+
+// This history is `earlier`, and then `micros` of these processes.
+spec fn History.follows(
+  self,
+  earlier: History,
+  processes: [Process],
+  micros: Int,
+  names: Table,
+) -> Bool {
+  every identity: Identity, id: Int {
+    @knows(identity, id) == (earlier.knows(identity, id) or shows(processes, identity, id))
+      and @age(identity, id) <= earlier.age(identity, id) + alive_in(processes, micros, identity)
+      and @parked(identity, id)
+        >= earlier.parked(identity, id) + parked_in(processes, micros, identity, id, names)
+  }
+}
+
+// This history makes no thread look older, or less often parked, than these samples show.
+pub spec fn History.is_of(self, samples: [Sample], names: Table) -> Bool {
+  every identity: Identity, id: Int {
+    @knows(identity, id) == was_seen(samples, identity, id)
+      and @age(identity, id) <= age(samples, identity, id)
+      and @parked(identity, id) >= time_parked(samples, identity, id, names)
+  }
+}
