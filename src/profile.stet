@@ -1,5 +1,7 @@
 // Divides each sample's time among the threads that were seen in it, and adds up the parts.
-import ./sample { Process, Sample, Thread }
+part proofs/profile
+
+import ./sample { Process, Sample, Thread, Tree }
 import ./shares
 import ./spare { History }
 import ./waits { Kind, Table }
@@ -19,12 +21,15 @@ pub type Profile {
 }
 
 pub spec fn Profile.total(self) -> Int { @micros_by_place.values().sum() }
+pub spec fn Profile.time_at(self, place: Place) -> Int { @micros_by_place.get(place) else 0 }
 
 fn wait_of(thread: Thread, names: Table) -> Wait {
   // A sleep is only given a kind by its name's line in the table.
   claim if thread.state is :sleeping | :blocked and result.kind != :unknown {
     thread.routine is some(name) and names.lists(name) and result.kind == names.look_up(name).kind
   }
+
+  claim result == wait_seen(thread, names)
 
   match thread.state {
     :running => Wait { kind: :running }
@@ -37,14 +42,23 @@ fn wait_of(thread: Thread, names: Table) -> Wait {
 }
 
 // A subshell, or a worker that was forked, has its parent's name, and counts as the same program.
-fn programs_down_to(processes: [Process], position: Size) -> List<Text> {
+fn programs_down_to(processes: Tree, position: Size) -> List<Text> {
+  claim result == lineage(processes, position)
+
   var programs = List<Text>(), next: Size? = position
   while next is some(at) {
-    programs.push(processes[at].identity.name)
+    invariant lineage(processes, position)
+      == if next is some(above) {
+        joined(lineage(processes, above), programs.reversed())
+      } else {
+        programs.reversed()
+      }
+
+    name = processes[at].identity.name
+    if programs.last() != name { programs.push(name) }
     next = processes[at].parent
   }
 
-  programs.dedup()
   programs.reversed()
 }
 
@@ -68,9 +82,20 @@ data Taker { programs: List<Text>, waits: List<Wait> } where waits.size > 0
 // How one sample's threads are accounted for.
 data Roll { takers: List<Taker>, spare_groups: List<SpareGroup> } where takers.size > 0
 
-fn call_roll(processes: [Process], history: History, names: Table) -> Roll {
+fn call_roll(processes: Tree, history: History, names: Table) -> Roll {
+  claim if processes.is_empty() {
+    result.takers == [Taker { programs: [], waits: [Wait { kind: :unknown }] }]
+  } else {
+    are_takers(result.takers, processes, processes.size, history, names)
+  }
+
   var takers = List<Taker>(), spare_groups = List<SpareGroup>()
   for at, process in processes {
+    invariant are_takers(takers, processes, at, history, names)
+
+    // The last process has no child to leave its time to.
+    invariant if at == processes.size > 0 { takers.size > 0 }
+
     threads = history.sort_threads(process, names)
     if threads.spare.size > 0 {
       kinds = threads.spare.map(thread => wait_of(thread, names).kind).sorted_by(kind => Int(kind))
@@ -78,6 +103,7 @@ fn call_roll(processes: [Process], history: History, names: Table) -> Roll {
     }
 
     waits = own_waits(processes, at, threads.counted.map(thread => wait_of(thread, names)))
+    prove waits == answers_for(processes, at, history, names)
     if waits.size > 0 {
       takers.push(Taker { programs: programs_down_to(processes, at), waits })
     }
@@ -92,10 +118,19 @@ fn call_roll(processes: [Process], history: History, names: Table) -> Roll {
 
 fn Profile.credit(edit self, taker: Taker, micros: Size) {
   claim @total() == (old self).total() + micros
+  claim every place: Place {
+    @time_at(place)
+      == (old self).time_at(place) + due_from(taker.programs, taker.waits, micros, place)
+  }
 
   parts = shares.split_evenly(micros, taker.waits.size)
   for at, part in parts {
     invariant @total() == (old self).total() + parts[..at].sum()
+    invariant every other: Place {
+      @time_at(other)
+        == (old self).time_at(other) + range_list(0, at)
+          .sum(done => due_for_wait(taker.programs, taker.waits, micros, done, other))
+    }
 
     place = Place { programs: copy taker.programs, wait: taker.waits[at] }
     @micros_by_place.get_or_insert(place, 0) += part
@@ -105,6 +140,9 @@ fn Profile.credit(edit self, taker: Taker, micros: Size) {
 // Processes share equally whatever their numbers of threads, so one can't drown out the others.
 fn Profile.add(edit self, interval: Sample, history: History, names: Table) {
   claim @total() == (old self).total() + interval.micros
+  claim every place: Place {
+    @time_at(place) == (old self).time_at(place) + due(interval, history, names, place)
+  }
 
   roll = call_roll(interval.processes, history, names)
   for group in roll.spare_groups {
@@ -112,12 +150,31 @@ fn Profile.add(edit self, interval: Sample, history: History, names: Table) {
   }
 
   parts = shares.split_evenly(interval.micros, roll.takers.size)
-  for at, part in parts { @credit(roll.takers[at], part) }
+  for at, part in parts {
+    invariant every place: Place {
+      @time_at(place)
+        == (old self).time_at(place)
+          + range_list(0, at).sum(turn => due_from_taker(interval, turn, history, names, place))
+    }
+
+    prove every place: Place {
+      due_from(roll.takers[at].programs, roll.takers[at].waits, part, place)
+        == due_from_taker(interval, at, history, names, place)
+    }
+
+    @credit(roll.takers[at], part)
+  }
 }
 
 pub fn build(samples: [Sample], names: Table) -> Profile {
   // Each sampled interval is divided exactly once.
   claim result.total() == samples.sum(interval => interval.micros)
+
+  // Each place gets just what's due to it from each sample.
+  claim every place: Place {
+    result.time_at(place)
+      == samples.sum(interval => due(interval, History.of(samples, names), names, place))
+  }
 
   history = History.of(samples, names)
   var profile = Profile {}

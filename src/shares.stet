@@ -11,6 +11,11 @@ pub fn apportion(total: Size, weights: [Size]) -> List<Size> {
     -weights.sum() < result[at] * weights.sum() - total * weights[at] < weights.sum()
   }
 
+  // The shares up to any point add up to their exact total, to the nearest whole number.
+  claim every end in 0..=weights.size {
+    result[..end].sum() == (total * weights[..end].sum() + weights.sum() / 2) / weights.sum()
+  }
+
   // What's rounded off one share is carried to the next. Starting at a half rounds to the nearest.
   whole = i128(weights.sum())
   var shares = List<Size>(), carry = whole / 2
@@ -21,6 +26,10 @@ pub fn apportion(total: Size, weights: [Size]) -> List<Size> {
       -whole < shares[done] * whole - total * weights[done] < whole
     }
 
+    invariant every end in 0..=at {
+      shares[..end].sum() == (total * weights[..end].sum() + whole / 2) / whole
+    }
+
     due = i128(total) * i128(weight) + carry
     shares.push(Size(due / whole))
     carry = due % whole
@@ -29,12 +38,30 @@ pub fn apportion(total: Size, weights: [Size]) -> List<Size> {
   shares
 }
 
+// The part at `position`, when `total` is cut into `count` at the nearest whole numbers.
+pub spec fn even_share(total: Int, count: Int, position: Int) -> Int {
+  claim if count > 0 { total - count < result * count < total + count }
+
+  if count <= 0 { return 0 }
+  (total * (position + 1) + count / 2).floor_div(count)
+    - (total * position + count / 2).floor_div(count)
+}
+
 pub fn split_evenly(total: Size, count: Size) -> List<Size> {
   require count > 0
   claim result.size == count
   claim result.sum() == total
+  claim every at, part in result { part == even_share(total, count, at) }
 
-  apportion(total, List.filled(count, Size(1)))
+  weights = List.filled(count, Size(1))
+  parts = apportion(total, weights)
+  prove every end in 0..=count { weights[..end].sum() == end }
+  prove every end in 0..=count {
+    parts[..end].sum() == (total * end + count / 2).floor_div(count)
+  }
+
+  prove every at, part in parts { part == parts[..at + 1].sum() - parts[..at].sum() }
+  parts
 }
 
 expect split_evenly(1000, 3) == [333, 334, 333]

@@ -64,6 +64,10 @@ pub fn built_in() -> Table {
 
 pub spec fn Table.lists(self, routine: Str) -> Bool { @entries.has(routine) }
 
+pub spec fn Table.kind_of(self, routine: Text?) -> Kind {
+  if routine is some(name) and @lists(name) { @entries[name].kind } else { :unknown }
+}
+
 // `routine` is none if the kernel hid the name.
 pub fn Table.look_up(self, routine: Str?) -> Entry {
   // A hidden or unfamiliar name is never guessed at, and a listed one gets the table's kind.

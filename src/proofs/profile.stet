@@ -1,0 +1,91 @@
+// Says where each sample's time is due.
+part of profile
+
+// The processes that have a wait to answer for share a sample's time equally, and each one's waits
+// share its part. If there are none, it all goes to the place that has no programs.
+pub spec fn due(interval: Sample, history: History, names: Table, place: Place) -> Int {
+  count = takers_before(interval.processes, interval.processes.size, history, names).size
+  range_list(0, max(count, 1)).sum(turn => due_from_taker(interval, turn, history, names, place))
+}
+
+spec fn wait_seen(thread: Thread, names: Table) -> Wait {
+  if thread.state is :running { return Wait { kind: :running } }
+  if thread.state is :stopped { return Wait { kind: :stopped } }
+  Wait { kind: names.kind_of(thread.routine), routine: thread.routine }
+}
+
+// The programs from the command down to the process at `at`.
+spec fn lineage(processes: [Process], at: Int) -> [Text] {
+  decreases at
+  claim if 0 <= at < processes.size { result.last() == processes[at].identity.name }
+
+  process = processes.get(at) else return []
+  name = process.identity.name
+  if process.parent is some(above) and above < at {
+    joined(lineage(processes, above), [name])
+  } else {
+    [name]
+  }
+}
+
+// A process with its parent's name adds nothing to the path.
+spec fn joined(above: [Text], below: [Text]) -> [Text] {
+  if below.size > 0 and above.last() == below[0] { above + below[1..] } else { above + below }
+}
+
+spec fn has_child(processes: [Process], at: Int) -> Bool {
+  processes.any(process => process.parent is some(above) and above == at)
+}
+
+// The waits of a process's counted threads, apart from those for a child that can be seen.
+spec fn answers_for(processes: [Process], at: Int, history: History, names: Table) -> [Wait] {
+  process = processes.get(at) else return []
+  counted = process.threads.filter(thread => history.counts(process, thread, names))
+  seen = counted.map(thread => wait_seen(thread, names))
+  if has_child(processes, at) { seen.filter(wait => wait.kind != :child) } else { seen }
+}
+
+// The positions, below `end`, of the processes that have a wait to answer for.
+spec fn takers_before(processes: [Process], end: Int, history: History, names: Table) -> [Int] {
+  range_list(0, end).filter(at => answers_for(processes, at, history, names).size > 0)
+}
+
+spec fn are_takers(
+  takers: [Taker],
+  processes: [Process],
+  end: Int,
+  history: History,
+  names: Table,
+) -> Bool {
+  positions = takers_before(processes, end, history, names)
+  takers.size == positions.size and every turn, at in positions {
+    takers[turn].programs == lineage(processes, at)
+      and takers[turn].waits == answers_for(processes, at, history, names)
+  }
+}
+
+spec fn due_for_wait(programs: [Text], waits: [Wait], micros: Int, turn: Int, place: Place) -> Int {
+  if place.programs == programs and waits.get(turn) == place.wait {
+    shares.even_share(micros, waits.size, turn)
+  } else {
+    0
+  }
+}
+
+spec fn due_from(programs: [Text], waits: [Wait], micros: Int, place: Place) -> Int {
+  range_list(0, waits.size).sum(turn => due_for_wait(programs, waits, micros, turn, place))
+}
+
+spec fn due_from_taker(
+  interval: Sample,
+  turn: Int,
+  history: History,
+  names: Table,
+  place: Place,
+) -> Int {
+  processes = interval.processes
+  takers = takers_before(processes, processes.size, history, names)
+  at = takers.get(turn) else return due_from([], [Wait { kind: :unknown }], interval.micros, place)
+  micros = shares.even_share(interval.micros, takers.size, turn)
+  due_from(lineage(processes, at), answers_for(processes, at, history, names), micros, place)
+}
