@@ -1,5 +1,5 @@
 // Divides each sample's time among the threads that were seen in it, and adds up the parts.
-part proofs/profile
+part proofs/profile, proofs/promises, proofs/bounds
 
 import ./sample { Process, Sample, Thread, Tree }
 import ./shares
@@ -176,7 +176,20 @@ pub fn build(samples: [Sample], names: Table) -> Profile {
       == samples.sum(interval => due(interval, History.of(samples, names), names, place))
   }
 
+  // No real wait is lost. No time goes to a wait that wasn't seen, to a parent's wait for a child
+  // that was, or to an idle thread beside a real one.
+  claim every place: Place {
+    least_time(samples, names, place) <= result.time_at(place) <= most_time(samples, names, place)
+  }
+
   history = History.of(samples, names)
+  prove every place: Place {
+    time = samples.sum(interval => due(interval, history, names, place))
+    least_time(samples, names, place) <= time <= most_time(samples, names, place)
+  } by {
+    all_due_is_bounded(samples, history, names, place)
+  }
+
   var profile = Profile {}
   for interval in samples { profile.add(interval, history, names) }
 

@@ -41,10 +41,19 @@ pub fn apportion(total: Size, weights: [Size]) -> List<Size> {
 // The part at `position`, when `total` is cut into `count` at the nearest whole numbers.
 pub spec fn even_share(total: Int, count: Int, position: Int) -> Int {
   claim if count > 0 { total - count < result * count < total + count }
+  claim if total >= 0 {
+    result >= if count > 0 { total / count } else { 0 }
+  }
 
   if count <= 0 { return 0 }
   (total * (position + 1) + count / 2).floor_div(count)
     - (total * position + count / 2).floor_div(count)
+}
+
+pub proof fn even_shares_add_up(total: Int, count: Int, end: Int) {
+  require count > 0, end >= 0
+  claim range_list(0, end).sum(at => even_share(total, count, at))
+    == (total * end + count / 2).floor_div(count)
 }
 
 pub fn split_evenly(total: Size, count: Size) -> List<Size> {

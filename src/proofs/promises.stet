@@ -1,0 +1,109 @@
+// The least and the most time that a place may get, judged from the samples alone.
+part of profile
+
+pub spec fn least_time(samples: [Sample], names: Table, place: Place) -> Int {
+  samples.sum(interval => Scene { interval, samples, names }.least_due(place))
+}
+
+pub spec fn most_time(samples: [Sample], names: Table, place: Place) -> Int {
+  samples.sum(interval => Scene { interval, samples, names }.most_due(place))
+}
+
+// One sample of a run.
+spec data Scene { interval: Sample, samples: [Sample], names: Table }
+
+// A real wait gets a candidate's share, however many idle threads and waiting parents there are.
+spec fn Scene.least_due(self, place: Place) -> Int {
+  count = @interval.processes.size
+  if count == 0 { return @due_from_gap(place) }
+  at = range_list(0, count).find_where(at => @has_real_wait(at, place)) else return 0
+  @candidates_share(at)
+}
+
+// Only a candidate gets any time.
+spec fn Scene.most_due(self, place: Place) -> Int {
+  count = @interval.processes.size
+  if count == 0 { return @due_from_gap(place) }
+  is_seen = any at in 0..count {
+    any thread in @candidates(at) { @is_at(at, thread, place) }
+  }
+
+  if is_seen { @interval.micros } else { 0 }
+}
+
+spec fn Scene.due_from_gap(self, place: Place) -> Int {
+  is_unsampled = place.programs.size == 0 and place.wait == Wait { kind: :unknown }
+  if is_unsampled { @interval.micros } else { 0 }
+}
+
+// The threads of the process at `at`, less those that wait for a child that can be seen, and the
+// idle ones beside a real one.
+spec fn Scene.candidates(self, at: Int) -> [Thread] {
+  process = @interval.processes.get(at) else return []
+  process.threads.filter(
+    thread => not @waits_for_seen_child(at, thread) and not @gives_way(process, thread)
+  )
+}
+
+spec fn Scene.waits_for_seen_child(self, at: Int, thread: Thread) -> Bool {
+  wait_seen(thread, @names).kind == :child and has_child(@interval.processes, at)
+}
+
+spec fn Scene.gives_way(self, process: Process, thread: Thread) -> Bool {
+  spare.is_idle(@samples, process.identity, thread, @names)
+    and any other in process.threads { spare.is_real(process, other, @names) }
+}
+
+// What one of a process's candidates gets, if every candidate in the sample is counted.
+spec fn Scene.candidates_share(self, at: Int) -> Int {
+  @interval.micros / max(@sharers(), 1) / max(@candidates(at).size, 1)
+}
+
+spec fn Scene.sharers(self) -> Int {
+  range_list(0, @interval.processes.size).count(at => @candidates(at).size > 0)
+}
+
+spec fn Scene.has_real_wait(self, at: Int, place: Place) -> Bool {
+  process = @interval.processes.get(at) else return false
+  any thread in process.threads {
+    spare.is_real(process, thread, @names)
+      and not @waits_for_seen_child(at, thread)
+      and @is_at(at, thread, place)
+  }
+}
+
+spec fn Scene.is_at(self, at: Int, thread: Thread, place: Place) -> Bool {
+  place.programs == lineage(@interval.processes, at) and place.wait == wait_seen(thread, @names)
+}
+
+// No program is hidden: unless it leaves its time to a child, one of its waits gets a share.
+pub proof fn every_process_shows(
+  interval: Sample,
+  samples: [Sample],
+  history: History,
+  names: Table,
+  at: Size,
+) {
+  require history.is_of(samples, names), at < interval.processes.size
+  claim any thread in interval.processes[at].threads {
+    scene = Scene { interval, samples, names }
+    scene.waits_for_seen_child(at, thread) or every place: Place {
+      if scene.is_at(at, thread, place) {
+        due(interval, history, names, place) >= scene.candidates_share(at)
+      }
+    }
+  }
+
+  scene = Scene { interval, samples, names }
+  process = interval.processes[at]
+  spare.some_thread_counts(history, process, names)
+  if process.threads.first_where(thread => history.counts(process, thread, names)) is some(thread) {
+    prove every place: Place {
+      if scene.is_at(at, thread, place) and not scene.waits_for_seen_child(at, thread) {
+        due(interval, history, names, place) >= scene.candidates_share(at)
+      }
+    } by {
+      answer_gets_its_share(scene, history, at, place)
+    }
+  }
+}
