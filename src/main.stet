@@ -118,6 +118,20 @@ fn main() -> u8 {
   // The job may send mail, so it's never started a second time.
   claim exec.start_detached.calls.size <= 1
 
+  // The job is never killed or interrupted, except by a signal that was sent to the profiler.
+  claim before Exec.signal(_, kind, is_for_group) {
+    kind is :term | :hup and not is_for_group and sockets.SignalQueue.next returned some(kind)
+  }
+
+  // Whatever happens to the profile, the exit code is the job's, or a shell's for its signal.
+  claim every exec.wait_for_end(_) returned status {
+    match status {
+      :exited(code) => result == code
+      :killed(number) => result == 128 + number
+      else => true
+    }
+  }
+
   action = cli.read<Action>("waiting") catch e { return cli.report(e) }
   :run(options) = action else return print_table()
   ending = run(options) catch refusal {

@@ -16,6 +16,7 @@ pub type Recording {
   pub readonly elapsed: Size = 0,  // in microseconds
 }
   claim @samples.sum(interval => interval.micros) + @unseen == @elapsed
+  claim every interval in @samples { interval.processes.size > 0 }
 
 pub fn Recording.new(period: Duration, capacity: Size = usual_capacity) -> Recording {
   claim result.elapsed == 0
@@ -25,16 +26,23 @@ pub fn Recording.new(period: Duration, capacity: Size = usual_capacity) -> Recor
 
 fn thread_count(processes: [Process]) -> Size { processes.sum(process => process.threads.size) }
 
+spec fn is_from_pair(kept: Sample, samples: [Sample], at: Int) -> Bool {
+  samples.get(2 * at)?.processes == kept.processes
+    or samples.get(2 * at + 1)?.processes == kept.processes
+}
+
 // One sample of each pair stands for the time of both. It's chosen at random, by their lengths, so
 // that it's as fair a draw of that time as each was of its own.
 fn thinned(take samples: List<Sample>) -> List<Sample> {
   claim result.sum(interval => interval.micros) == (old samples).sum(interval => interval.micros)
   claim result.size == ((old samples).size + 1) / 2
+  claim every at, pair in result { is_from_pair(pair, old samples, at) }
 
   var kept = List<Sample>()
   for at, next in take samples {
     invariant kept.size == (at + 1) / 2
     invariant kept.sum(done => done.micros) == (old samples)[..at].sum(done => done.micros)
+    invariant every position, pair in kept { is_from_pair(pair, old samples, position) }
 
     if at % 2 == 0 {
       kept.push(next)
@@ -54,6 +62,13 @@ pub fn Recording.add(edit self, take processes: Tree, until: Size) {
   require until >= @elapsed
   claim @elapsed == until
 
+  // Time is only given up on if nothing was seen, or if the sample is far overdue.
+  claim if (old processes).size > 0 and 1us * (until - old @elapsed) <= old @period * 2 + 2s {
+    @unseen == old @unseen
+  } else {
+    @unseen == old @unseen + until - old @elapsed
+  }
+
   // If the next sample is far overdue, as after Ctrl-Z, nobody knows what happened meanwhile.
   length = until - @elapsed
   is_overdue = 1us * length > @period * 2 + 2s
@@ -69,7 +84,7 @@ pub fn Recording.add(edit self, take processes: Tree, until: Size) {
 }
 
 fn Recording.thin(edit self) {
-  claim @elapsed == old @elapsed
+  claim @elapsed == old @elapsed and @unseen == old @unseen
 
   @samples = thinned(replace(edit @samples, []))
   @sightings = @samples.sum(interval => thread_count(interval.processes))
@@ -79,6 +94,8 @@ fn Recording.thin(edit self) {
 // Returns the samples, and then one with no processes for all the time that they don't cover.
 pub fn Recording.finish(take self) -> List<Sample> {
   claim result.sum(interval => interval.micros) == old @elapsed
+  claim result.sum(interval => if interval.processes.size == 0 { interval.micros } else { 0 })
+    == old @unseen
 
   unseen = Sample { micros: @unseen, processes: [] }
   @samples + [unseen]
