@@ -1,4 +1,4 @@
-import ./sample { Sample }
+import ./sample { Sample, State, Thread }
 import ./scenes { asleep, on_child, on_disk, on_futex, on_pipe, on_timer, process, running, span }
 
 fn printed(samples: [Sample]) -> Text {
@@ -93,5 +93,74 @@ test "the printed lines add up, and each program gets its own time" (drawn: List
     micros = drawn.filter(next => next.name == name).sum(next => Int(next.micros))
     shown = sum_of(tree.filter(line => line.ends_with("  {name.name}")))
     expect (shown.permille * elapsed - micros * 1000).abs() < elapsed
+  }
+}
+
+// The last of these programs sleeps, and each of the others waits for the next.
+data Chain { names: Lineage, wait: Kind, micros: u32 }
+type Lineage = List<Name> where 1 <= it.size <= 3
+
+// Returns each line's path, such as "ann/bob/[disk]", and its numbers.
+fn read_back(lines: [Str]) -> Map<Text, Amount> {
+  var path = List<Text>(), amounts = Map<Text, Amount>()
+  for line in lines {
+    drawing = line.cut_text("s  ").1 else panic("a label follows the numbers")
+    bare = drawing.replace("│", " ").replace("├─", "  ").replace("└─", "  ")
+    path.truncate((bare.size - bare.trim_start().size) / 3)
+    path.push(bare.words().first() else panic("each line has a label"))
+    expect not amounts.has(path.join("/"))
+    amounts[path.join("/")] = amount_on(line)
+  }
+
+  amounts
+}
+
+test "every line of the tree is in its place, with its own time" (chains: List<Chain>) {
+  routines = Map.of_pairs([
+    (Kind.disk, on_disk),
+    (Kind.pipe, on_pipe),
+    (Kind.timer, on_timer),
+    (Kind.child, on_child),
+    (Kind.lock, on_futex),
+  ])
+  var samples = List<Sample>(), expected = Map<Text, Int>(), expected_by_kind = Map<Text, Int>()
+  for chain in chains {
+    last = chain.names.size - 1
+    micros = Int(chain.micros) + 1
+    state: State = match chain.wait {
+      :running => :running
+      :stopped => :stopped
+      else => :sleeping
+    }
+
+    samples.push(span(micros, List.filled_by(last + 1, at => {
+      thread = if at < last {
+        asleep(at, on_child)
+      } else {
+        Thread { id: at, state, routine: routines.get(chain.wait) }
+      }
+
+      process(chain.names[at].name, [thread], parent: Size.of(at - 1))
+    })))
+
+    var path: List<Text> = chain.names.map(name => copy name.name)
+    path.dedup()
+    path.push("[{chain.wait.name}]")
+    for end in 1..=path.size { expected.get_or_insert(path[..end].join("/"), 0) += micros }
+    expected_by_kind.get_or_insert("[{chain.wait.name}]", 0) += micros
+  }
+
+  elapsed = samples.sum(interval => interval.micros)
+  text = printed(samples)
+  sections = text.split_text("\n\n").list()
+  for (section, times) in [(1, expected), (2, expected_by_kind)] {
+    shown = read_back(sections[section].lines()[1..])
+    expect Set.of(shown.keys()) == Set.of(times.keys())
+    for path, amount in shown {
+      // The elapsed time is rounded, and so is each level down to this line.
+      roundings = path.count("/") + 2
+      expect (amount.permille * elapsed - times[path] * 1000).abs() < roundings * elapsed
+      expect (amount.centiseconds * 10_000 - times[path]).abs() < roundings * 10_000
+    }
   }
 }
