@@ -41,8 +41,6 @@ fn thinned(take samples: List<Sample>) -> List<Sample> {
   var kept = List<Sample>()
   for at, next in take samples {
     invariant kept.size == (at + 1) / 2
-    invariant kept.sum(done => done.micros) == (old samples)[..at].sum(done => done.micros)
-    invariant every position, pair in kept { is_from_pair(pair, old samples, position) }
 
     if at % 2 == 0 {
       kept.push(next)

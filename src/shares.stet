@@ -69,7 +69,6 @@ pub fn split_evenly(total: Size, count: Size) -> List<Size> {
     parts[..end].sum() == (total * end + count / 2).floor_div(count)
   }
 
-  prove every at, part in parts { part == parts[..at + 1].sum() - parts[..at].sum() }
   parts
 }
 

@@ -46,7 +46,6 @@ fn ProcessHistory.add(edit self, process: Process, micros: Size, names: Table) {
   }
 
   for at, thread in process.threads {
-    invariant @micros == old @micros
     invariant every id: Int {
       done = process.threads[..at]
       @threads.has(id) == ((old self).threads.has(id) or has_id(done, id))
@@ -81,11 +80,7 @@ pub fn History.of(samples: [Sample], names: Table) -> History {
   claim result.is_of(samples, names)
 
   var history = History { processes: Map() }
-  for at, interval in samples {
-    invariant history.is_of(samples[..at], names)
-
-    history.add(interval, names)
-  }
+  for interval in samples { history.add(interval, names) }
 
   history
 }
@@ -144,16 +139,12 @@ pub fn History.sort_threads(self, process: Process, names: Table) -> Sorted {
 
   ranks = process.threads.map(thread => @activity(process.identity, thread, names).rank)
   best = ranks.min()
-  prove every at, thread in process.threads { ranks[at] == @rank(process.identity, thread, names) }
   prove every at, thread in process.threads {
     (ranks[at] == best) == @counts(process, thread, names)
   }
 
   var sorted = Sorted { counted: [], spare: [] }
   for at, thread in process.threads {
-    invariant sorted.counted == process.threads[..at].filter(done => @counts(process, done, names))
-    invariant sorted.counted.size > 0 or every done in 0..at { ranks[done] != best }
-
     if ranks[at] == best { sorted.counted.push(thread) } else { sorted.spare.push(thread) }
   }
 

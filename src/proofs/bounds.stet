@@ -23,9 +23,7 @@ proof fn due_is_at_most(scene: Scene, history: History, place: Place) {
   Scene { interval, names, .. } = scene
   processes = interval.processes
   takers = takers_before(processes, processes.size, history, names)
-  if processes.size == 0 {
-    gap_is_due(scene, history, place)
-  } else {
+  if processes.size > 0 {
     someone_takes(processes, history, names)
     shares.even_shares_add_up(interval.micros, takers.size, takers.size)
     prove every turn in 0..takers.size {
@@ -75,10 +73,6 @@ proof fn due_is_at_least(scene: Scene, history: History, place: Place) {
 proof fn gap_is_due(scene: Scene, history: History, place: Place) {
   require scene.interval.processes.size == 0
   claim due(scene.interval, history, scene.names, place) == scene.due_from_gap(place)
-
-  Scene { interval, names, .. } = scene
-  prove due(interval, history, names, place) == due_from_taker(interval, 0, history, names, place)
-  bounds_of_due_from([], [Wait { kind: :unknown }], interval.micros, place)
 }
 
 proof fn someone_takes(processes: Tree, history: History, names: Table) {
@@ -87,8 +81,9 @@ proof fn someone_takes(processes: Tree, history: History, names: Table) {
 
   last = processes.size - 1
   spare.some_thread_counts(history, processes[last], names)
+
+  // Children come after their parents, so the last process has none to leave its time to.
   prove not has_child(processes, last)
-  prove answers_for(processes, last, history, names).size > 0
 }
 
 proof fn answers_are_candidates(scene: Scene, history: History, at: Int) {
@@ -138,20 +133,13 @@ proof fn answer_gets_its_share(scene: Scene, history: History, at: Int, place: P
   takers_are_sharers(scene, history)
   answers_are_candidates(scene, history, at)
   prove range_list(0, processes.size)[at] == at
-  prove takers.has(at) by {
-    filter_is(
-      range_list(0, processes.size),
-      other => answers_for(processes, other, history, names).size > 0,
-    )
-  }
+  prove takers.has(at)
 
   if takers.find(at) is some(found) {
     micros = shares.even_share(interval.micros, takers.size, found)
     turns = range_list(0, takers.size)
     bounds_of_due_from(lineage(processes, at), waits, micros, place)
-    due_is_never_negative(interval, history, names, place)
     term_is_within_sum(turns, found, turn => due_from_taker(interval, turn, history, names, place))
-    prove due(interval, history, names, place) >= micros / waits.size
     more_among_fewer(interval.micros, scene.sharers(), interval.micros, takers.size)
     more_among_fewer(
       interval.micros / scene.sharers(),

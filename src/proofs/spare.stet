@@ -39,10 +39,6 @@ pub proof fn real_threads_count(history: History, process: Process, thread: Thre
 
 pub proof fn some_thread_counts(history: History, process: Process, names: Table) {
   claim any thread in process.threads { history.counts(process, thread, names) }
-
-  if process.threads.min_by(thread => history.rank(process.identity, thread, names)) is some(best) {
-    prove history.counts(process, best, names)
-  }
 }
 
 pub proof fn idle_threads_give_way(
