@@ -38,6 +38,8 @@
   stands for both, and samples are taken half as often. The heading counts those that were kept.
 - An interval of more than twice the sampling period plus 2s is `(not sampled)`, which counts as
   unknown in the totals by kind.
+- On a busy processor, the kernel may give no name for a sleep that has just begun. So a job with many
+  short waits can have some `(name hidden)` time even though its names are visible.
 - Lines are rounded so that they add up, so a last digit may differ from the plainly rounded one.
 - SIGTERM and SIGHUP are passed on to the command. SIGINT and SIGQUIT aren't, since a terminal sends
   them to both. If the profiler is killed, the command runs on.

@@ -1,6 +1,7 @@
 #!/usr/bin/env python3
 """Profiles jobs that wait for a real disk, with the built program, $PROGRAM."""
 import os
+import re
 import subprocess
 import sys
 
@@ -25,7 +26,9 @@ while time.monotonic() < end:
     turn += 1
 """))
 
-    # The time that's running depends on the machine, but this job only sleeps for its disk.
-    disk, running = shares.get("job/[disk]", 0), shares.get("job/[running]", 0)
-    assert disk > 0 and disk >= 0.75 * (100 - running), text
+    # This job only sleeps for its disk. How long it runs depends on the machine, and on a busy
+    # processor the kernel gives no name for a sleep that has just begun, so both are left out.
+    nameless = sum(float(share) for share in re.findall(r"([\d.]+)% .*\(name hidden\)", text))
+    named = 100 - shares.get("job/[running]", 0) - nameless
+    assert shares.get("job/[disk]", 0) >= 0.75 * named > 0, text
     assert not any(kind in text for kind in ["[timer]", "[pipe]", "[child]"]), text

@@ -43,12 +43,13 @@ def shell(script):
     return ["sh", "-c", script]
 
 
-def python(script):
-    """The command's name is "job", and it has a pool of 20 idle threads."""
+def python(script, setup=""):
+    """The command's name is "job", and it has a pool of 20 idle threads, which starts after `setup`."""
     if not os.path.exists("job"):
         os.symlink(sys.executable, "job")
     return ["./job", "-S", "-c", f"""
 import fcntl, subprocess, threading, time
+{setup}
 def start(work, *arguments):
     thread = threading.Thread(target=work, args=arguments, daemon=True)
     thread.start()
