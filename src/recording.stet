@@ -6,13 +6,14 @@ import ./sample { Process, Sample, Tree }
 
 const usual_capacity = 200_000  // This many sightings of threads take some tens of megabytes.
 const fewest_to_thin = 200      // Below this, the shares would be too rough.
+const shortest_slot = 1ms
 
 pub type Recording {
   samples: List<Sample> = [],
   unseen: Size = 0,  // the time that no sample stands for
   sightings: Size = 0,
   capacity: Size,
-  pub readonly period: Duration,   // how often samples are wanted
+  period: Duration,                // how often samples are wanted
   pub readonly elapsed: Size = 0,  // in microseconds
 }
   claim @samples.sum(interval => interval.micros) + @unseen == @elapsed
@@ -22,6 +23,12 @@ pub fn Recording.new(period: Duration, capacity: Size = usual_capacity) -> Recor
   claim result.elapsed == 0
 
   Recording { period, capacity }
+}
+
+// Returns how much time the next sample should stand for, from `start`. Slots begin short, so that
+// a job that ends within a period or two still gets many samples.
+pub fn Recording.slot_length(self, start: Duration) -> Duration {
+  min(@period, max(shortest_slot, start / 10))
 }
 
 fn thread_count(processes: [Process]) -> Size { processes.sum(process => process.threads.size) }

@@ -26,7 +26,8 @@ test "a week's run stays within its capacity, and keeps its proportions" {
   day = 24h.micros()
   while recorded.elapsed < 7 * day {
     routine = if recorded.elapsed < day { on_disk } else { on_timer }
-    recorded.add(waiting_on(routine), until: recorded.elapsed + recorded.period.micros())
+    slot = recorded.slot_length(1us * recorded.elapsed)
+    recorded.add(waiting_on(routine), until: recorded.elapsed + slot.micros())
     taken += 1
     expect recorded.samples.size <= 1000
   }

@@ -14,13 +14,6 @@ pub data Outcome {
   trouble: Text?,  // why the latest sample that failed did so
 }
 
-const shortest_slot = 1ms
-
-// Slots begin short, so that a job that ends within a period or two still gets many samples.
-fn slot_length(period: Duration, start: Duration) -> Duration {
-  min(period, max(shortest_slot, start / 10))
-}
-
 pub fn watch(
   program: Str,
   arguments: [Text],
@@ -33,7 +26,7 @@ pub fn watch(
   var latest: Tree? = none, rest_of_slot = 0s
   loop {
     next_slot = Clock.monotonic() - began + rest_of_slot
-    length = slot_length(recorded.period, next_slot)
+    length = recorded.slot_length(next_slot)
     offset = 1us * Random.below(length.micros())
     status = started.wait(rest_of_slot + offset, signals)
     now = Clock.monotonic() - began

@@ -76,6 +76,20 @@ test "a thread that's started for one short wait isn't spare" {
   expect spare_at(each(50, 95), at => [running(1), asleep(2 + at / 10, on_pipe)]).is_empty()
 }
 
+test "a late thread's one sleep has to fill over half of its process's life" {
+  (born, expected): (Int, List<Int>) = each((49, [2]), (50, []))
+  spare =
+    spare_at(90, at => if at < born { [running(1)] } else { [running(1), asleep(2, on_pipe)] })
+  expect spare == expected
+}
+
+test "a sleep that's seen in two routines isn't one unbroken sleep" {
+  expect spare_at(each(25, 75), at => [
+    running(1),
+    asleep(2, if at < 50 { on_pipe } else { on_timer }),
+  ]).is_empty()
+}
+
 test "a pool that's started late is spare" {
   (born, routine) = each((30, on_futex), (80, on_futex), (30, on_timer))
   spare =
