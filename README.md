@@ -35,7 +35,7 @@ When the command ends, a profile like this one goes to standard error:
 |-|-|
 | `-o FILE` | Saves the profile there. If that fails, it's printed. |
 | `-t FILE` | Uses your table of waits in place of the built-in one. |
-| `--every TIME` | Sets the average time between samples, which is 20ms by default. They're closer together at first, so a short run has enough. |
+| `--every TIME` | Sets the average time between samples, which is 20ms by default. They're closer at first, so that a short run has enough. |
 
 The command keeps its input, output and exit code. If it wasn't started, the code is 2 for a wrong
 option or table, 127 if it wasn't found, and otherwise 126. Ctrl-C still gives you the profile so far.
@@ -61,21 +61,47 @@ Routines' names differ between kernels. If you know what an unknown one is, add 
     waiting run -t waits.txt -o profile.txt sleep 1
 
 ## What's proved, and what's tested
-Proved, for every input:
-- The samples' lengths add up to the time that was recorded, even after a long run's are thinned,
-  and the profile's times add up to the samples' lengths, to the microsecond. Reading the clock is
+Proved of the profile, for any samples and any table, whenever building it returns:
+- Its times add up to the samples' lengths, to the microsecond, and each program's wait gets exactly
+  what the sharing above gives it.
+- A sample's time is `(not sampled)` if, and only if, the sample has no process. Otherwise it only goes
+  to programs and waits that were in that sample.
+- None goes to a wait for a child while a child of that process is seen.
+- A sleep whose name is hidden, or isn't in the table, is unknown.
+- A *real* thread is one that's running, stopped or in a sleep that can't be interrupted, one that
+  waits for a disk, a child or a lock other than the table's `parking` ones, or a main thread that isn't
+  parked. It's never set aside. Unless it waits for a child that's seen, its wait gets at least an equal
+  share, which parents that only wait and idle helpers don't shrink, however many there are.
+- An *idle helper* is any thread but the main one that's parked, as it was for nine tenths of the time
+  from its start to its process's end. It gets no time beside a real thread. That the other spare
+  threads are set aside (those in one long sleep elsewhere, and a main thread that joins a worker) is
   only tested.
-- Dividing a printed line's percentage and seconds among the lines below it loses nothing to rounding.
-  Grouping the times into a tree and writing it out are only tested.
-- A process with an observed child has its waits for children left out, and keeps the other waits
-  of its counted threads. Finding the children, and that the time then reaches them, are only tested.
-- A sleep whose name is hidden, or isn't in the table, is unknown. Reading the names and the table is
-  only tested.
-- A process never has all its threads set aside. Nor is a thread set aside while it's running, or
-  waiting for a disk, a child or a lock other than the table's `parking` ones. That idle threads are
-  set aside is only tested.
-- The command is started at most once.
+- Every process in a sample has a wait that gets a share, unless it waits for a child that's seen.
 
-Tests also run real commands on the real kernel, with up to 2,000 threads. They check the shares, and
-that a command's streams, arguments, signals and exit code pass through. Hidden names are only tested
-with a simulated /proc. Indexes and arithmetic are checked at run time.
+Those bounds are defined in src/proofs/promises.stet, and the exact shares in src/proofs/profile.stet.
+
+Proved of the rest:
+- The samples' lengths add up to the time that was recorded, even after a long run's are thinned.
+  Thinning keeps one sample of each pair, and time is only recorded as unseen if nothing was seen or
+  its sample was far overdue.
+- Dividing a printed line's percentage and seconds among the lines below it loses nothing to rounding.
+- The command is started at most once. Once it has ended, `main` returns its exit code, or 128 plus its
+  signal's number. The only signals that it's sent are SIGTERM and SIGHUP, after the profiler got one.
+
+Only tested:
+- **Taking the samples:** reading the clock and /proc, finding the children, and handing the samples
+  on to the profile. That they're a fair draw is tested on simulated jobs, for a job's start, its
+  rhythm, the average of 100 runs, and thinning. The end of a run, after its last sample, is the
+  exception: that sample stands for it too.
+- **The table:** reading it, and that each built-in line has the kind that its name suggests. Only
+  the names that the test machine's kernel uses are tried for real.
+- **The report:** grouping the times into a tree, which is compared with a plain model, writing it out,
+  and the notes on spare threads.
+- **The command:** that its streams and arguments pass through, that each signal is caught or passed
+  on, and that the profiler ends by SIGINT if the command did.
+
+The scripts in test/ run real commands on the real kernel, with up to 2,000 threads, real signals,
+hidden names and a real disk. The disk's script is skipped unless it's on ext4, XFS or Btrfs.
+
+Checked at run time: indexes, arithmetic, that each process has a thread and comes after its parent,
+and that every thread has a history.
