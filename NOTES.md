@@ -31,9 +31,9 @@
 - A child with its parent's name shares the parent's line. Names are the kernel's, cut to 15 bytes.
 - The profile ends when the command's own process does. A process whose parent has ended is no longer
   followed, and is left running. One that lives between two samples is missed.
-- The run is cut into slots, and each is sampled once, at a random moment. A slot is a tenth of the time
-  so far, but at least 1ms and at most `--every`, plus the time to read its sample. If the job ends before
-  a slot's sample, the one before stands for that time. With no sample at all, it's `(not sampled)`.
+- The run is cut into slots, and each is sampled once, at a random moment. A slot is a tenth of the
+  time so far, but at least 1ms and at most `--every`, plus the time to read its sample. If the job
+  ends before a slot's sample, the one before stands for that time, or else it's `(not sampled)`.
 - Once 200,000 sightings of threads and 200 samples are held, one of every two, chosen at random,
   stands for both, and samples are taken half as often. The heading counts those that were kept.
 - An interval of more than twice the sampling period plus 2s is `(not sampled)`, which counts as

@@ -62,8 +62,8 @@ Routines' names differ between kernels. If you know what an unknown one is, add 
 
 ## What's proved, and what's tested
 Proved of the profile, for any samples and any table, whenever building it returns:
-- Its times add up to the samples' lengths, to the microsecond, and each program's wait gets exactly
-  what the sharing above gives it.
+- Its times add up to the samples' lengths, to the microsecond. Given which threads are spare, each
+  program's wait gets exactly what the sharing above gives it.
 - A sample's time is `(not sampled)` if, and only if, the sample has no process. Otherwise it only goes
   to programs and waits that were in that sample.
 - None goes to a wait for a child while a child of that process is seen.
@@ -97,8 +97,8 @@ Only tested:
   the names that the test machine's kernel uses are tried for real.
 - **The report:** grouping the times into a tree, which is compared with a plain model, writing it out,
   and the notes on spare threads.
-- **The command:** that its streams and arguments pass through, that each signal is caught or passed
-  on, and that the profiler ends by SIGINT if the command did.
+- **The command:** that it's started and waited for, that its streams and arguments pass through, that
+  each signal is caught or passed on, and that the profiler ends by SIGINT if the command did.
 
 The scripts in test/ run real commands on the real kernel, with up to 2,000 threads, real signals,
 hidden names and a real disk. The disk's script is skipped unless it's on ext4, XFS or Btrfs.
