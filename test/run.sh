@@ -41,6 +41,13 @@ expect_text profile hrtimer_nanosleep
 if grep -F '[timer]' profile; then exit 1; fi
 test ! -s err
 
+# The profile may be sent to the job's own log.
+echo yesterday > log
+"$PROGRAM" run -o log echo today >> log
+expect_text log yesterday
+expect_text log today
+expect_text log Elapsed
+
 printf 'a\nb\n' > in
 expect_same cat
 expect_same sh -c 'cat <&3'
