@@ -1,0 +1,41 @@
+#!/usr/bin/env python3
+"""Sends the profile of the built program, $PROGRAM, to each place where it could do harm."""
+import itertools
+import os
+import subprocess
+from pathlib import Path
+
+PROGRAM = os.environ["PROGRAM"]
+JOB = ["sh", "-c", "echo printed; echo warned >&2; exit 3"]
+
+# Wherever the profile goes, it comes after all that would have been there without the profiler.
+LOGS = [Path("log"), Path("other")]
+for log in LOGS:
+    log.touch()
+os.symlink("log", "link")
+os.link("log", "alias")
+
+
+def logs_after(command, redirection):
+    for log in LOGS:
+        log.write_text("yesterday\n")
+    assert subprocess.run(["sh", "-c", f'exec "$@" {redirection}', "sh", *command]).returncode == 3
+    return [log.read_text() for log in LOGS]
+
+
+for name, redirection in itertools.product(
+    ["log", "./log", os.path.abspath("log"), "link", "alias", "other", "/dev/stdout", "/dev/stderr"],
+    [">log 2>other", ">>log 2>>other", ">other 2>log", ">>other 2>>log"],
+):
+    plain = logs_after(JOB, redirection)
+    profiled = logs_after([PROGRAM, "run", "-o", name, *JOB], redirection)
+    case = (name, redirection, profiled)
+    assert all(text.startswith(start) for text, start in zip(profiled, plain)), case
+    assert "".join(profiled).count("Elapsed: ") == 1, case
+    named = {"/dev/stdout": "printed", "/dev/stderr": "warned"}.get(name)
+    holder = next(text for text in profiled if named in text) if named else Path(name).read_text()
+    assert "Elapsed: " in holder, case
+
+# Any other file is replaced.
+logs = logs_after([PROGRAM, "run", "-o", "log", *JOB], ">>other 2>&1")
+assert logs[0].startswith("Elapsed: ") and logs[1] == "yesterday\nprinted\nwarned\n", logs
