@@ -36,6 +36,16 @@ for name, redirection in itertools.product(
     holder = next(text for text in profiled if named in text) if named else Path(name).read_text()
     assert "Elapsed: " in holder, case
 
-# Any other file is replaced.
+# Any other file is replaced. Stet warns of that if the file has a second name.
+os.remove("alias")
 logs = logs_after([PROGRAM, "run", "-o", "log", *JOB], ">>other 2>&1")
 assert logs[0].startswith("Elapsed: ") and logs[1] == "yesterday\nprinted\nwarned\n", logs
+
+# A profile that can't be written leaves the exit code as it was, so that nothing retries the job.
+for option, redirection, code in itertools.product(
+    ["", "-o /dev/stdout", "-o /dev/stderr", "-o /dev/full", "-o missing/profile"],
+    [">/dev/full", "2>/dev/full", ">/dev/full 2>&1", ">&- 2>&-"],
+    [0, 3],
+):
+    command = f'"$PROGRAM" run {option} sh -c "exit {code}" {redirection}'
+    assert subprocess.run(command, shell=True, capture_output=True).returncode == code, command
