@@ -33,7 +33,7 @@ When the command ends, a profile like this one goes to standard error:
 
 | Option, before the command | What it does |
 |-|-|
-| `-o FILE` | Saves the profile there. If that fails, it's printed. |
+| `-o FILE` | Saves the profile there, or adds it if the command's output goes to that file. If that fails, it's printed. |
 | `-t FILE` | Uses your table of waits in place of the built-in one. |
 | `--every TIME` | Sets the average time between samples, which is 20ms by default. They're closer at first, so that a short run has enough. |
 

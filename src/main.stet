@@ -74,10 +74,17 @@ fn read_table(path: Path, out: Path?) -> waits.Table {
 // The job's own output, or the terminal's ^C, may have left a line unfinished.
 fn print_profile(text: Str) { io.print_error("\n{text.trim_end()}") }
 
+// A save replaces its file, so one that holds the job's output is added to instead.
+fn save_profile(text: Str, path: Path) {
+  if io.is_same_file(path, "/dev/stdout") { return io.write_stdout(text) }
+  if io.is_same_file(path, "/dev/stderr") { return print_profile(text) }
+  io.save_or_print(path, add => add(text))
+}
+
 // The job may have taken an hour, and may not be safe to repeat, so its profile is never dropped.
 fn deliver(text: Str, out: Path?) {
   path = out else return print_profile(text)
-  io.save_or_print(path, add => add(text)) catch e {
+  save_profile(text, path) catch e {
     warn("couldn't save the profile: {e}")
     print_profile(text)
   }
