@@ -97,6 +97,10 @@ test "a pool that's started late is spare" {
   expect spare == [2]
 }
 
+test "a pool that's closed before its process ends is spare" {
+  expect spare_at(30, at => [waking(1, on_timer, at), asleep(2 + at / 25, on_futex)]) == [3]
+}
+
 test "a process doesn't inherit the history of an earlier one with its ID" {
   names = waits.built_in()
   earlier = process("app", [running(1), asleep(2, on_futex)])

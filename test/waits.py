@@ -28,6 +28,15 @@ assert "job  (+ 21 spare threads: 20 lock, 1 timer)" in text, text
 expect(python("start(time.sleep, 3).join()"), {"job/[timer]": 80})
 expect(python("start(subprocess.run, ['sleep', '3']).join()"), {"job/sleep/[timer]": 80})
 
+# Each batch has a pool of its own, which is never given work.
+expect(python("""
+for _ in range(2):
+    closed = threading.Event()
+    pool = [start(closed.wait) for _ in range(20)]
+    time.sleep(1); closed.set()
+    for thread in pool: thread.join()
+"""), {"job/[timer]": 75})
+
 # A worker that's stuck for the whole run shows beside a main thread that keeps ticking.
 expect(python("""
 held = open("held"); fcntl.flock(held, fcntl.LOCK_EX)
