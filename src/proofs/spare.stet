@@ -17,13 +17,13 @@ pub spec fn is_real(process: Process, thread: Thread, names: Table) -> Bool {
     or (thread.id == process.identity.pid and not sleeps_parked(thread, names))
 }
 
-// This helper is parked, as it was for nine tenths of the time from its start to its process's end.
+// This helper is parked, as it was for nine tenths of the time that it was seen for.
 pub spec fn is_idle(samples: [Sample], identity: Identity, thread: Thread, names: Table) -> Bool {
   id = thread.id
   id != identity.pid
     and sleeps_parked(thread, names)
     and was_seen(samples, identity, id)
-    and time_parked(samples, identity, id, names) * 10 >= age(samples, identity, id) * 9
+    and time_parked(samples, identity, id, names) * 10 >= time_seen(samples, identity, id) * 9
 }
 
 // Whether `sort_threads` counts this thread, and doesn't set it aside.
@@ -68,15 +68,20 @@ spec fn was_seen(samples: [Sample], identity: Identity, id: Int) -> Bool {
   samples.any(interval => shows(interval.processes, identity, id))
 }
 
-spec fn alive_in(processes: [Process], micros: Int, identity: Identity) -> Int {
-  processes.sum(process => if process.identity == identity { micros } else { 0 })
+spec fn seen_for(threads: [Thread], micros: Int, id: Int) -> Int {
+  threads.sum(thread => if thread.id == id { micros } else { 0 })
 }
 
-// The time for which the thread's process was seen, from the first sample that has the thread.
-spec fn age(samples: [Sample], identity: Identity, id: Int) -> Int {
-  last = samples.last() else return 0
-  if not was_seen(samples, identity, id) { return 0 }
-  age(samples[..samples.size - 1], identity, id) + alive_in(last.processes, last.micros, identity)
+spec fn seen_in(processes: [Process], micros: Int, identity: Identity, id: Int) -> Int {
+  processes.sum(process => if process.identity == identity {
+    seen_for(process.threads, micros, id)
+  } else {
+    0
+  })
+}
+
+spec fn time_seen(samples: [Sample], identity: Identity, id: Int) -> Int {
+  samples.sum(interval => seen_in(interval.processes, interval.micros, identity, id))
 }
 
 spec fn parked_for(threads: [Thread], micros: Int, id: Int, names: Table) -> Int {
@@ -137,7 +142,7 @@ spec fn History.follows(
 ) -> Bool {
   every identity: Identity, id: Int {
     @knows(identity, id) == (earlier.knows(identity, id) or shows(processes, identity, id))
-      and @age(identity, id) <= earlier.age(identity, id) + alive_in(processes, micros, identity)
+      and @age(identity, id) <= earlier.age(identity, id) + seen_in(processes, micros, identity, id)
       and @parked(identity, id)
         >= earlier.parked(identity, id) + parked_in(processes, micros, identity, id, names)
   }
@@ -147,7 +152,7 @@ spec fn History.follows(
 pub spec fn History.is_of(self, samples: [Sample], names: Table) -> Bool {
   every identity: Identity, id: Int {
     @knows(identity, id) == was_seen(samples, identity, id)
-      and @age(identity, id) <= age(samples, identity, id)
+      and @age(identity, id) <= time_seen(samples, identity, id)
       and @parked(identity, id) >= time_parked(samples, identity, id, names)
   }
 }
