@@ -5,8 +5,7 @@
   kernel also gives a TCP read the same name as a terminal read. So these waits are unknown, and the
   profile prints the routine's name with a remark from the table.
 - **When is a thread "permanently idle"?** Pools run briefly as they start and stop, so this is taken
-  to mean at rest for nine tenths of the time from its start to its process's end. A whole process is
-  never set aside.
+  to mean at rest for nine tenths of its life. A whole process is never set aside.
 - **Is reading a child's output a wait for that child?** The kernel calls it a wait for a pipe, and so
   does the profile. The parent and the child then share the time.
 
@@ -22,7 +21,8 @@
 
 ## Other rules that a user would notice
 - A thread is at rest in `parking` routines, or in one unbroken sleep that fills over half of its
-  process's life. An idle thread is only set aside while it's asleep there.
+  process's life and nine tenths of the time from its own start to its process's end. An idle
+  thread is only set aside while it's asleep there.
 - The main thread is only idle in one unbroken sleep in a `parking` routine, as when it joins a worker.
 - If all of a process's threads are idle, those in one unbroken `parking` sleep give way to the rest.
   If there are no others, they all count.

@@ -73,7 +73,7 @@ Proved of the profile, for any samples and any table, whenever building it retur
   parked. It's never set aside. Unless it waits for a child that's seen, its wait gets at least an equal
   share, which parents that only wait and idle helpers don't shrink, however many there are.
 - An *idle helper* is any thread but the main one that's parked, as it was for nine tenths of the time
-  from its start to its process's end. It gets no time beside a real thread. That the other spare
+  that it was seen for. It gets no time beside a real thread. That the other spare
   threads are set aside (those in one long sleep elsewhere, and a main thread that joins a worker) is
   only tested.
 - Every process in a sample has a wait that gets a share, unless it waits for a child that's seen.

@@ -22,10 +22,12 @@ data ThreadHistory {
   born: Size,  // how long its process had been seen for
   latest: Sleep = Sleep {},
   longest: Sleep = Sleep {},
+  seen_micros: Size = 0,
   parked_micros: Size = 0,
 }
 
 fn ThreadHistory.add(edit self, thread: Thread, micros: Size, names: Table) {
+  @seen_micros += micros
   if not could_be_idle(thread, names) { return }
   if is_parked(thread, names) { @parked_micros += micros }
   if @latest.switches != thread.switches or @latest.routine != thread.routine {
@@ -41,7 +43,7 @@ data ProcessHistory { micros: Size = 0, threads: Map<Int, ThreadHistory> = Map()
 fn ProcessHistory.add(edit self, process: Process, micros: Size, names: Table) {
   claim every id: Int {
     @threads.has(id) == ((old self).threads.has(id) or has_id(process.threads, id))
-      and @age(id) == (if @threads.has(id) { (old self).age(id) + micros } else { 0 })
+      and @seen(id) == (old self).seen(id) + seen_for(process.threads, micros, id)
       and @parked(id) >= (old self).parked(id) + parked_for(process.threads, micros, id, names)
   }
 
@@ -49,7 +51,7 @@ fn ProcessHistory.add(edit self, process: Process, micros: Size, names: Table) {
     invariant every id: Int {
       done = process.threads[..at]
       @threads.has(id) == ((old self).threads.has(id) or has_id(done, id))
-        and @age(id) == (old self).age(id)
+        and @seen(id) == (old self).seen(id) + seen_for(done, micros, id)
         and @parked(id) >= (old self).parked(id) + parked_for(done, micros, id, names)
     }
 
@@ -90,7 +92,7 @@ pub fn History.of(samples: [Sample], names: Table) -> History {
 table Activity | rank: Int {
   active       | 0
   dormant      | 1  // in one long sleep, on a pipe, a timer or something unknown
-  ticking      | 1  // nearly always parked, though it wakes, as a runtime's helpers do
+  ticking      | 1  // nearly always parked, though it wakes or ends, as a runtime's helpers do
   parked       | 2  // in one long wait for another thread, or to be given work
 }
 
@@ -114,7 +116,7 @@ fn ThreadHistory.activity(
 
   // A thread that's started late for one wait, such as the job's last task, isn't idle.
   if never_wakes and @longest.micros * 2 > life { return :dormant }
-  if is_parked(thread, names) and is_nearly_all(@parked_micros, since_birth) { return :ticking }
+  if is_parked(thread, names) and is_nearly_all(@parked_micros, @seen_micros) { return :ticking }
   :active
 }
 

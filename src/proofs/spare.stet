@@ -108,18 +108,15 @@ spec fn time_parked(samples: [Sample], identity: Identity, id: Int, names: Table
 
 // What a history says of it.
 
-spec fn ProcessHistory.age(self, id: Int) -> Int {
-  if @threads.get(id) is some(past) { @micros - past.born } else { 0 }
-}
-
+spec fn ProcessHistory.seen(self, id: Int) -> Int { @threads.get(id)?.seen_micros else 0 }
 spec fn ProcessHistory.parked(self, id: Int) -> Int { @threads.get(id)?.parked_micros else 0 }
 
 spec fn History.knows(self, identity: Identity, id: Int) -> Bool {
   @processes.get(identity) is some(life) and life.threads.has(id)
 }
 
-spec fn History.age(self, identity: Identity, id: Int) -> Int {
-  if @processes.get(identity) is some(life) { life.age(id) } else { 0 }
+spec fn History.seen(self, identity: Identity, id: Int) -> Int {
+  if @processes.get(identity) is some(life) { life.seen(id) } else { 0 }
 }
 
 spec fn History.parked(self, identity: Identity, id: Int) -> Int {
@@ -142,7 +139,8 @@ spec fn History.follows(
 ) -> Bool {
   every identity: Identity, id: Int {
     @knows(identity, id) == (earlier.knows(identity, id) or shows(processes, identity, id))
-      and @age(identity, id) <= earlier.age(identity, id) + seen_in(processes, micros, identity, id)
+      and @seen(identity, id)
+        <= earlier.seen(identity, id) + seen_in(processes, micros, identity, id)
       and @parked(identity, id)
         >= earlier.parked(identity, id) + parked_in(processes, micros, identity, id, names)
   }
@@ -152,7 +150,7 @@ spec fn History.follows(
 pub spec fn History.is_of(self, samples: [Sample], names: Table) -> Bool {
   every identity: Identity, id: Int {
     @knows(identity, id) == was_seen(samples, identity, id)
-      and @age(identity, id) <= time_seen(samples, identity, id)
+      and @seen(identity, id) <= time_seen(samples, identity, id)
       and @parked(identity, id) >= time_parked(samples, identity, id, names)
   }
 }
