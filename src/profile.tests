@@ -66,6 +66,16 @@ test "any number of idle threads leaves the profile as it was" (pool: u8, length
     == lines(lengths.map(micros => span(Int(micros) + 1, [alone, child])))
 }
 
+// Java runs the program on a second thread, which the main one joins, and has helpers that tick.
+test "a runtime's helpers don't drown out a worker's one long wait" {
+  samples = List.filled_by(100, at => {
+    helpers = List.filled_by(4, id => asleep(3 + id, on_futex, switches: at))
+    span(10, [process("java", [asleep(1, on_futex), asleep(2, on_pipe)] + helpers)])
+  })
+
+  expect lines(samples) == ["java lock 500", "java pipe 500"]
+}
+
 // Each process has one thread, and a parent among those before it.
 data Drawn { parent: u8, waits_for_child: Bool }
 

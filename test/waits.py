@@ -28,6 +28,13 @@ assert "job  (+ 21 spare threads: 20 lock, 1 timer)" in text, text
 expect(python("start(time.sleep, 3).join()"), {"job/[timer]": 80})
 expect(python("start(subprocess.run, ['sleep', '3']).join()"), {"job/sleep/[timer]": 80})
 
+# The main thread only joins a worker, beside a pool that's idle on a pipe.
+expect(python("""
+import os
+for _ in range(20): start(os.read, os.pipe()[0], 1)
+start(time.sleep, 3).join()
+"""), {"job/[timer]": 38})
+
 # Each batch has a pool of its own, which is never given work.
 expect(python("""
 for _ in range(2):
