@@ -66,6 +66,36 @@ test "any number of idle threads leaves the profile as it was" (pool: u8, length
     == lines(lengths.map(micros => span(Int(micros) + 1, [alone, child])))
 }
 
+// What a thread does for a whole run.
+table Habit | routine: Text? | wakes: Bool | is_idle: Bool {
+  parks     | on_futex       | false       | true
+  ticks     | on_futex       | true        | true
+  listens   | on_pipe        | false       | true
+  naps      | on_timer       | false       | true
+  hides     | none           | false       | true
+  reads     | on_pipe        | true        | false
+  paces     | on_timer       | true        | false
+  saves     | on_disk        | true        | false
+}
+
+type Habits = List<Habit> where it.size <= 8
+
+fn run_of(habits: [Habit]) -> List<Sample> {
+  List.filled_by(20, at => {
+    threads = List.filled_by(habits.size, id => {
+      asleep(id, habits[id].routine, switches: if habits[id].wakes { at } else { 0 })
+    })
+
+    span(1000, [process("app", threads)])
+  })
+}
+
+test "whatever the other threads do, a crowd of idle ones is as one" (others: Habits, more: u8) {
+  idle = each(Habit.all.filter(habit => habit.is_idle))
+  habits = [each(Habit.all)] + others + [idle]
+  expect lines(run_of(habits + List.filled(more % 32, idle))) == lines(run_of(habits))
+}
+
 // Java runs the program on a second thread, which the main one joins, and has helpers that tick.
 test "a runtime's helpers don't drown out a worker's one long wait" {
   samples = List.filled_by(100, at => {
