@@ -24,8 +24,8 @@
   process's life and nine tenths of the time from its own start to its process's end. An idle
   thread is only set aside while it's asleep there.
 - The main thread is only idle in one unbroken sleep in a `parking` routine, as when it joins a worker.
-- If all of a process's threads are idle, those in one unbroken `parking` sleep give way to the rest.
-  If there are no others, they all count.
+- If all of a process's threads are idle, those in one unbroken `parking` sleep give way to the rest,
+  of which one counts for each routine. If there are no others, they all count.
 - A program's line shows the group of spare threads that was set aside for longest in one process.
 - The kernel doesn't say which child a parent waits for, so all its live children share the time.
 - A child with its parent's name shares the parent's line. Names are the kernel's, cut to 15 bytes.

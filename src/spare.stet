@@ -128,10 +128,53 @@ fn History.activity(self, process: Identity, thread: Thread, names: Table) -> Ac
   past.activity(thread, thread.id == process.pid, life.micros, names)
 }
 
+// Picks one of these threads for each routine that they sleep in.
+fn lowest_ids(threads: [Thread]) -> Map<Text?, Int> {
+  claim are_lowest_ids(result, threads)
+
+  var lowest = Map<Text?, Int>()
+  for at, thread in threads {
+    invariant are_lowest_ids(lowest, threads[..at])
+
+    lowest[thread.routine] = min(thread.id, lowest.get(thread.routine) else thread.id)
+  }
+
+  lowest
+}
+
+// Returns whether each of the process's threads is counted.
+//
+// An idle thread is only set aside while its process has a thread that says more. If they're all
+// idle, then one of them is in the wait that holds the process up. Nothing says which, so each
+// routine counts once, however many dormant or ticking threads sleep in it.
+fn History.choose(self, process: Process, names: Table) -> List<Bool> {
+  claim result.size == process.threads.size
+  claim every at, thread in process.threads { result[at] == @counts(process, thread, names) }
+
+  ranks = process.threads.map(thread => @activity(process.identity, thread, names).rank)
+  best = ranks.min()
+  prove every at, thread in process.threads {
+    (ranks[at] == best) == @says_most(process, thread, names)
+  }
+
+  if best != Activity.dormant.rank { return ranks.map(rank => rank == best) }
+
+  var tied = List<Thread>()
+  for at, thread in process.threads {
+    invariant tied == process.threads[..at].filter(other => @says_most(process, other, names))
+
+    if ranks[at] == best { tied.push(thread) }
+  }
+
+  picked = lowest_ids(tied)
+  List.filled_by(ranks.size, at => {
+    thread = process.threads[at]
+    ranks[at] == best and picked.get(thread.routine) == thread.id
+  })
+}
+
 pub data Sorted { counted: List<Thread>, spare: List<Thread> }
 
-// An idle thread is only set aside while its process has a thread that says more. If they're all
-// idle, then one of them is in the wait that holds the process up.
 pub fn History.sort_threads(self, process: Process, names: Table) -> Sorted {
   claim result.counted == process.threads.filter(thread => @counts(process, thread, names))
   claim result.counted.size + result.spare.size == process.threads.size
@@ -139,15 +182,11 @@ pub fn History.sort_threads(self, process: Process, names: Table) -> Sorted {
   claim every thread in result.spare { not must_be_shown(thread, names) }
   claim every thread in process.threads { result.counted.has(thread) or result.spare.has(thread) }
 
-  ranks = process.threads.map(thread => @activity(process.identity, thread, names).rank)
-  best = ranks.min()
-  prove every at, thread in process.threads {
-    (ranks[at] == best) == @counts(process, thread, names)
-  }
-
+  is_counted = @choose(process, names)
+  proof some_thread_counts(self, process, names)
   var sorted = Sorted { counted: [], spare: [] }
   for at, thread in process.threads {
-    if ranks[at] == best { sorted.counted.push(thread) } else { sorted.spare.push(thread) }
+    if is_counted[at] { sorted.counted.push(thread) } else { sorted.spare.push(thread) }
   }
 
   sorted

@@ -28,8 +28,30 @@ pub spec fn is_idle(samples: [Sample], identity: Identity, thread: Thread, names
 
 // Whether `sort_threads` counts this thread, and doesn't set it aside.
 pub spec fn History.counts(self, process: Process, thread: Thread, names: Table) -> Bool {
+  @says_most(process, thread, names) and not @repeats_another(process, thread, names)
+}
+
+spec fn History.says_most(self, process: Process, thread: Thread, names: Table) -> Bool {
   rank = @rank(process.identity, thread, names)
   every other in process.threads { rank <= @rank(process.identity, other, names) }
+}
+
+spec fn History.repeats_another(self, process: Process, thread: Thread, names: Table) -> Bool {
+  rank = @rank(process.identity, thread, names)
+  rank == Activity.dormant.rank and any other in process.threads {
+    @rank(process.identity, other, names) == rank
+      and other.routine == thread.routine
+      and other.id < thread.id
+  }
+}
+
+spec fn are_lowest_ids(lowest: Map<Text?, Int>, threads: [Thread]) -> Bool {
+  (every thread in threads { lowest.get(thread.routine) is some(id) and id <= thread.id })
+    and every routine: Text? {
+      if lowest.get(routine) is some(id) {
+        any thread in threads { thread.routine == routine and thread.id == id }
+      }
+    }
 }
 
 pub proof fn real_threads_count(history: History, process: Process, thread: Thread, names: Table) {
@@ -39,6 +61,10 @@ pub proof fn real_threads_count(history: History, process: Process, thread: Thre
 
 pub proof fn some_thread_counts(history: History, process: Process, names: Table) {
   claim any thread in process.threads { history.counts(process, thread, names) }
+
+  tied = process.threads.filter(thread => history.says_most(process, thread, names))
+  prove any thread in process.threads { history.says_most(process, thread, names) }
+  prove tied.min_by(thread => thread.id) is some(first) and history.counts(process, first, names)
 }
 
 pub proof fn idle_threads_give_way(
