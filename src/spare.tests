@@ -109,3 +109,15 @@ test "a process doesn't inherit the history of an earlier one with its ID" {
   history = History.of([span(1000, [earlier]), span(10, [later]), span(10, [busy])], names)
   expect history.sort_threads(later, names).spare.is_empty()
 }
+
+test "a thread that only wakes to be stopped is spare" {
+  spare = spare_at(each(10, 90), at => {
+    if 30 <= at < 70 {
+      return [Thread { id: 1, state: :stopped }, Thread { id: 2, state: :stopped }]
+    }
+
+    [running(1), asleep(2, on_pipe, switches: if at < 30 { 0 } else { 2 })]
+  })
+
+  expect spare == [2]
+}

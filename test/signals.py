@@ -91,3 +91,16 @@ time.sleep(3)
 os.killpg(run.pid, signal.SIGCONT)
 unseen = re.search(rb"([\d.]+)s  \(not sampled\)", expect_end(run, 5))
 assert unseen and float(unseen[1]) >= 2.5, unseen
+
+# A pause wakes every thread, but that doesn't make workers of the idle ones.
+run = start([sys.executable, "-S", "-c", """
+import os, threading, time
+for _ in range(20): threading.Thread(target=os.read, args=(os.pipe()[0], 1), daemon=True).start()
+os.write(1, b"ready\\n")
+for _ in range(40): time.sleep(0.1)"""])
+time.sleep(2)
+os.killpg(run.pid, signal.SIGSTOP)
+time.sleep(1)
+os.killpg(run.pid, signal.SIGCONT)
+text = expect_end(run, 0).decode()
+assert "(+ 20 spare threads: 20 pipe)" in text, text
