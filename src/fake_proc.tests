@@ -13,9 +13,10 @@ pub fn add_thread(
   state: Str,
   wchan: Str,
   children: Str = "",
+  sleeps: Int = 5,
 ) {
   folder = "/proc/{pid}/task/{id}"
-  switches = "voluntary_ctxt_switches:\t5\nnonvoluntary_ctxt_switches:\t2\n"
+  switches = "voluntary_ctxt_switches:\t{sleeps}\nnonvoluntary_ctxt_switches:\t2\n"
   disk.write_file("{folder}/status", "Name:\tState:\tZ\nState:\t{state} (words)\n{switches}")
   disk.write_file("{folder}/wchan", wchan)
   disk.write_file("{folder}/children", children)

@@ -6,7 +6,7 @@ import server/scenarios {
 import sim
 import tasks
 import ./fake_proc { add_process, add_thread }
-import ./scenes { on_disk, on_timer }
+import ./scenes { on_disk, on_futex, on_pipe, on_timer }
 
 with scenarios
 
@@ -167,6 +167,50 @@ test "on average, neither the earlier nor the later of two waits is favored" {
   phases = [Phase { routine: on_disk, length: 500ms }, Phase { routine: on_timer, length: 500ms }]
   shares = List.filled_by(100, _ => share_of(:disk, "1s", phases))
   expect 490 <= shares.sum() / shares.size <= 510
+}
+
+// Ctrl-Z stops the profiler along with the job, and `kill -STOP` may stop the job alone.
+data Pause { after_seconds: FewSeconds, seconds: FewSeconds, stops_profiler: Bool }
+type FewSeconds = Int where 1 <= it <= 4
+type Pauses = List<Pause> where it.size <= 3
+
+// The main thread and a worker wake at each turn. The helper only wakes to be stopped.
+fn set_threads(state: Str, turn: Int, helper_routine: Str, pause_count: Int) {
+  main_host().edit_disk(disk => {
+    add_thread(edit disk, job_pid, job_pid, state, on_timer, sleeps: turn)
+    add_thread(edit disk, job_pid, job_pid + 1, state, "wait_woken", sleeps: turn)
+    add_thread(edit disk, job_pid, job_pid + 2, state, helper_routine, sleeps: 2 * pause_count)
+  })
+}
+
+test "however a job is paused, its helper stays spare and its worker counted" (pauses: Pauses) {
+  (routine, kind) = each((on_pipe, "pipe"), (on_futex, "lock"))
+  with_tool(() => {
+    Exec.register("mail", Script { steps: [:sleep(1h)] })
+    var turn = 0
+    set_threads("S", turn, routine, 0)
+    tool = start_command("run --every 200ms mail")
+    for at in 0..=pauses.size {
+      for _ in 0..10 * (pauses.get(at)?.after_seconds else 4) {
+        turn += 1
+        set_threads("S", turn, routine, at)
+        _ = tasks.sleep(100ms)
+      }
+
+      pause = pauses.get(at) else break
+      set_threads("T", turn, routine, at)
+      if pause.stops_profiler { tool.signal(:stop) }
+      _ = tasks.sleep(1s * pause.seconds)
+      set_threads("S", turn, routine, at + 1)
+      if pause.stops_profiler { tool.signal(:cont) }
+    }
+
+    tool.signal(:term)
+    expect tool.wait_for_exit(1s) == 143
+    text = tool.stderr()
+    expect text.contains("mail  (+ 1 spare thread: 1 {kind})\n") and not text.contains("[{kind}]")
+    expect text.contains("[unknown] wait_woken")
+  })
 }
 
 fn sample_count(text: Str) -> Int {

@@ -94,8 +94,9 @@ spec fn was_seen(samples: [Sample], identity: Identity, id: Int) -> Bool {
   samples.any(interval => shows(interval.processes, identity, id))
 }
 
+// The time for which a thread is stopped says nothing about it.
 spec fn seen_for(threads: [Thread], micros: Int, id: Int) -> Int {
-  threads.sum(thread => if thread.id == id { micros } else { 0 })
+  threads.sum(thread => if thread.id == id and thread.state != :stopped { micros } else { 0 })
 }
 
 spec fn seen_in(processes: [Process], micros: Int, identity: Identity, id: Int) -> Int {
