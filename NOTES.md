@@ -36,8 +36,10 @@
   ends before a slot's sample, the one before stands for that time, or else it's `(not sampled)`.
 - Once 200,000 sightings of threads and 200 samples are held, one of every two, chosen at random,
   stands for both, and samples are taken half as often. The heading counts those that were kept.
-- An interval of more than twice the sampling period plus 2s is `(not sampled)`, which counts as
-  unknown in the totals by kind.
+- A pause of the profiler, as by Ctrl-Z, is `(not sampled)`, and so is the slot before it. So is any
+  interval of more than twice the sampling period plus 2s. They're unknown in the totals by kind.
+- A pause doesn't break a thread's sleep, and time for which it's stopped isn't part of its life here.
+  A pause of the job alone has to last long enough for a sample to show it.
 - On a busy processor, the kernel may give no name for a sleep that has just begun. So a job with many
   short waits can have some `(name hidden)` time even though its names are visible.
 - Lines are rounded so that they add up, so a last digit may differ from the plainly rounded one.

@@ -73,7 +73,7 @@ Proved of the profile, for any samples and any table, whenever building it retur
   parked. It's never set aside. Unless it waits for a child that's seen, its wait gets at least an equal
   share, which parents that only wait and idle helpers don't shrink, however many there are.
 - An *idle helper* is any thread but the main one that's parked, as it was for nine tenths of the time
-  that it was seen for. It gets no time beside a real thread. That the other spare
+  that it was seen and not stopped. It gets no time beside a real thread. That the other spare
   threads are set aside (those in one long sleep elsewhere, and a main thread that joins a worker) is
   only tested.
 - Every process in a sample has a wait that gets a share, unless it waits for a child that's seen.
@@ -82,8 +82,8 @@ Those bounds are defined in src/proofs/promises.stet, and the exact shares in sr
 
 Proved of the rest:
 - The samples' lengths add up to the time that was recorded, even after a long run's are thinned.
-  Thinning keeps one sample of each pair, and time is only recorded as unseen if nothing was seen or
-  its sample was far overdue.
+  Thinning keeps one sample of each pair, and time is only recorded as unseen if nothing was seen, its
+  sample was far overdue, or the sampler reported a pause.
 - Dividing a printed line's percentage and seconds among the lines below it loses nothing to rounding.
 - The command is started at most once. Once it has ended, `main` returns its exit code, or 128 plus its
   signal's number. The only signals that it's sent are SIGTERM and SIGHUP, after the profiler got one.

@@ -9,14 +9,17 @@ pub type Job { child: exec.ChildId, pub readonly pid: Int }
 
 pub type Ending = exited(Int) | killed(Int)
 
+// What ended a wait. It's `resumed` if the profiler had been stopped, and has been continued.
+pub type Event = ended(Ending) | time_is_up | resumed
+
 pub type StartFailure = not_found | not_runnable | failed(system.FsError)
 
 // A terminal sends its keys' signals to the job too, so passing those on would deliver them twice.
 const from_the_terminal: List<unix.SignalKind> = [:int, :quit]
 const passed_on: List<unix.SignalKind> = [:term, :hup]
 
-// The profiler has to outlive these signals to print its profile.
-pub const caught_signals: List<unix.SignalKind> = from_the_terminal + passed_on
+// The profiler has to outlive those signals to print its profile, and to know when it was stopped.
+pub const caught_signals: List<unix.SignalKind> = from_the_terminal + passed_on + [:cont]
 
 pub fn start(program: Str, arguments: [Text]) -> Job {
   options = exec.Start {
@@ -36,26 +39,27 @@ pub fn start(program: Str, arguments: [Text]) -> Job {
   }
 }
 
-// Returns none if the job is still running after `limit`. A signal doesn't cut the wait short, or a
-// sample would be taken just as the job wakes to handle it.
-pub fn Job.wait(self, limit: Duration, signals: sockets.SignalQueue) -> Ending? {
+// Waits for up to `limit`. A signal for the job doesn't cut the wait short, or a sample would be
+// taken just as the job wakes to handle it.
+pub fn Job.wait(self, limit: Duration, signals: sockets.SignalQueue) -> Event {
   deadline = Clock.monotonic() + limit
   loop {
     left = max(deadline - Clock.monotonic(), 0s)
     (status, signal) = tasks.race(() => exec.wait_for_end(@child), () => signals.next(wait: left))
     match status {
-      :exited(code) => return :exited(code)
-      :killed(number) => return :killed(number)
+      :exited(code) => return :ended(:exited(code))
+      :killed(number) => return :ended(:killed(number))
       :gone => panic("a job isn't waited for after it has ended")
       :timed_out => {}
     }
 
-    kind = try signal
+    kind = signal else return :time_is_up
+    if kind == :cont { return :resumed }
     if passed_on.has(kind) and Exec.signal(@child, kind, false) is :failed(reason) {
       Log.line("waiting: couldn't pass a signal on to the command: {reason}")
     }
 
-    if left == 0s { return none }
+    if left == 0s { return :time_is_up }
   }
 }
 

@@ -12,6 +12,7 @@ pub type Recording {
   samples: List<Sample> = [],
   unseen: Size = 0,  // the time that no sample stands for
   sightings: Size = 0,
+  pauses: Size = 0,
   capacity: Size,
   period: Duration,                // how often samples are wanted
   pub readonly elapsed: Size = 0,  // in microseconds
@@ -54,7 +55,7 @@ fn thinned(take samples: List<Sample>) -> List<Sample> {
     } else {
       edit pair = kept[at / 2]
       pair.micros += next.micros
-      if Random.below(pair.micros) < next.micros { pair.processes = next.processes }
+      if Random.below(pair.micros) < next.micros { pair = Sample { ..next, micros: pair.micros } }
     }
   }
 
@@ -74,18 +75,27 @@ pub fn Recording.add(edit self, take processes: Tree, until: Size) {
     @unseen == old @unseen + until - old @elapsed
   }
 
-  // If the next sample is far overdue, as after Ctrl-Z, nobody knows what happened meanwhile.
+  // If the next sample is far overdue, nobody knows what happened meanwhile.
   length = until - @elapsed
   is_overdue = 1us * length > @period * 2 + 2s
   if processes.is_empty() or is_overdue {
     @unseen += length
   } else {
     @sightings += thread_count(processes)
-    @samples.push(Sample { micros: length, processes })
+    @samples.push(Sample { micros: length, processes, pauses: @pauses })
   }
 
   @elapsed = until
   if @sightings > @capacity and @samples.size >= fewest_to_thin { @thin() }
+}
+
+// The profiler was stopped for some of the time from the end of the recording to `until`.
+pub fn Recording.add_pause(edit self, until: Size) {
+  require until >= @elapsed
+  claim @elapsed == until and @unseen == old @unseen + until - old @elapsed
+
+  @add([], until)
+  @pauses += 1
 }
 
 fn Recording.thin(edit self) {

@@ -62,3 +62,16 @@ test "thinning favors no part of a job's rhythm, and no sample beyond its length
   percent = time_on(on_disk, recorded.samples) * 100 / recorded.elapsed
   expect recorded.samples.size <= 1000 and 15 <= percent <= 35
 }
+
+test "each sample knows how many pauses came before it, even after thinning" {
+  var recorded = Recording.new(20ms, capacity: 0)
+  for at in 1..=1000 {
+    if at == 500 { recorded.add_pause(until: at * 20_000 - 5000) }
+    recorded.add(waiting_on(if at < 500 { on_disk } else { on_timer }), until: at * 20_000)
+  }
+
+  expect recorded.unseen == 15_000
+  for seen in recorded.samples {
+    expect seen.pauses == if seen.processes == waiting_on(on_disk) { 0 } else { 1 }
+  }
+}

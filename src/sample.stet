@@ -28,5 +28,6 @@ pub type Tree = List<Process>
 // A sample stands for a stretch of time around the moment when it was taken.
 pub data Sample {
   micros: Size,
-  processes: Tree,  // none, if nothing could be seen
+  processes: Tree,   // none, if nothing could be seen
+  pauses: Size = 0,  // how often the profiler had been stopped, as Ctrl-Z does to the job too
 }

@@ -28,13 +28,21 @@ pub fn watch(
     next_slot = Clock.monotonic() - began + rest_of_slot
     length = recorded.slot_length(next_slot)
     offset = 1us * Random.below(length.micros())
-    status = started.wait(rest_of_slot + offset, signals)
+    event = started.wait(rest_of_slot + offset, signals)
     now = Clock.monotonic() - began
 
     // The job has ended before its last slot's sample, so the one before stands for that too.
-    if status is some(ending) {
+    if event is :ended(ending) {
       recorded.add(latest else [], until: now.micros())
       return Outcome { ending, samples: recorded.finish(), trouble }
+    }
+
+    // The pause may have come while the latest sample was being read, so that one can't be trusted.
+    if event is :resumed {
+      recorded.add_pause(until: now.micros())
+      latest = none
+      rest_of_slot = 0s
+      continue
     }
 
     // The first slot also has the time that the job took to start.

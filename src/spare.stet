@@ -20,13 +20,32 @@ data Sleep { routine: Text? = none, switches: Int? = none, micros: Size = 0 }
 
 data ThreadHistory {
   born: Size,  // how long its process had been seen for
+  pauses: Size = 0,
   latest: Sleep = Sleep {},
-  longest: Sleep = Sleep {},
-  seen_micros: Size = 0,
+  longest: Sleep = Sleep {},             // since the last pause
+  earlier_micros: Size = 0,              // the longest sleep before each pause, added up
+  earlier_routines: Set<Text?> = Set(),  // where those were, since a sleep may resume elsewhere
+  stopped_micros: Size = 0,
+  seen_micros: Size = 0,  // apart from when it was stopped
   parked_micros: Size = 0,
 }
 
-fn ThreadHistory.add(edit self, thread: Thread, micros: Size, names: Table) {
+// A pause wakes every thread, so an idle one has a long sleep on each side of it.
+fn ThreadHistory.pause(edit self) {
+  @earlier_micros += @longest.micros
+  if @longest.micros > 0 { @earlier_routines.add(@longest.routine) }
+  @latest = Sleep {}
+  @longest = Sleep {}
+}
+
+fn ThreadHistory.add(edit self, thread: Thread, micros: Size, pauses: Size, names: Table) {
+  if thread.state == :stopped or pauses != @pauses { @pause() }
+  @pauses = pauses
+  if thread.state == :stopped {
+    @stopped_micros += micros
+    return
+  }
+
   @seen_micros += micros
   if not could_be_idle(thread, names) { return }
   if is_parked(thread, names) { @parked_micros += micros }
@@ -40,7 +59,7 @@ fn ThreadHistory.add(edit self, thread: Thread, micros: Size, names: Table) {
 
 data ProcessHistory { micros: Size = 0, threads: Map<Int, ThreadHistory> = Map() }
 
-fn ProcessHistory.add(edit self, process: Process, micros: Size, names: Table) {
+fn ProcessHistory.add(edit self, process: Process, micros: Size, pauses: Size, names: Table) {
   claim every id: Int {
     @threads.has(id) == ((old self).threads.has(id) or has_id(process.threads, id))
       and @seen(id) == (old self).seen(id) + seen_for(process.threads, micros, id)
@@ -56,7 +75,7 @@ fn ProcessHistory.add(edit self, process: Process, micros: Size, names: Table) {
     }
 
     edit past = @threads.get_or_insert(thread.id, ThreadHistory { born: @micros })
-    past.add(thread, micros, names)
+    past.add(thread, micros, pauses, names)
   }
 
   @micros += micros
@@ -74,7 +93,7 @@ fn History.add(edit self, interval: Sample, names: Table) {
     invariant @follows(old self, interval.processes[..at], interval.micros, names)
 
     edit life = @processes.get_or_insert(process.identity, ProcessHistory {})
-    life.add(process, interval.micros, names)
+    life.add(process, interval.micros, interval.pauses, names)
   }
 }
 
@@ -107,15 +126,17 @@ fn ThreadHistory.activity(
   if not could_be_idle(thread, names) { return :active }
 
   // This runs to the end of the process, since a thread that ends sooner has woken to do so.
-  since_birth = life - @born
-  never_wakes = @longest.routine == thread.routine and is_nearly_all(@longest.micros, since_birth)
+  since_birth = life - @born - @stopped_micros
+  rested = @earlier_micros + @longest.micros
+  is_in_place = @longest.routine == thread.routine or @earlier_routines.has(thread.routine)
+  never_wakes = is_in_place and is_nearly_all(rested, since_birth)
   if never_wakes and is_parked(thread, names) { return :parked }
 
   // Unless it's only waiting for the other threads to finish, the main thread is doing the job.
   if is_main { return :active }
 
   // A thread that's started late for one wait, such as the job's last task, isn't idle.
-  if never_wakes and @longest.micros * 2 > life { return :dormant }
+  if never_wakes and rested * 2 > life - @stopped_micros { return :dormant }
   if is_parked(thread, names) and is_nearly_all(@parked_micros, @seen_micros) { return :ticking }
   :active
 }

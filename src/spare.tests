@@ -121,3 +121,21 @@ test "a thread that only wakes to be stopped is spare" {
 
   expect spare == [2]
 }
+
+test "a sleep may resume in another routine after a pause, but a worker is still a worker" {
+  spare = spare_at(each(10, 90), at => {
+    threads = [
+      running(1),
+      asleep(2, if at < 50 { on_timer } else { "do_nanosleep" }),
+      asleep(3, on_pipe, switches: at / 25),
+    ]
+
+    threads.map(thread => if at == 50 {
+      Thread { id: thread.id, state: :stopped }
+    } else {
+      copy thread
+    })
+  })
+
+  expect spare == [2]
+}

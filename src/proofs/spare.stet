@@ -17,7 +17,7 @@ pub spec fn is_real(process: Process, thread: Thread, names: Table) -> Bool {
     or (thread.id == process.identity.pid and not sleeps_parked(thread, names))
 }
 
-// This helper is parked, as it was for nine tenths of the time that it was seen for.
+// This helper is parked, as it was for nine tenths of the time that it was seen and not stopped.
 pub spec fn is_idle(samples: [Sample], identity: Identity, thread: Thread, names: Table) -> Bool {
   id = thread.id
   id != identity.pid
