@@ -59,6 +59,11 @@ for number in [SIGTERM, SIGHUP]:
     run.send_signal(number)
     expect_end(run, 128 + number)
 
+# Asking a job for its progress, as dd's users do, doesn't end the profiler.
+run = start(["sh", "-c", "trap 'exit 5' USR1; echo ready; for _ in $(seq 50); do sleep 0.1; done"])
+run.send_signal(signal.SIGUSR1)
+expect_end(run, 5)
+
 # A terminal's keys signal the whole group, so the job mustn't get a second copy from the profiler.
 for number in [SIGINT, SIGQUIT]:
     run = start(LISTENER)
