@@ -2,13 +2,18 @@
 """Sends real signals to the built program, $PROGRAM, as a terminal, a shell or `kill` would."""
 import os
 import re
+import select
 import signal
 import subprocess
 import sys
 import time
 from signal import SIGHUP, SIGINT, SIGQUIT, SIGTERM
 
-SIGNALS = [SIGHUP, SIGINT, SIGQUIT, SIGTERM]
+# These are all the signals that end a program, apart from those that tell of its own faults and limits.
+HARMLESS = "CHLD CONT STOP TSTP TTIN TTOU URG WINCH"
+FAULTS_AND_LIMITS = "ABRT BUS FPE ILL KILL PIPE SEGV STKFLT SYS TRAP XCPU XFSZ"
+SIGNALS = signal.valid_signals() - {
+    getattr(signal, f"SIG{name}", None) for name in f"{HARMLESS} {FAULTS_AND_LIMITS}".split()}
 
 # This job prints the number of each signal that it gets, until its input ends.
 LISTENER = [sys.executable, "-S", "-c", f"""
@@ -34,6 +39,7 @@ def start(job, wrapper=()):
 
 
 def expect_heard(run, number):
+    assert select.select([run.stdout], [], [], 20)[0], f"the job never got signal {number}"
     assert run.stdout.readline() == b"%d\n" % number, number
 
 
@@ -48,7 +54,7 @@ def expect_end(run, status):
 signal.alarm(120)  # A signal that's lost would leave this script waiting for it.
 
 # `kill` sends its signal to the profiler alone, which passes it on each time.
-for number in [SIGTERM, SIGHUP]:
+for number in SIGNALS - {SIGINT, SIGQUIT}:
     run = start(LISTENER)
     for _ in range(2):
         run.send_signal(number)
@@ -58,11 +64,6 @@ for number in [SIGTERM, SIGHUP]:
     run = start(SLEEPER)
     run.send_signal(number)
     expect_end(run, 128 + number)
-
-# Asking a job for its progress, as dd's users do, doesn't end the profiler.
-run = start(["sh", "-c", "trap 'exit 5' USR1; echo ready; for _ in $(seq 50); do sleep 0.1; done"])
-run.send_signal(signal.SIGUSR1)
-expect_end(run, 5)
 
 # A terminal's keys signal the whole group, so the job mustn't get a second copy from the profiler.
 for number in [SIGINT, SIGQUIT]:
