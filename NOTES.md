@@ -43,8 +43,9 @@
 - On a busy processor, the kernel may give no name for a sleep that has just begun. So a job with many
   short waits can have some `(name hidden)` time even though its names are visible.
 - Lines are rounded so that they add up, so a last digit may differ from the plainly rounded one.
-- SIGTERM and SIGHUP are passed on to the command. SIGINT and SIGQUIT aren't, since a terminal sends
-  them to both. If the profiler is killed, the command runs on.
+- Signals that would end the profiler, such as SIGTERM, SIGHUP and SIGUSR1, are passed on to the
+  command. SIGINT and SIGQUIT aren't, since a terminal sends them to both. If the profiler is killed,
+  by SIGKILL, a fault or one of its own limits, the command runs on.
 - A command that a signal ends gives 128 plus that signal's number. A profile that couldn't be saved
   doesn't change the exit code, so that nothing retries a job that succeeded.
 - The command doesn't get variables whose names begin with STET_, and never inherits an ignored SIGPIPE.

@@ -86,7 +86,7 @@ Proved of the rest:
   sample was far overdue, or the sampler reported a pause.
 - Dividing a printed line's percentage and seconds among the lines below it loses nothing to rounding.
 - The command is started at most once. Once it has ended, `main` returns its exit code, or 128 plus its
-  signal's number. The only signals that it's sent are SIGTERM and SIGHUP, after the profiler got one.
+  signal's number. It's only sent a signal that the profiler got, and never SIGINT or SIGQUIT.
 
 Only tested:
 - **Taking the samples:** reading the clock and /proc, finding the children, and handing the samples

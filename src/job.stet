@@ -16,7 +16,13 @@ pub type StartFailure = not_found | not_runnable | failed(system.FsError)
 
 // A terminal sends its keys' signals to the job too, so passing those on would deliver them twice.
 const from_the_terminal: List<unix.SignalKind> = [:int, :quit]
-const passed_on: List<unix.SignalKind> = [:term, :hup]
+
+// These don't end a program, or are about the profiler's own limit.
+const not_for_the_job: List<unix.SignalKind> = [:chld, :cont, :tstp, :winch, :xcpu]
+
+const passed_on: List<unix.SignalKind> = unix.SignalKind.all.filter(
+  kind => kind.can_be_received and not from_the_terminal.has(kind) and not not_for_the_job.has(kind)
+)
 
 // The profiler has to outlive those signals to print its profile, and to know when it was stopped.
 pub const caught_signals: List<unix.SignalKind> = from_the_terminal + passed_on + [:cont]

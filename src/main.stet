@@ -127,7 +127,7 @@ fn main() -> u8 {
 
   // The job is never killed or interrupted, except by a signal that was sent to the profiler.
   claim before Exec.signal(_, kind, is_for_group) {
-    kind is :term | :hup and not is_for_group and sockets.SignalQueue.next returned some(kind)
+    kind is not :int | :quit and not is_for_group and sockets.SignalQueue.next returned some(kind)
   }
 
   // Whatever happens to the profile, the exit code is the job's, or a shell's for its signal.

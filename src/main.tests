@@ -44,11 +44,16 @@ test "the command runs once with its own options, and its exit code is kept" {
   })
 }
 
-test "SIGTERM and SIGHUP are passed on each time, and the job decides when to end" {
+test "all but a terminal's signals are passed on each time, and the job decides when to end" {
   with_tool(() => {
     Exec.register("mail", Script { ..mail, ignores_signals: true })
-    (kind, passed_on): (unix.SignalKind, List<unix.SignalKind>) =
-      each((:term, [:term, :term]), (:hup, [:hup, :hup]), (:int, []), (:quit, []))
+    (kind, passed_on): (unix.SignalKind, List<unix.SignalKind>) = each(
+      (:term, [:term, :term]),
+      (:hup, [:hup, :hup]),
+      (:usr1, [:usr1, :usr1]),
+      (:int, []),
+      (:quit, []),
+    )
     tool = start_command("run mail")
     for _ in 0..2 {
       _ = tasks.sleep(1s)

@@ -54,6 +54,7 @@ expect_same sh -c 'cat <&3'
 expect_same printf '[%s]' --help '' -- 'two words' "$(printf '\377')"
 expect_same sh -c 'umask; ulimit -n; pwd; echo "$HOME"; ls /proc/self/fd'
 expect_same grep -E '^Sig(Blk|Ign)' /proc/self/status
+(trap '' HUP INT QUIT TERM USR1 ALRM 40; expect_same grep '^SigIgn' /proc/self/status)
 
 expect_exit 7 "$PROGRAM" run sh -c 'echo oops >&2; exit 7'
 expect_text err oops
