@@ -110,3 +110,27 @@ time.sleep(1)
 os.killpg(run.pid, signal.SIGCONT)
 text = expect_end(run, 0).decode()
 assert "(+ 20 spare threads: 20 pipe)" in text, text
+
+# Nobody may be reading the pipe that the profile goes to. A signal has to end that wait.
+DEAF = ["sh", "-c", "trap '' HUP INT QUIT TERM; echo ready; exit 5"]
+os.mkfifo("unread")
+runs = {number: start(["-o", "unread", *DEAF], wrapper=["prlimit", "--core=0"])
+        for number in [SIGHUP, SIGINT, SIGQUIT, SIGTERM]}
+for _ in range(20):
+    time.sleep(1)
+    for number, run in runs.items():
+        run.send_signal(number)
+    if all(run.poll() is not None for run in runs.values()):
+        break
+for run in runs.values():
+    run.kill()
+assert all(run.wait() == -number for number, run in runs.items()), runs
+
+# But one that comes a moment too late for the job doesn't cost the profile.
+run = start(["-o", "unread", *DEAF])
+time.sleep(0.5)
+run.send_signal(SIGTERM)
+time.sleep(0.5)
+with open("unread") as pipe:
+    assert pipe.read().startswith("Elapsed: ")
+assert run.wait() == 5
