@@ -46,6 +46,7 @@
 - Signals that would end the profiler, such as SIGTERM, SIGHUP and SIGUSR1, are passed on to the
   command. SIGINT and SIGQUIT aren't, since a terminal sends them to both. If the profiler is killed,
   by SIGKILL, a fault or one of its own limits, the command runs on.
+- While the profile is being written, SIGINT, SIGQUIT, SIGTERM or SIGHUP leaves it 5s to finish.
 - A command that a signal ends gives 128 plus that signal's number. A profile that couldn't be saved
   doesn't change the exit code, so that nothing retries a job that succeeded.
 - The command doesn't get variables whose names begin with STET_, and never inherits an ignored SIGPIPE.

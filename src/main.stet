@@ -13,6 +13,8 @@ import ./report
 import ./sampler
 import ./waits
 
+const last_chance = 5s
+
 // Shows where a slow command's time goes.
 type Action =
   | run(Options)  // run a command, and print its profile
@@ -111,7 +113,13 @@ fn run(options: Options) -> job.Ending {
 
     measured = profile.build(outcome.samples, names)
     sample_count = outcome.samples.count(interval => interval.processes.size > 0)
-    deliver(report.render(measured, sample_count, names), out)
+    text = report.render(measured, sample_count, names)
+
+    // A pipe that nobody reads would block forever, so a signal now leaves only a little time.
+    _ = sockets.until_signal([:int, :quit, :term, :hup], last_chance, () => {
+      as_cleanup(() => deliver(text, out))
+    })
+
     outcome.ending
   })
 }
