@@ -154,9 +154,7 @@ fn lowest_ids(threads: [Thread]) -> Map<Text?, Int> {
   claim are_lowest_ids(result, threads)
 
   var lowest = Map<Text?, Int>()
-  for at, thread in threads {
-    invariant are_lowest_ids(lowest, threads[..at])
-
+  for thread in threads {
     lowest[thread.routine] = min(thread.id, lowest.get(thread.routine) else thread.id)
   }
 
