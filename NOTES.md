@@ -5,9 +5,24 @@
   kernel also gives a TCP read the same name as a terminal read. So these waits are unknown, and the
   profile prints the routine's name with a remark from the table.
 - **When is a thread "permanently idle"?** Pools run briefly as they start and stop, so this is taken
-  to mean at rest for nine tenths of its life. A whole process is never set aside.
+  to mean at rest for nine tenths of its life. A whole process is never set aside. Some idle threads
+  look just like working ones, and rule 4 fails for them: a pool that polls on a timer, one that
+  sleeps on a pipe or a socket for only part of the run, and a Go program's main thread when it's
+  parked for part of it. Counting each routine once in a process would limit that, but would
+  understate a busy pool.
+- **Is a worker's one long sleep the job, or idleness?** The samples can't tell. It's set aside if the
+  main thread is awake now and then, as in a `join` with a timeout. Otherwise it shares with the
+  helpers, so a Java job that's stuck in one read shows half as a lock.
 - **Is reading a child's output a wait for that child?** The kernel calls it a wait for a pipe, and so
-  does the profile. The parent and the child then share the time.
+  does the profile. The parent and the child then share the time, as in `x=$(job)`. They also share it
+  if the parent polls for the child, as Node does, and Python with a timeout.
+- **Is `sigsuspend` a wait for a child?** Shells use it for that, so the table says so. A program that
+  waits there for an alarm is then shown as `[child]`, and a thread that's idle there is never spare.
+- **Should a process be followed after its parent ends?** It isn't, since it's usually a daemon that
+  nobody waits for. So `(job &) | cat` shows only `cat`'s wait.
+- **Should the job have a process group of its own?** It shares the profiler's, so that it keeps the
+  terminal. A signal that's passed on then reaches it twice if it was sent to the group, as by `kill
+  %1`.
 
 ## Rules that must always hold
 1. No time is lost or counted twice: the shares add up to the elapsed time.
@@ -18,6 +33,7 @@
    program.
 6. My job runs once, as it would have without the profiler, and I get its exit code.
 7. The samples are a fair draw of the run: its start, its end and its rhythm aren't favored.
+8. Saving the profile never replaces a file that my job's output is redirected to.
 
 ## Other rules that a user would notice
 - A thread is at rest in `parking` routines, or in one unbroken sleep that fills over half of its
@@ -28,7 +44,8 @@
   of which one counts for each routine. If there are no others, they all count.
 - A program's line shows the group of spare threads that was set aside for longest in one process.
 - The kernel doesn't say which child a parent waits for, so all its live children share the time.
-- A child with its parent's name shares the parent's line. Names are the kernel's, cut to 15 bytes.
+- A child with its parent's name shares the parent's line. Names are the kernel's, cut to 15 bytes,
+  and a process that renames itself gets a line for each name.
 - The profile ends when the command's own process does. A process whose parent has ended is no longer
   followed, and is left running. One that lives between two samples is missed.
 - The run is cut into slots, and each is sampled once, at a random moment. A slot is a tenth of the
@@ -36,8 +53,9 @@
   ends before a slot's sample, the one before stands for that time, or else it's `(not sampled)`.
 - Once 200,000 sightings of threads and 200 samples are held, one of every two, chosen at random,
   stands for both, and samples are taken half as often. The heading counts those that were kept.
-- A pause of the profiler, as by Ctrl-Z, is `(not sampled)`, and so is the slot before it. So is any
-  interval of more than twice the sampling period plus 2s. They're unknown in the totals by kind.
+- A pause of the profiler, as by Ctrl-Z, is `(not sampled)`, and so is the slot before it. Any SIGCONT
+  is taken for a pause, even the one that `timeout` sends. An interval of more than twice the sampling
+  period plus 2s is `(not sampled)` too. That counts as unknown in the totals by kind.
 - A pause doesn't break a thread's sleep, and time for which it's stopped isn't part of its life here.
   A pause of the job alone has to last long enough for a sample to show it.
 - On a busy processor, the kernel may give no name for a sleep that has just begun. So a job with many
@@ -49,6 +67,7 @@
 - While the profile is being written, SIGINT, SIGQUIT, SIGTERM or SIGHUP leaves it 5s to finish.
 - A command that a signal ends gives 128 plus that signal's number. A profile that couldn't be saved
   doesn't change the exit code, so that nothing retries a job that succeeded.
-- The command doesn't get variables whose names begin with STET_, and never inherits an ignored SIGPIPE.
+- The command doesn't get variables whose names begin with STET_, and never inherits blocked signals,
+  or an ignored SIGPIPE or SIGCHLD. A script without #! is refused.
 - A kernel without /proc/thread-self/wchan or children is refused before the command starts.
 - A table with a wrong or repeated line is refused, with that line's number.

@@ -45,8 +45,8 @@ option or table, 127 if it wasn't found, and otherwise 126. Ctrl-C still gives y
   threads share its part. Above, `sleep` and `cat` share one second.
 - **A wait for a child goes to the child,** so `sh` has no time of its own. `[child]` is left only
   when no child could be seen.
-- **Spare threads take no time.** They were idle nearly from start to finish, and are
-  summed up on its line. A thread that's stuck on a pipe or a socket for the whole run can look the
+- **Spare threads take no time.** They were idle for nearly all of their lives, and are summed up on
+  their program's line. A thread that's stuck on a pipe or a socket for the whole run can look the
   same, so their kinds are given too.
 - **`[unknown]`** is a routine that the table doesn't sort, or whose name the kernel hides, as it does
   for a program that runs as another user. Waits for the network are here.
@@ -72,10 +72,10 @@ Proved of the profile, for any samples and any table, whenever building it retur
   waits for a disk, a child or a lock other than the table's `parking` ones, or a main thread that isn't
   parked. It's never set aside. Unless it waits for a child that's seen, its wait gets at least an equal
   share, which parents that only wait and idle helpers don't shrink, however many there are.
-- An *idle helper* is any thread but the main one that's parked, as it was for nine tenths of the time
-  that it was seen and not stopped. It gets no time beside a real thread. That the other spare
-  threads are set aside (those in one long sleep elsewhere, and a main thread that joins a worker) is
-  only tested.
+- An *idle helper* is any thread but the main one that's parked, as it was for nine tenths of the
+  time that it was seen and not stopped. It gets no time beside a real thread. Only tested: that the
+  other spare threads are set aside (those in one long sleep elsewhere, and a main thread that joins
+  a worker), and that the number of idle threads doesn't matter in a process with no real one.
 - Every process in a sample has a wait that gets a share, unless it waits for a child that's seen.
 
 Those bounds are defined in src/proofs/promises.stet, and the exact shares in src/proofs/profile.stet.
@@ -89,14 +89,14 @@ Proved of the rest:
   signal's number. It's only sent a signal that the profiler got, and never SIGINT or SIGQUIT.
 
 Only tested:
-- **Taking the samples:** reading the clock and /proc, finding the children, and handing the samples
-  on to the profile. That they're a fair draw is tested on simulated jobs, for a job's start, its
-  rhythm, the average of 100 runs, and thinning. The end of a run, after its last sample, is the
-  exception: that sample stands for it too.
+- **Taking the samples:** reading the clock and /proc, finding the children, noticing a pause, and
+  handing the samples on to the profile. That they're a fair draw is tested on simulated jobs, for a
+  job's start, its rhythm, the average of 100 runs, and thinning. The end of a run, after its last
+  sample, is the exception: that sample stands for it too.
 - **The table:** reading it, and that each built-in line has the kind that its name suggests. Only
   the names that the test machine's kernel uses are tried for real.
-- **The report:** grouping the times into a tree, which is compared with a plain model, writing it out,
-  and the notes on spare threads.
+- **The report:** grouping the times into a tree, which is compared with a plain model, the notes on
+  spare threads, and writing it out without harm to the command's own output.
 - **The command:** that it's started and waited for, that its streams and arguments pass through, that
   each signal is caught or passed on, and that the profiler ends by SIGINT if the command did.
 
