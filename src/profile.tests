@@ -106,6 +106,17 @@ test "a runtime's helpers don't drown out a worker's one long wait" {
   expect lines(samples) == ["java lock 500", "java pipe 500"]
 }
 
+test "a main thread that polls for its worker doesn't hide the worker's wait" {
+  (sleeps, expected): (Int, List<Text>) =
+    each((1, ["app lock 600", "app timer 600"]), (60, ["app timer 1200"]))
+  samples = List.filled_by(120, at => {
+    worker = asleep(2, on_timer, switches: at * sleeps / 120)
+    span(10, [process("app", [asleep(1, on_futex, switches: at / 4), worker])])
+  })
+
+  expect lines(samples) == expected
+}
+
 // Each process has one thread, and a parent among those before it.
 data Drawn { parent: u8, waits_for_child: Bool }
 

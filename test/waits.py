@@ -35,6 +35,12 @@ for _ in range(20): start(os.read, os.pipe()[0], 1)
 start(time.sleep, 3).join()
 """), {"job/[timer]": 38})
 
+# The main thread polls for a worker, whose one long sleep can't be told from idleness.
+POLL = "while worker.is_alive(): worker.join(0.1)"
+expect(python(f"worker = start(time.sleep, 3)\n{POLL}"), {"job/[timer]": 38, "job/[lock]": 38})
+expect(python(f"worker = start(lambda: [time.sleep(0.05) for _ in range(60)])\n{POLL}"),
+       {"job/[timer]": 80})
+
 # Each batch has a pool of its own, which is never given work.
 expect(python("""
 for _ in range(2):
