@@ -1,3 +1,4 @@
+import ./sample { Identity }
 import ./scenes { asleep, on_child, on_disk, on_futex, on_pipe, on_timer, process, running, span }
 
 // Returns a line such as "sh/cat pipe 50" for each place.
@@ -94,6 +95,17 @@ test "whatever the other threads do, a crowd of idle ones is as one" (others: Ha
   idle = each(Habit.all.filter(habit => habit.is_idle))
   habits = [each(Habit.all)] + others + [idle]
   expect lines(run_of(habits + List.filled(more % 32, idle))) == lines(run_of(habits))
+}
+
+// With another ID for the process, its first thread is no longer the main one.
+test "a parked main thread is judged as a parked helper is" (others: Habits) {
+  as_main = run_of([each(Habit.parks, Habit.ticks)] + others)
+  as_helper = as_main.map(interval => {
+    app = interval.processes[0]
+    span(interval.micros, [Process { ..app, identity: Identity { ..app.identity, pid: 99 } }])
+  })
+
+  expect lines(as_main) == lines(as_helper)
 }
 
 // Java runs the program on a second thread, which the main one joins, and has helpers that tick.

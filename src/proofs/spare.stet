@@ -17,11 +17,10 @@ pub spec fn is_real(process: Process, thread: Thread, names: Table) -> Bool {
     or (thread.id == process.identity.pid and not sleeps_parked(thread, names))
 }
 
-// This helper is parked, as it was for nine tenths of the time that it was seen and not stopped.
+// This thread is parked, as it was for nine tenths of the time that it was seen and not stopped.
 pub spec fn is_idle(samples: [Sample], identity: Identity, thread: Thread, names: Table) -> Bool {
   id = thread.id
-  id != identity.pid
-    and sleeps_parked(thread, names)
+  sleeps_parked(thread, names)
     and was_seen(samples, identity, id)
     and time_parked(samples, identity, id, names) * 10 >= time_seen(samples, identity, id) * 9
 }
