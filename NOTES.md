@@ -10,9 +10,6 @@
   sleeps on a pipe or a socket for only part of the run, and a Go program's main thread when it's
   parked for part of it. Counting each routine once in a process would limit that, but would
   understate a busy pool.
-- **Is a worker's one long sleep the job, or idleness?** The samples can't tell. It's set aside if the
-  main thread is awake now and then, as in a `join` with a timeout. Otherwise it shares with the
-  helpers, so a Java job that's stuck in one read shows half as a lock.
 - **Is reading a child's output a wait for that child?** The kernel calls it a wait for a pipe, and so
   does the profile. The parent and the child then share the time, as in `x=$(job)`. They also share it
   if the parent polls for the child, as Node does, and Python with a timeout.
@@ -39,7 +36,8 @@
 - A thread is at rest in `parking` routines, or in one unbroken sleep that fills over half of its
   process's life and nine tenths of the time from its own start to its process's end. An idle
   thread is only set aside while it's asleep there.
-- The main thread is only idle in one unbroken sleep in a `parking` routine, as when it joins a worker.
+- The main thread is only idle in `parking` routines. There it's judged as any other thread is, however
+  often it wakes.
 - If all of a process's threads are idle, those in one unbroken `parking` sleep give way to the rest,
   of which one counts for each routine. If there are no others, they all count.
 - A program's line shows the group of spare threads that was set aside for longest in one process.

@@ -48,6 +48,9 @@ option or table, 127 if it wasn't found, and otherwise 126. Ctrl-C still gives y
 - **Spare threads take no time.** They were idle for nearly all of their lives, and are summed up on
   their program's line. A thread that's stuck on a pipe or a socket for the whole run can look the
   same, so their kinds are given too.
+- **A worker's one long sleep can't be told from idleness.** It's set aside beside a working thread.
+  Beside one that's nearly always parked but wakes now and then, such as a main thread that calls
+  `join(0.1)` or one of Java's helpers, it gets half of the time, and `[lock]` gets the other half.
 - **`[unknown]`** is a routine that the table doesn't sort, or whose name the kernel hides, as it does
   for a program that runs as another user. Waits for the network are here.
 - `[running]` includes waiting for a free processor, and `[stopped]` is a pause by a signal or a
@@ -71,11 +74,11 @@ Proved of the profile, for any samples and any table, whenever building it retur
 - A *real* thread is one that's running, stopped or in a sleep that can't be interrupted, one that
   waits for a disk, a child or a lock other than the table's `parking` ones, or a main thread that isn't
   parked. It's never set aside. Unless it waits for a child that's seen, its wait gets at least an equal
-  share, which parents that only wait and idle helpers don't shrink, however many there are.
-- An *idle helper* is any thread but the main one that's parked, as it was for nine tenths of the
-  time that it was seen and not stopped. It gets no time beside a real thread. Only tested: that the
-  other spare threads are set aside (those in one long sleep elsewhere, and a main thread that joins
-  a worker), and that the number of idle threads doesn't matter in a process with no real one.
+  share, which parents that only wait and idle threads don't shrink, however many there are.
+- An *idle* thread, which may be the main one, is parked, as it was for nine tenths of the time that
+  it was seen and not stopped. It gets no time beside a real thread. Only tested: that it gives way to
+  any other worker, that threads in one long sleep elsewhere are set aside, and how a process with no
+  real thread shares its time.
 - Every process in a sample has a wait that gets a share, unless it waits for a child that's seen.
 
 Those bounds are defined in src/proofs/promises.stet, and the exact shares in src/proofs/profile.stet.

@@ -131,13 +131,13 @@ fn ThreadHistory.activity(
   is_in_place = @longest.routine == thread.routine or @earlier_routines.has(thread.routine)
   never_wakes = is_in_place and is_nearly_all(rested, since_birth)
   if never_wakes and is_parked(thread, names) { return :parked }
+  if is_parked(thread, names) and is_nearly_all(@parked_micros, @seen_micros) { return :ticking }
 
-  // Unless it's only waiting for the other threads to finish, the main thread is doing the job.
+  // Unless it's nearly always waiting for the other threads, the main thread is doing the job.
   if is_main { return :active }
 
   // A thread that's started late for one wait, such as the job's last task, isn't idle.
   if never_wakes and rested * 2 > life - @stopped_micros { return :dormant }
-  if is_parked(thread, names) and is_nearly_all(@parked_micros, @seen_micros) { return :ticking }
   :active
 }
 

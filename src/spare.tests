@@ -41,8 +41,13 @@ test "a main thread that only waits for a worker gives way to it" {
   expect spare_at(50, _ => [asleep(1, on_futex), asleep(2, on_pipe), asleep(3, on_futex)]) == [1, 3]
 }
 
-test "a main thread that keeps waiting for a lock is counted" {
-  expect spare_at(50, at => [waking(1, on_futex, at), waking(2, on_timer, at)]).is_empty()
+test "a main thread that keeps waking is spare if it's parked for nine tenths of its life" {
+  (busy_for, expected): (Int, List<Int>) = each((0, [1]), (10, [1]), (11, []))
+  spare = spare_at(50, at => {
+    [if at < busy_for { running(1) } else { waking(1, on_futex, at) }, waking(2, on_timer, at)]
+  })
+
+  expect spare == expected
 }
 
 test "if every thread is parked, they're all counted" {
