@@ -108,6 +108,32 @@ test "a parked main thread is judged as a parked helper is" (others: Habits) {
   expect lines(as_main) == lines(as_helper)
 }
 
+// A pause comes before one of the samples. The job may be seen to be stopped, for a time that can
+// be far longer than the rest of its life, and the profiler may be told of the pause.
+data Pause { before: Turn, stopped_millis: u8?, is_reported: Bool }
+type Turn = Int where 1 <= it < 20
+
+fn with_pause(samples: [Sample], pause: Pause) -> List<Sample> {
+  var paused = copy samples
+  for edit interval in paused[pause.before..] {
+    if pause.is_reported { interval.pauses += 1 }
+    if pause.is_reported or pause.stopped_millis is not none {
+      for edit thread in interval.processes[0].threads { thread.switches += 2 }
+    }
+  }
+
+  millis = pause.stopped_millis else return paused
+  threads = samples[0].processes[0].threads.map(thread => Thread { id: thread.id, state: :stopped })
+  paused.insert(pause.before, span(1000 * (Int(millis) + 1), [process("app", threads)]))
+  paused
+}
+
+test "a pause of any length leaves each thread's share as it was" (others: Habits, pause: Pause) {
+  samples = run_of([each(Habit.all)] + others)
+  expect lines(with_pause(samples, pause)).filter(line => not line.contains("stopped"))
+    == lines(samples)
+}
+
 // Java runs the program on a second thread, which the main one joins, and has helpers that tick.
 test "a runtime's helpers don't drown out a worker's one long wait" {
   samples = List.filled_by(100, at => {

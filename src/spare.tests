@@ -127,6 +127,28 @@ test "a thread that only wakes to be stopped is spare" {
   expect spare == [2]
 }
 
+test "a long stop is no part of the life that an idle thread's sleep has to fill" {
+  spare = spare_at(90, at => {
+    if at < 60 {
+      return [Thread { id: 1, state: :stopped }, Thread { id: 2, state: :stopped }]
+    }
+
+    [asleep(1, on_timer), asleep(2, on_pipe)]
+  })
+
+  expect spare == [2]
+}
+
+test "a thread that keeps waking from a timer is still working after the profiler's pause" {
+  names = waits.built_in()
+  samples = List.filled_by(100, at => {
+    app = process("app", [asleep(1, "do_select"), waking(2, on_timer, at / 2)])
+    Sample { micros: 10, processes: [app], pauses: if at < 3 { 0 } else { 1 } }
+  })
+
+  expect History.of(samples, names).sort_threads(samples[50].processes[0], names).spare.is_empty()
+}
+
 test "a sleep may resume in another routine after a pause, but a worker is still a worker" {
   spare = spare_at(each(10, 90), at => {
     threads = [

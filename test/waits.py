@@ -57,6 +57,24 @@ start(fcntl.flock, open("held"), fcntl.LOCK_EX)
 for _ in range(30): time.sleep(0.1)
 """), {"job/[lock]": 38, "job/[timer]": 38})
 
+# A long stop doesn't make idle threads count.
+expect(python("""
+import os, signal
+for _ in range(8): start(os.read, os.pipe()[0], 1)
+os.system(f"(sleep 3; kill -CONT {os.getpid()}) &")
+os.kill(os.getpid(), signal.SIGSTOP)
+time.sleep(2)
+"""), {"job/[stopped]": 45, "job/[timer]": 30})
+
+# The profiler's pause doesn't make a worker that keeps waking look idle.
+expect(python("""
+import os, select, signal
+start(lambda: [time.sleep(0.05) for _ in range(999)])
+time.sleep(0.1)
+os.kill(os.getppid(), signal.SIGCONT)
+select.select([], [], [], 3)
+"""), {"job/[timer]": 38, "job/[unknown]": 35})
+
 # Other ways to wait have their kinds too, and a socket isn't taken for a pipe.
 expect(shell("mkfifo fifo; (sleep 1; echo > fifo) & cat fifo"), {"sh/cat/[pipe]": 38})
 expect(python("""
