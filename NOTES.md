@@ -1,31 +1,14 @@
 # Notes
 
 ## Open questions about the spec
-- **Should the network be a kind of wait?** The spec names five kinds, and the network isn't one. The
-  kernel also gives a TCP read the same name as a terminal read. So these waits are unknown, and the
-  profile prints the routine's name with a remark from the table.
-- **When is a thread "permanently idle"?** Pools run briefly as they start and stop, so this is taken
-  to mean at rest for nine tenths of its life. A whole process is never set aside. Some idle threads
-  look just like working ones, and rule 4 fails for them: a pool that polls on a timer, one that
-  sleeps on a pipe or a socket for only part of the run, and a Go program's main thread when it's
-  parked for part of it. Counting each routine once in a process would limit that, but would
-  understate a busy pool.
-- **Is reading a child's output a wait for that child?** The kernel calls it a wait for a pipe, and so
-  does the profile. The parent and the child then share the time, as in `x=$(job)`. They also share it
-  if the parent polls for the child, as Node does, and Python with a timeout.
-- **Is `sigsuspend` a wait for a child?** Shells use it for that, so the table says so. A program that
-  waits there for an alarm is then shown as `[child]`, and a thread that's idle there is never spare.
-- **Should a process be followed after its parent ends?** It isn't, since it's usually a daemon that
-  nobody waits for. So `(job &) | cat` shows only `cat`'s wait.
-- **Should the job have a process group of its own?** It shares the profiler's, so that it keeps the
-  terminal. A signal that's passed on then reaches it twice if it was sent to the group, as by `kill
-  %1`.
+None.
 
 ## Rules that must always hold
 1. No time is lost or counted twice: the shares add up to the elapsed time.
 2. While a parent waits for a child that can be seen, the time goes to what the child is doing.
 3. A wait whose name is hidden, or isn't in my table, is called unknown. It's never guessed.
-4. Idle threads don't drown out the real wait, however many there are.
+4. Idle threads don't drown out the real wait, however many there are. Idle means at rest for nine
+   tenths of a thread's life.
 5. Setting threads aside never hides work, a wait for a disk, a file lock or a child, or a whole
    program.
 6. My job runs once, as it would have without the profiler, and I get its exit code.
@@ -36,12 +19,16 @@
 - A thread is at rest in `parking` routines, or in one unbroken sleep that fills over half of its
   process's life and nine tenths of the time from its own start to its process's end. An idle
   thread is only set aside while it's asleep there.
+- A pool that polls on a timer, or rests on a pipe for only part of the run, counts as working.
 - The main thread is only idle in `parking` routines. There it's judged as any other thread is, however
   often it wakes.
 - If all of a process's threads are idle, those in one unbroken `parking` sleep give way to the rest,
   of which one counts for each routine. If there are no others, they all count.
 - A program's line shows the group of spare threads that was set aside for longest in one process.
 - The kernel doesn't say which child a parent waits for, so all its live children share the time.
+- A parent that waits for its child by a timer, `select` or `epoll` shares the time with it.
+- `sigsuspend` is a wait for a child, even with no child, so a thread that's idle there is never spare.
+- The network isn't a kind of wait for now. Its routines are unknown, with a remark from the table.
 - A child with its parent's name shares the parent's line. Names are the kernel's, cut to 15 bytes,
   and a process that renames itself gets a line for each name.
 - The profile ends when the command's own process does. A process whose parent has ended is no longer
@@ -62,6 +49,7 @@
 - Signals that would end the profiler, such as SIGTERM, SIGHUP and SIGUSR1, are passed on to the
   command. SIGINT and SIGQUIT aren't, since a terminal sends them to both. If the profiler is killed,
   by SIGKILL, a fault or one of its own limits, the command runs on.
+- The job keeps the profiler's process group, so a signal that's sent to the group may reach it twice.
 - While the profile is being written, SIGINT, SIGQUIT, SIGTERM or SIGHUP leaves it 5s to finish.
 - A command that a signal ends gives 128 plus that signal's number. A profile that couldn't be saved
   doesn't change the exit code, so that nothing retries a job that succeeded.

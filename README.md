@@ -48,13 +48,23 @@ option or table, 127 if it wasn't found, and otherwise 126. Ctrl-C still gives y
 - **Spare threads take no time.** They were idle for nearly all of their lives, and are summed up on
   their program's line. A thread that's stuck on a pipe or a socket for the whole run can look the
   same, so their kinds are given too.
-- **A worker's one long sleep can't be told from idleness.** It's set aside beside a working thread.
-  Beside one that's nearly always parked but wakes now and then, such as a main thread that calls
-  `join(0.1)` or one of Java's helpers, it gets half of the time, and `[lock]` gets the other half.
 - **`[unknown]`** is a routine that the table doesn't sort, or whose name the kernel hides, as it does
   for a program that runs as another user. Waits for the network are here.
 - `[running]` includes waiting for a free processor, and `[stopped]` is a pause by a signal or a
   debugger. `(not sampled)` is time when nothing could be seen, as after Ctrl-Z.
+
+## Limits
+- **A worker's one long sleep can't be told from idleness.** It's set aside beside a working thread.
+  Beside one that's nearly always parked but wakes now and then, such as a main thread that calls
+  `join(0.1)` or one of Java's helpers, it gets half of the time, and `[lock]` gets the other half.
+- **Idle means at rest for nine tenths of a thread's life.** A pool that polls on a timer, or rests on
+  a pipe for only part of the run, counts as working, and can outweigh the real wait.
+- **A parent that waits for its child by a timer, `select` or `epoll` shares the time with it,** as
+  Node does.
+- **`sigsuspend` is always `[child]`,** since shells wait there, even if a program wants an alarm.
+- **A process whose parent has ended isn't followed,** so `(job &) | cat` shows only `cat`'s wait.
+- **A signal that's sent to the whole process group, as by `kill %1`, may reach the command twice.**
+  It shares the profiler's group, so that it keeps the terminal.
 
 ## Editing the table
 Routines' names differ between kernels. If you know what an unknown one is, add a line for it:
