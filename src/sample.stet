@@ -8,6 +8,9 @@ pub data Thread {
   state: State,
   routine: Text? = none,  // where it sleeps, unless the kernel hides that
   switches: Int = 0,      // how often it has left a processor, which grows each time that it wakes
+
+  // It's reading, writing or polling only pipes whose other ends its process's descendants hold.
+  is_on_descendants_pipes: Bool = false,
 }
 
 // Process IDs are reused, and a process that executes another program starts a new story.

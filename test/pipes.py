@@ -1,6 +1,10 @@
 #!/usr/bin/env python3
 """Profiles parents that wait on pipes, on the real kernel, with the built program, $PROGRAM."""
-from profiling import expect, python, shell
+import sys
+from concurrent.futures import ThreadPoolExecutor
+
+import pipe_job
+from profiling import WITHOUT_ROOT, expect, profile, python, shell
 
 expect(shell("x=$(sleep 2; echo sent); test $x = sent"), {"sh/sleep/[timer]": 80})
 expect(python("subprocess.run(['sleep', '3'], capture_output=True)"), {"job/sleep/[timer]": 80})
@@ -23,3 +27,29 @@ both.register(child.stdout, select.POLLIN)
 both.register(near, select.POLLIN)
 both.poll()
 """), {"job/[unknown]": 38, "job/sleep/[timer]": 38})
+
+
+def check(call, kind, holder):
+    """The waiter has no time of its own if it waits only for a descendant, and else as much as one."""
+    text, shares = profile(sys.executable, "-S", pipe_job.__file__, call, kind, holder, wrapper=WITHOUT_ROOT)
+    def share(*endings): return sum(part for path, part in shares.items() if path.endswith(endings))
+    own, childs = share("/waiter/[pipe]", "/waiter/[unknown]"), share("/waiter/child/[timer]")
+    if call not in pipe_job.OTHERS and holder in DESCENDANTS:
+        is_right = own < childs * 0.25
+    else:
+        is_right = own > childs * 0.75 > 0
+    return "" if is_right else f"{call}, on a {kind} that's held by {holder}:\n{text}\n"
+
+
+DESCENDANTS = ["child", "grandchild", "child and itself"]
+cases = {(call, "pipe", holder) for call in pipe_job.READS | pipe_job.WRITES for holder in ["child", "itself"]}
+cases |= {(call, "pipe", "child") for call in pipe_job.OTHERS}
+cases |= {
+    (call, kind, holder)
+    for call in ["read", "write", "poll to read", "poll to write"]
+    for kind in ["pipe", "fifo", "two-way fifo"]
+    for holder in DESCENDANTS + ["itself", "sibling", "parent", "outsider"]
+}
+with ThreadPoolExecutor(8) as pool:
+    failures = [failure for failure in pool.map(lambda case: check(*case), sorted(cases)) if failure]
+assert not failures, "".join(failures) + f"{len(failures)} of {len(cases)} cases failed"

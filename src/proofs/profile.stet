@@ -14,6 +14,14 @@ spec fn wait_seen(thread: Thread, names: Table) -> Wait {
   Wait { kind: names.kind_of(thread.routine), routine: thread.routine }
 }
 
+// The table says that this is a wait for a child, or it's a sleep on descendants' pipes whose name
+// the table has.
+spec fn is_for_child(thread: Thread, names: Table) -> Bool {
+  is_named = thread.routine is some(name) and names.lists(name)
+  wait_seen(thread, names).kind == :child
+    or (thread.state is :sleeping and thread.is_on_descendants_pipes and is_named)
+}
+
 // The programs from the command down to the process at `at`.
 spec fn lineage(processes: [Process], at: Int) -> [Text] {
   decreases at

@@ -46,7 +46,7 @@ spec fn Scene.candidates(self, at: Int) -> [Thread] {
 }
 
 spec fn Scene.waits_for_seen_child(self, at: Int, thread: Thread) -> Bool {
-  wait_seen(thread, @names).kind == :child and has_child(@interval.processes, at)
+  is_for_child(thread, @names) and has_child(@interval.processes, at)
 }
 
 spec fn Scene.gives_way(self, process: Process, thread: Thread) -> Bool {
