@@ -62,18 +62,28 @@ fn programs_down_to(processes: Tree, position: Size) -> List<Text> {
   programs.reversed()
 }
 
-// Returns the waits for which the process at `position` answers itself.
-fn own_waits(processes: [Process], position: Size, take seen: List<Wait>) -> List<Wait> {
+fn waits_for_child(thread: Thread, names: Table) -> Bool {
+  claim result == is_for_child(thread, names)
+
+  if wait_of(thread, names).kind == :child { return true }
+
+  // A name that's hidden or unfamiliar stays unknown, whatever else was seen of the sleep.
+  name = thread.routine else return false
+  thread.state == :sleeping and thread.is_on_descendants_pipes and names.lists(name)
+}
+
+// Returns the waits of these threads for which the process at `position` answers itself.
+fn own_waits(processes: [Process], position: Size, threads: [Thread], names: Table) -> List<Wait> {
   // A wait for a child is left to the children if any is observed, and every other wait is kept.
-  claim if processes.any(process => process.parent == position) {
-    result == (old seen).filter(wait => wait.kind != :child)
-  } else {
-    result == old seen
+  claim result == waits_kept(threads, has_child(processes, position), names)
+
+  if threads.any(thread => waits_for_child(thread, names))
+      and processes.any(process => process.parent == position) {
+    own = threads.filter(thread => not waits_for_child(thread, names))
+    return own.map(thread => wait_of(thread, names))
   }
 
-  if not seen.any(wait => wait.kind == :child) { return seen }
-  if not processes.any(process => process.parent == position) { return seen }
-  seen.filter(wait => wait.kind != :child)
+  threads.map(thread => wait_of(thread, names))
 }
 
 // A process that takes a part of a sample's time.
@@ -102,7 +112,7 @@ fn call_roll(processes: Tree, history: History, names: Table) -> Roll {
       spare_groups.push(SpareGroup { programs: programs_down_to(processes, at), kinds })
     }
 
-    waits = own_waits(processes, at, threads.counted.map(thread => wait_of(thread, names)))
+    waits = own_waits(processes, at, threads.counted, names)
     prove waits == answers_for(processes, at, history, names)
     if waits.size > 0 {
       takers.push(Taker { programs: programs_down_to(processes, at), waits })

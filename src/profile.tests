@@ -26,6 +26,30 @@ test "a sibling isn't taken for a child" {
   expect lines([span(100, [shell(), sudo, cat])]) == ["sh/cat pipe 50", "sh/sudo child 50"]
 }
 
+fn on_childs_pipe(id: Int, routine: Str?) -> Thread {
+  Thread { ..asleep(id, routine), is_on_descendants_pipes: true }
+}
+
+test "a wait on a descendant's pipe goes to all of the children, if the table has its name" {
+  (routine, kept): (Str?, Bool) =
+    each((on_pipe, false), ("do_sys_poll", false), ("brand_new_poll", true), (none, true))
+  one = process("one", [asleep(2, on_timer)], parent: 0)
+  two = process("two", [running(3)], parent: 0)
+  expect lines([span(60, [process("sh", [on_childs_pipe(1, routine)]), one, two])])
+    == if kept {
+      ["sh unknown 20", "sh/one timer 20", "sh/two running 20"]
+    } else {
+      ["sh/one timer 30", "sh/two running 30"]
+    }
+}
+
+test "a thread that's idle on a child's pipe is still spare" {
+  parent = process("app", [asleep(1, on_timer), on_childs_pipe(2, on_pipe)])
+  samples = [span(100, [parent, process("cat", [running(3)], parent: 0)])]
+  expect lines(samples) == ["app timer 50", "app/cat running 50"]
+  expect build(samples, waits.built_in()).spare_threads().values() == [[Kind.pipe]]
+}
+
 test "a parent that does something else shares the time with its child" {
   parent = process("app", [asleep(1, on_child), running(2)])
   child = process("sleep", [asleep(3, on_timer)], parent: 0)

@@ -62,7 +62,7 @@ pub fn built_in() -> Table {
   parse(built_in_text) catch _ { panic("the built-in table is valid") }
 }
 
-pub spec fn Table.lists(self, routine: Str) -> Bool { @entries.has(routine) }
+pub fn Table.lists(self, routine: Str) -> Bool { @entries.has(routine) }
 
 pub spec fn Table.kind_of(self, routine: Text?) -> Kind {
   if routine is some(name) and @lists(name) { @entries[name].kind } else { :unknown }

@@ -49,8 +49,12 @@ spec fn has_child(processes: [Process], at: Int) -> Bool {
 spec fn answers_for(processes: [Process], at: Int, history: History, names: Table) -> [Wait] {
   process = processes.get(at) else return []
   counted = process.threads.filter(thread => history.counts(process, thread, names))
-  seen = counted.map(thread => wait_seen(thread, names))
-  if has_child(processes, at) { seen.filter(wait => wait.kind != :child) } else { seen }
+  waits_kept(counted, has_child(processes, at), names)
+}
+
+spec fn waits_kept(threads: [Thread], is_parent: Bool, names: Table) -> [Wait] {
+  kept = threads.filter(thread => not (is_parent and is_for_child(thread, names)))
+  kept.map(thread => wait_seen(thread, names))
 }
 
 // The positions, below `end`, of the processes that have a wait to answer for.
