@@ -2,7 +2,10 @@ stet 55 sha384:26ddffcae810c9e652173bd82c143449b901fbec22662ef3d37be99e9c436ea6b
 
 // All that this program may access. If its code needs more, stet check says what to add.
 limits src/main.stet
-  may read $--table, /proc, /dev/stdout, /dev/stderr
+  // Only the table, /proc and the standard streams are read. But the links in /proc/PID/fd may lead
+  // anywhere, and they're followed to ask whether they lead to a pipe.
+  may read anything
   may edit $--out
   may run anything
   only src/job may use programs
+  only src/descriptors may use Path.any_links

@@ -30,15 +30,16 @@ fn parse_stat(contents: [u8]) -> Stat? {
 
 data Status { letter: u8, switches: Int }
 
-fn status_field(contents: [u8], label: Str) -> [u8]? {
+// Finds a line such as "State: S", other than the first.
+pub fn field(contents: [u8], label: Str) -> [u8]? {
   (_, rest) = contents.cut_bytes("\n{label}:")
   (try rest).cut('\n').0.trim()
 }
 
 fn parse_status(contents: [u8]) -> Status? {
-  letter = try (try status_field(contents, "State")).first()
-  voluntary = try (try status_field(contents, "voluntary_ctxt_switches")).to_int()
-  forced = try (try status_field(contents, "nonvoluntary_ctxt_switches")).to_int()
+  letter = try (try field(contents, "State")).first()
+  voluntary = try (try field(contents, "voluntary_ctxt_switches")).to_int()
+  forced = try (try field(contents, "nonvoluntary_ctxt_switches")).to_int()
   Status { letter, switches: try voluntary.checked_add(forced) }
 }
 

@@ -4,6 +4,7 @@
 // stands for all of it. So no part of a job is favored, be it the start or a beat in its rhythm.
 import sockets
 import ./job { Ending }
+import ./pipes
 import ./proc
 import ./recording { Recording }
 import ./sample { Sample, Tree }
@@ -50,7 +51,7 @@ pub fn watch(
     rest_of_slot = length - offset
 
     // A sample that fails is no reason to abandon the job. Its time is shown as not sampled.
-    latest = proc.read_tree(started.pid) catch e {
+    latest = pipes.mark(proc.read_tree(started.pid)) catch e {
       trouble = "{e}"
       []
     }

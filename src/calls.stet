@@ -1,0 +1,71 @@
+// Reads which descriptors a sleeping thread is waiting on, from the system call that it's in.
+import io
+import ./sample { Thread }
+
+// A busy reader sleeps again within microseconds, so a thread that has woken gets more looks.
+const looks_at_a_call = 10
+
+pub type Way = reading | writing
+
+pub fn Way.opposite(self) -> Way {
+  if self == :reading { :writing } else { :reading }
+}
+
+pub type Call = transfer(descriptor: Int, way: Way)
+
+// Which end of a pipe a routine waits at, as in anon_pipe_read or pipe_wait_writable.
+fn way_of(routine: Str) -> Way? {
+  if not routine.contains("pipe") { return none }
+  if routine.contains("read") {
+    :reading
+  } else if routine.contains("writ") {
+    :writing
+  } else {
+    none
+  }
+}
+
+// Which of a call's arguments is the pipe. Each call has its number on x86-64 and on ARM64, and
+// neither number is that of another call that sleeps on a pipe.
+table pipe_argument(number: Int, way: Way) -> Size? {
+  0 or 63    | :reading => 0  // read
+  19 or 65   | :reading => 0  // readv
+  327 or 286 | :reading => 0  // preadv2
+  1 or 64    | :writing => 0  // write
+  20 or 66   | :writing => 0  // writev
+  328 or 287 | :writing => 0  // pwritev2
+  40 or 71   | :writing => 0  // sendfile
+  278 or 75  | _        => 0  // vmsplice
+  275 or 76  | :reading => 0  // splice
+  275 or 76  | :writing => 2
+  276 or 77  | :reading => 0  // tee
+  276 or 77  | :writing => 1
+  _          | _        => none
+}
+
+// The line has the call's number, and then its arguments in hexadecimal.
+fn parse_call(line: [u8], routine: Str) -> Call? {
+  number = try (try line.words().first()).to_int()
+  way = try way_of(routine)
+
+  // The kernel ignores the high half of a register that holds an int.
+  descriptor = u32.wrap(try argument(line, try pipe_argument(number, way)))
+  :transfer(descriptor, way)
+}
+
+fn argument(line: [u8], at: Size) -> Int? {
+  (try (try line.words().get(at + 1)).strip_prefix("0x")).parse_digits(16)
+}
+
+// Returns none unless the thread is seen to be waiting on a pipe.
+pub fn read(pid: Int, thread: Thread) -> Call? {
+  routine = try thread.routine
+  if thread.state != :sleeping or way_of(routine) is none { return none }
+  for _ in 0..looks_at_a_call {
+    // The kernel may hide this even where it shows the routine, which mustn't cost us the sample.
+    line = io.read("/proc/{pid}/task/{thread.id}/syscall") catch _ { return none }
+    if not line.starts_with("running") { return parse_call(line, routine) }
+  }
+
+  none
+}

@@ -1,0 +1,143 @@
+import file_details
+import io
+import system { FakeDisk }
+import ./scenes { asleep, on_pipe, on_timer, process }
+
+with Fs, Disk, FileInfo, FileControl = FakeDisk.new()
+
+table Mode   | flags: Str  | reads: Bool | writes: Bool {
+  read_only  | "02000000"  | true        | false
+  write_only | "0104001"   | false       | true
+  two_way    | "02"        | true        | true
+  path_only  | "010000000" | false       | false
+}
+
+// Each of these has the same inode number in /proc, as files on different disks may.
+table Target | is_pipe: Bool {
+  pipe       | true
+  other_pipe | true
+  plain_file | false
+}
+
+// Gives the process's one thread this descriptor.
+fn open(pid: Int, number: Int, target: Target, mode: Mode) {
+  for folder in ["fd", "fdinfo"] { io.make_folders("/proc/{pid}/task/{pid}/{folder}") }
+  path: Path = match target {
+    :pipe => "/pipe"
+    :other_pipe => "/other_pipe"
+    :plain_file => "/plain_file"
+  }
+
+  if not io.exists(path) {
+    if target.is_pipe { file_details.make_pipe(path, 0o600) } else { io.save(path, "") }
+  }
+
+  file_details.make_symlink(path, "/proc/{pid}/task/{pid}/fd/{number}")
+  info = "pos:\t0\nflags:\t{mode.flags}\nmnt_id:\t15\nino:\t77\n"
+  Fs.write_file("/proc/{pid}/task/{pid}/fdinfo/{number}", info)
+}
+
+fn set_call(pid: Int, call: Str) {
+  Fs.write_file("/proc/{pid}/task/{pid}/syscall", "{call} 0x0 0x0 0x0 0x7ffc10 0x7f0020\n")
+}
+
+fn marked(tree: Tree) -> List<Int> {
+  threads = mark(tree).flat_map(process => copy process.threads)
+  threads.filter(thread => thread.is_on_descendants_pipes).map(thread => thread.id)
+}
+
+// A process reads or writes its descriptor 3, and also holds descriptor 4.
+data Drawn { parent: u8, is_reading: Bool, awaited: Target, is_two_way: Bool, held: (Target, Mode) }
+type Family = List<Drawn> where it.size <= 6
+
+fn Drawn.ends(self) -> List<(Target, Mode)> {
+  mode: Mode = if @is_two_way { :two_way } else if @is_reading { :read_only } else { :write_only }
+  [(@awaited, mode), @held]
+}
+
+test "a wait is marked if, and only if, a descendant holds its pipe's other end" (family: Family) {
+  var processes = List<Process>(), ancestors = List<List<Int>>()
+  for at, drawn in family {
+    parent: Size? = if at == 0 { none } else { Int(drawn.parent) % at }
+    ancestors.push(if parent is some(above) { ancestors[above] + [above] } else { [] })
+    routine = if drawn.is_reading { "fifo_pipe_read" } else { "fifo_pipe_write" }
+    processes.push(process("app", [asleep(10 + at, routine)], parent))
+    set_call(10 + at, if drawn.is_reading { "0 0x3 0x4 0x4" } else { "1 0x3 0x4 0x4" })
+    for index, (target, mode) in drawn.ends() { open(10 + at, 3 + index, target, mode) }
+  }
+
+  var expected = Set<Int>()
+  for at, holder in family {
+    for above in ancestors[at] {
+      waiter = family[above]
+      for (target, mode) in holder.ends() {
+        is_other_end = if waiter.is_reading { mode.writes } else { mode.reads }
+        if target == waiter.awaited and target.is_pipe and is_other_end { expected.add(10 + above) }
+      }
+    }
+  }
+
+  expect marked(processes) == expected.keys().sorted()
+}
+
+// Process 10 sleeps in this routine, and its descriptor 3 is a pipe from its child.
+fn parent_and_child(routine: Str?, call: Str) -> Tree {
+  set_call(10, call)
+  open(10, 3, :pipe, :read_only)
+  open(20, 1, :pipe, :write_only)
+  [process("sh", [asleep(10, routine)]), process("sleep", [asleep(20, on_timer)], parent: 0)]
+}
+
+const read_call: Str = "0 0x3 0x7ffc00 0x80"
+
+test "a read has its number on either kind of processor" {
+  expect marked(parent_and_child(on_pipe, each(read_call, "63 0x3 0x7ffc00 0x80"))) == [10]
+}
+
+test "a pipe isn't guessed at if any part of it is hidden" {
+  tree = parent_and_child(on_pipe, read_call)
+  Fs.denied.push(
+    each(
+      "/proc/10/task/10/syscall",
+      "/proc/10/task/10/fdinfo/3",
+      "/proc/20/task/20/fdinfo",
+      "/proc/20/task/20/fdinfo/1",
+    )
+  )
+  expect marked(tree).is_empty()
+}
+
+test "nor if the call isn't known, or isn't the one that the routine belongs to" {
+  (routine, call): (Str?, Str) = each(
+    (on_pipe, "running"),
+    (on_pipe, "-1"),
+    (on_pipe, "426 0x3 0x1 0x1"),
+    (on_pipe, "1 0x3 0x7ffc00 0x80"),
+    (on_timer, read_call),
+    (none, read_call),
+  )
+  expect marked(parent_and_child(routine, call)).is_empty()
+}
+
+test "nor on a kernel that doesn't give a descriptor's inode" {
+  tree = parent_and_child(on_pipe, read_call)
+  Fs.write_file("/proc/20/task/20/fdinfo/1", "pos:\t0\nflags:\t01\nmnt_id:\t15\n")
+  expect marked(tree).is_empty()
+}
+
+test "nor if the thread has gone on to another descriptor by the end of the look" {
+  tree = parent_and_child(on_pipe, "0 0x5 0x7ffc00 0x80")
+  Fs.read.answer_next(:ok(copy read_call.bytes))
+  expect marked(tree).is_empty()
+}
+
+test "a thread that wakes for a moment is looked at again" {
+  tree = parent_and_child(on_pipe, read_call)
+  Fs.read.answer_next(:ok(copy "running\n".bytes))
+  expect marked(tree) == [10]
+}
+
+test "nothing is read for a process with no child, or one that isn't on a pipe" {
+  tree = [process("sh", [asleep(10, on_timer)]), process("cat", [asleep(20, on_pipe)], parent: 0)]
+  expect marked(tree).is_empty() and Fs.read.calls.is_empty() and Fs.list.calls.is_empty()
+}
