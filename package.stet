@@ -7,5 +7,6 @@ limits src/main.stet
   may read anything
   may edit $--out
   may run anything
-  only src/job may use programs
+  only src/job, src/calls may use programs
+  only src/job may use exec.any_program
   only src/descriptors may use Path.any_links

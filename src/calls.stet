@@ -1,6 +1,8 @@
 // Reads which descriptors a sleeping thread is waiting on, from the system call that it's in.
+import exec
 import io
-import ./sample { Thread }
+import tasks
+import ./sample { Process, Thread }
 
 // A busy reader sleeps again within microseconds, so a thread that has woken gets more looks.
 const looks_at_a_call = 10
@@ -11,7 +13,10 @@ pub fn Way.opposite(self) -> Way {
   if self == :reading { :writing } else { :reading }
 }
 
-pub type Call = transfer(descriptor: Int, way: Way)
+// Where a poll's descriptors are listed, in its process's memory.
+pub data PollArray { address: Int, count: u32 }
+
+pub type Call = transfer(descriptor: Int, way: Way) | poll(PollArray)
 
 // Which end of a pipe a routine waits at, as in anon_pipe_read or pipe_wait_writable.
 fn way_of(routine: Str) -> Way? {
@@ -43,12 +48,22 @@ table pipe_argument(number: Int, way: Way) -> Size? {
   _          | _        => none
 }
 
+// These are poll, ppoll and restart_syscall on x86-64, and the last two on ARM64. A poll that was
+// stopped goes on as restart_syscall, with the same arguments.
+fn is_poll(number: Int) -> Bool { number is 7 | 271 | 219 | 73 | 128 }
+
 // The line has the call's number, and then its arguments in hexadecimal.
 fn parse_call(line: [u8], routine: Str) -> Call? {
   number = try (try line.words().first()).to_int()
-  way = try way_of(routine)
+  if routine.contains("poll") and is_poll(number) {
+    return :poll(PollArray {
+      address: try argument(line, 0),
+      count: u32.wrap(try argument(line, 1)),
+    })
+  }
 
   // The kernel ignores the high half of a register that holds an int.
+  way = try way_of(routine)
   descriptor = u32.wrap(try argument(line, try pipe_argument(number, way)))
   :transfer(descriptor, way)
 }
@@ -57,10 +72,11 @@ fn argument(line: [u8], at: Size) -> Int? {
   (try (try line.words().get(at + 1)).strip_prefix("0x")).parse_digits(16)
 }
 
-// Returns none unless the thread is seen to be waiting on a pipe.
+// Returns none unless the thread is seen to be waiting on a pipe, or in a poll.
 pub fn read(pid: Int, thread: Thread) -> Call? {
   routine = try thread.routine
-  if thread.state != :sleeping or way_of(routine) is none { return none }
+  could_be_on_pipe = routine.contains("pipe") or routine.contains("poll")
+  if thread.state != :sleeping or not could_be_on_pipe { return none }
   for _ in 0..looks_at_a_call {
     // The kernel may hide this even where it shows the routine, which mustn't cost us the sample.
     line = io.read("/proc/{pid}/task/{thread.id}/syscall") catch _ { return none }
@@ -68,4 +84,51 @@ pub fn read(pid: Int, thread: Thread) -> Call? {
   }
 
   none
+}
+
+// A descriptor that a thread waits on, with the ways in which it's asked to become ready.
+pub data Awaited { descriptor: Int, ways: List<Way> }
+
+const entry_size = 8  // A struct pollfd has a descriptor in 4 bytes, and its events in the next 2.
+
+// POLLIN and POLLRDNORM, or POLLOUT and POLLWRNORM.
+fn Way.events(self) -> u16 {
+  if self == :reading { 0x41 } else { 0x104 }
+}
+
+// The kernel skips an entry whose descriptor is negative.
+fn parse_polled(entries: [u8]) -> List<Awaited> {
+  entries.chunks(entry_size).filter_map(entry => {
+    descriptor = i32.wrap(try entry.le32(0))
+    events = try entry.le16(4)
+    if descriptor < 0 { return none }
+    Awaited { descriptor, ways: Way.all.filter(way => events & way.events() != 0) }
+  })
+}
+
+// Stet reads a private file in /proc only from its start, so dd reads this part of it, which takes
+// a millisecond or two. The file is opened here and not by dd, since many systems let only a
+// process's ancestors open it.
+pub fn PollArray.read(self, process: Process) -> List<Awaited>? {
+  size = entry_size * Int(@count)
+  options = exec.Start {
+    input: :file("/proc/{process.identity.pid}/task/{process.live_thread_id()}/mem", :read),
+    input_permit: exec.any_input(),
+    output: :pipe,
+    group: :new_group,  // This keeps it from signals that are meant for the job.
+  }
+
+  // This isn't `exec.run`, whose signals main's claim couldn't tell from ones that go to the job.
+  command: Command = "dd iflag=skip_bytes,count_bytes skip={@address} count={size}"
+  :started(child) = exec.start(command, options) else return none
+  output = try Exec.stream(child, :output)
+  var entries = List<u8>()
+  tasks.limit_waits(1s, () => {
+    while output.next() is some(piece) { entries.extend(piece) }
+  }) catch _ {
+    return none
+  }
+
+  _ = take child
+  if entries.size == size { parse_polled(entries) } else { none }
 }

@@ -27,10 +27,9 @@ pub fn read(pid: Int, thread_id: Int, number: Int) -> Descriptor? {
   Descriptor { pid, thread_id, number, inode, ways: ways_of(flags) }
 }
 
-// The main thread may have ended, so these are read through one that hasn't.
 pub fn read_all(process: Process) -> List<Descriptor> {
   pid = process.identity.pid
-  thread_id = process.threads[0].id
+  thread_id = process.live_thread_id()
   names = io.list_names("/proc/{pid}/task/{thread_id}/fdinfo") catch _ { return [] }
   names.filter_map(name => read(pid, thread_id, try name.to_int()))
 }

@@ -1,9 +1,11 @@
+import exec { FakeExec, FakeStreams, Script, Scripts }
 import file_details
 import io
 import system { FakeDisk }
 import ./scenes { asleep, on_pipe, on_timer, process }
 
 with Fs, Disk, FileInfo, FileControl = FakeDisk.new()
+with Exec, Scripts = FakeExec.new(), Net = FakeStreams.new()
 
 table Mode   | flags: Str  | reads: Bool | writes: Bool {
   read_only  | "02000000"  | true        | false
@@ -42,7 +44,12 @@ fn set_call(pid: Int, call: Str) {
 }
 
 fn marked(tree: Tree) -> List<Int> {
-  threads = mark(tree).flat_map(process => copy process.threads)
+  var finder = Finder.new()
+  marked_by(edit finder, tree)
+}
+
+fn marked_by(edit finder: Finder, tree: Tree) -> List<Int> {
+  threads = finder.mark(tree).flat_map(process => copy process.threads)
   threads.filter(thread => thread.is_on_descendants_pipes).map(thread => thread.id)
 }
 
@@ -140,4 +147,62 @@ test "a thread that wakes for a moment is looked at again" {
 test "nothing is read for a process with no child, or one that isn't on a pipe" {
   tree = [process("sh", [asleep(10, on_timer)]), process("cat", [asleep(20, on_pipe)], parent: 0)]
   expect marked(tree).is_empty() and Fs.read.calls.is_empty() and Fs.list.calls.is_empty()
+}
+
+// A struct pollfd, as dd prints it.
+fn entry(descriptor: u8, events: u8) -> Text { [descriptor, 0, 0, 0, events, 0, 0, 0].utf8_lossy() }
+
+const poll_in: u8 = 1
+const poll_out: u8 = 4
+
+// Process 10 polls these entries.
+fn polling(entries: [Text]) -> Tree {
+  Exec.register("dd", Script { steps: [:stdout(entries.join(""))] })
+  parent_and_child("do_sys_poll", "7 0x1000 0x{entries.size.hex(1)} 0xffffffff")
+}
+
+// What else a poll may include: the parent's descriptor, what's asked of it, and the child's.
+data Extra { target: Target, mode: Mode, asks_to_read: Bool, childs: Mode? }
+
+test "a poll is marked only if all of its descriptors are a descendant's pipes" (extra: Extra) {
+  entries = [entry(3, poll_in), entry(4, if extra.asks_to_read { poll_in } else { poll_out })]
+  tree = polling(if each(true, false) { entries.reversed() } else { copy entries })
+  open(10, 4, extra.target, extra.mode)
+  if extra.childs is some(mode) { open(20, 4, extra.target, mode) }
+
+  is_reading = extra.mode == :read_only or (extra.mode == :two_way and extra.asks_to_read)
+  is_writing = extra.mode == :write_only or (extra.mode == :two_way and not extra.asks_to_read)
+  child_writes = extra.target == :pipe or extra.childs?.writes == true
+  is_linked = (is_reading and child_writes) or (is_writing and extra.childs?.reads == true)
+  expect marked(tree) == if is_linked and extra.target.is_pipe { [10] } else { List<Int>() }
+}
+
+test "a poll of nothing, or of a descriptor that isn't open, isn't marked" {
+  entries: List<Text> = each([], [entry(3, poll_in), entry(9, poll_in)])
+  expect marked(polling(entries)).is_empty()
+}
+
+test "nor is a select, or a poll whose descriptors can't all be read" {
+  whole = entry(3, poll_in) + entry(3, poll_in)
+  (number, script) = each(
+    (23, Script { steps: [:stdout(whole)] }),
+    (7, Script { code: 1 }),
+    (7, Script { steps: [:stdout(entry(3, poll_in))] }),
+    (7, Script { steps: [:sleep(1h)] }),
+    (7, Script { runnable: false }),
+  )
+  Exec.register("dd", script)
+  expect marked(parent_and_child("do_sys_poll", "{number} 0x1000 0x2 0x0")).is_empty()
+}
+
+test "a poll's descriptors are read once for each sleep, and its pipes for each sample" {
+  var tree: List<Process> = polling([entry(3, poll_in)]), finder = Finder.new()
+  for _ in 0..3 { expect marked_by(edit finder, tree) == [10] }
+  expect Exec.calls == [["dd", "iflag=skip_bytes,count_bytes", "skip=4096", "count=8"]]
+
+  tree[0].threads[0].switches += 1
+  expect marked_by(edit finder, tree) == [10] and Exec.calls.size == 2
+
+  io.remove("/proc/20/task/20/fd/1")
+  expect marked_by(edit finder, tree).is_empty() and Exec.calls.size == 2
 }

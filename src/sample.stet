@@ -22,6 +22,12 @@ pub data Process {
   threads: List<Thread>,
 } where threads.size > 0
 
+// Returns a thread through which to read the process's descriptors and memory. The main one is
+// best, since it stays in /proc for as long as the process does, but it may have ended.
+pub fn Process.live_thread_id(self) -> Int {
+  if @threads.any(thread => thread.id == @identity.pid) { @identity.pid } else { @threads[0].id }
+}
+
 // Each process comes after its parent.
 pub type Tree = List<Process>
   where every at, process in it {

@@ -24,7 +24,7 @@ pub fn watch(
   began = Clock.monotonic()
   started = job.start(program, arguments)
   var recorded = Recording.new(period), trouble: Text? = none
-  var latest: Tree? = none, rest_of_slot = 0s
+  var latest: Tree? = none, rest_of_slot = 0s, pipe_waits = pipes.Finder.new()
   loop {
     next_slot = Clock.monotonic() - began + rest_of_slot
     length = recorded.slot_length(next_slot)
@@ -51,7 +51,7 @@ pub fn watch(
     rest_of_slot = length - offset
 
     // A sample that fails is no reason to abandon the job. Its time is shown as not sampled.
-    latest = pipes.mark(proc.read_tree(started.pid)) catch e {
+    latest = pipe_waits.mark(proc.read_tree(started.pid)) catch e {
       trouble = "{e}"
       []
     }

@@ -13,3 +13,9 @@ for child in [subprocess.Popen(["sleep", "20"]) for _ in range(200)]:
 cat profile
 grep -q 'spare threads: [0-9,]* lock)' profile
 awk '/^By kind/ { getline; is_right = $3 == "[timer]" && $1 + 0 > 75 } END { exit !is_right }' profile
+
+# Each of 300 nested shells reads the next one's output.
+echo 'if [ "$1" = 0 ]; then sleep 8; else x=$(sh nested $(($1 - 1))); fi' > nested
+"$PROGRAM" run -o profile sh nested 300
+cat profile
+awk '/^By kind/ { getline; is_right = $3 == "[timer]" && $1 + 0 > 70 } END { exit !is_right }' profile

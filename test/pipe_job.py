@@ -23,6 +23,11 @@ def ppoll(fd, events):
     libc.ppoll(ctypes.create_string_buffer(struct.pack("ihh", fd, events, 0)), 1, None, None)
 
 
+def vmsplice(fd):
+    byte = ctypes.create_string_buffer(1)
+    libc.vmsplice(fd, struct.pack("PN", ctypes.addressof(byte), 1), 1, 0)
+
+
 def poll_with_pause(fd):
     """The kernel resumes a poll that was stopped as another call."""
     waiter = os.getpid()
@@ -64,6 +69,7 @@ WRITES = {
     "pwritev2": lambda fd: os.pwritev(fd, [b"x"], -1),
     "splice to": lambda fd: os.splice(own_pipe(b"x")[0], fd, 1),
     "tee to": lambda fd: libc.tee(own_pipe(b"x")[0], fd, 1, 0),
+    "vmsplice": vmsplice,
     "sendfile": lambda fd: os.sendfile(fd, os.open(__file__, os.O_RDONLY), 0, 1),
     "poll to write": lambda fd: poll((fd, OUT)),
 }

@@ -15,6 +15,18 @@ child.stdin.close()
 assert child.wait() == 0
 """), {"job/sh/sleep/[timer]": 80})
 
+# The parent is woken by each of its child's lines.
+expect(python("""
+subprocess.run("for i in $(seq 50); do echo $i; sleep 0.05; done", shell=True, capture_output=True)
+"""), {"job/sh/sleep/[timer]": 70})
+
+# The main thread has ended, so the process is only seen through its other threads.
+expect(python("""
+import ctypes, os
+start(lambda: (subprocess.run(["sleep", "3"], capture_output=True), os._exit(0)))
+ctypes.CDLL(None).pthread_exit(None)
+"""), {"job/sleep/[timer]": 75})
+
 # The inner shell has a child, but it's reading from its sibling.
 expect(shell("sleep 2 | sh -c 'sleep 2 & read line'; true"), {"sh/[pipe]": 25, "sh/sleep/[timer]": 50})
 
