@@ -120,6 +120,15 @@ proof fn answers_are_candidates(scene: Scene, history: History, at: Int) {
   }
 }
 
+proof fn kept_waits_are_answered(scene: Scene, history: History, at: Int, thread: Thread) {
+  require 0 <= at < scene.interval.processes.size
+  require scene.interval.processes[at].threads.has(thread)
+  require history.counts(scene.interval.processes[at], thread, scene.names)
+  claim scene.waits_for_seen_child(at, thread)
+    or answers_for(scene.interval.processes, at, history, scene.names)
+      .has(wait_seen(thread, scene.names))
+}
+
 proof fn answer_gets_its_share(scene: Scene, history: History, at: Int, place: Place) {
   require history.is_of(scene.samples, scene.names), 0 <= at < scene.interval.processes.size
   require place.programs == lineage(scene.interval.processes, at)
