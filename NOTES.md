@@ -1,11 +1,15 @@
 # Notes
 
 ## Open questions about the spec
-None.
+- **Is it right to run `dd` to see a poll's descriptors?** They're in the job's memory, which Stet's
+  own file calls can't read at an address. A few lines of trusted C would take microseconds in place
+  of milliseconds, and so identify shorter polls. But the program would no longer be one static file,
+  and its proofs would rest on that C.
 
 ## Rules that must always hold
 1. No time is lost or counted twice: the shares add up to the elapsed time.
-2. While a parent waits for a child that can be seen, the time goes to what the child is doing.
+2. While a parent waits for a child that can be seen, the time goes to what the child is doing. That
+   includes a read, a write or a `poll` on only pipes whose other ends its seen descendants hold.
 3. A wait whose name is hidden, or isn't in my table, is called unknown. It's never guessed.
 4. Idle threads don't drown out the real wait, however many there are. Idle means at rest for nine
    tenths of a thread's life.
@@ -14,6 +18,7 @@ None.
 6. My job runs once, as it would have without the profiler, and I get its exit code.
 7. The samples are a fair draw of the run: its start, its end and its rhythm aren't favored.
 8. Saving the profile never replaces a file that my job's output is redirected to.
+9. No wait is handed to a child on a guess, and looking neither disturbs my job nor needs root.
 
 ## Other rules that a user would notice
 - A thread is at rest in `parking` routines, or in one unbroken sleep that fills over half of its
@@ -26,6 +31,12 @@ None.
   of which one counts for each routine. If there are no others, they all count.
 - A program's line shows the group of spare threads that was set aside for longest in one process.
 - The kernel doesn't say which child a parent waits for, so all its live children share the time.
+- A wait on pipes stays with its thread if an other end is held only by its own process, a sibling or
+  an outsider, if the poll includes anything else or nothing, if a pipe can't be identified, or if the
+  wait's name is hidden or isn't in the table. It makes no difference to which threads are spare.
+- Named pipes count as pipes, and `splice`, `tee`, `vmsplice` and `sendfile` as reads and writes. A
+  poll's negative descriptors are skipped. What a poll asks of a pipe matters only if that descriptor
+  is open both ways.
 - A parent that waits for its child by a timer, `select` or `epoll` shares the time with it.
 - `sigsuspend` is a wait for a child, even with no child, so a thread that's idle there is never spare.
 - The network isn't a kind of wait for now. Its routines are unknown, with a remark from the table.

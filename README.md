@@ -44,7 +44,8 @@ option or table, 127 if it wasn't found, and otherwise 126. Ctrl-C still gives y
 - **Each moment is counted once.** Programs that are alive together share it equally, and a program's
   threads share its part. Above, `sleep` and `cat` share one second.
 - **A wait for a child goes to the child,** so `sh` has no time of its own. `[child]` is left only
-  when no child could be seen.
+  when no child could be seen. Reading, writing or polling only pipes whose other ends a process's
+  descendants hold is a wait for a child too, as in `x=$(job)` or Python's `capture_output`.
 - **Spare threads take no time.** They were idle for nearly all of their lives, and are summed up on
   their program's line. A thread that's stuck on a pipe or a socket for the whole run can look the
   same, so their kinds are given too.
@@ -61,6 +62,14 @@ option or table, 127 if it wasn't found, and otherwise 126. Ctrl-C still gives y
   a pipe for only part of the run, counts as working, and can outweigh the real wait.
 - **A parent that waits for its child by a timer, `select` or `epoll` shares the time with it,** as
   Node does.
+- **A wait on a child's pipe stays with the parent if the pipe can't be identified.** That takes
+  Linux 5.14, a 64-bit program on x86-64 or ARM64, and a system that lets you debug your own children.
+  A child that runs as another user hides its pipes. A wait may also end before it's identified, so a
+  parent keeps some of the time of children that live for only a few milliseconds.
+- **A `poll` is identified by running `dd`,** which has to be on your PATH. It copies the poll's list
+  of descriptors from the command's memory, without stopping it, in a millisecond or two. Samples are
+  slower, and so fewer, if a parent has many polling threads or its children have thousands of open
+  files.
 - **`sigsuspend` is always `[child]`,** since shells wait there, even if a program wants an alarm.
 - **A process whose parent has ended isn't followed,** so `(job &) | cat` shows only `cat`'s wait.
 - **A signal that's sent to the whole process group, as by `kill %1`, may reach the command twice.**
@@ -79,7 +88,9 @@ Proved of the profile, for any samples and any table, whenever building it retur
   program's wait gets exactly what the sharing above gives it.
 - A sample's time is `(not sampled)` if, and only if, the sample has no process. Otherwise it only goes
   to programs and waits that were in that sample.
-- None goes to a wait for a child while a child of that process is seen.
+- None goes to a wait for a child while a child of that process is seen. That includes a sleep that
+  the sample says is on only descendants' pipes, if the table has its name. Finding those sleeps is
+  only tested.
 - A sleep whose name is hidden, or isn't in the table, is unknown.
 - A *real* thread is one that's running, stopped or in a sleep that can't be interrupted, one that
   waits for a disk, a child or a lock other than the table's `parking` ones, or a main thread that isn't
@@ -106,6 +117,10 @@ Only tested:
   handing the samples on to the profile. That they're a fair draw is tested on simulated jobs, for a
   job's start, its rhythm, the average of 100 runs, and thinning. The end of a run, after its last
   sample, is the exception: that sample stands for it too.
+- **Finding the waits on descendants' pipes:** on drawn families of processes, and on the real kernel
+  without root's capabilities, for each kind of call, pipe and holder of the other end. ARM64's numbers
+  for the calls haven't been tried on a real machine.
+- **Pauses:** that one of any length leaves each thread's share as it was.
 - **The table:** reading it, and that each built-in line has the kind that its name suggests. Only
   the names that the test machine's kernel uses are tried for real.
 - **The report:** grouping the times into a tree, which is compared with a plain model, the notes on
