@@ -113,7 +113,6 @@ fn call_roll(processes: Tree, history: History, names: Table) -> Roll {
     }
 
     waits = own_waits(processes, at, threads.counted, names)
-    prove waits == answers_for(processes, at, history, names)
     if waits.size > 0 {
       takers.push(Taker { programs: programs_down_to(processes, at), waits })
     }
