@@ -1,10 +1,7 @@
 # Notes
 
 ## Open questions about the spec
-- **Is it right to run `dd` to see a poll's descriptors?** They're in the job's memory, which Stet's
-  own file calls can't read at an address. A few lines of trusted C would take microseconds in place
-  of milliseconds, and so identify shorter polls. But the program would no longer be one static file,
-  and its proofs would rest on that C.
+None.
 
 ## Rules that must always hold
 1. No time is lost or counted twice: the shares add up to the elapsed time.
@@ -19,6 +16,14 @@
 7. The samples are a fair draw of the run: its start, its end and its rhythm aren't favored.
 8. Saving the profile never replaces a file that my job's output is redirected to.
 9. No wait is handed to a child on a guess, and looking neither disturbs my job nor needs root.
+10. A kind's targets add up to that kind's line, as printed, and naming them moves no time between
+    programs or kinds.
+11. No wait is called the network, or given a target, on a guess. Where looking fails or comes too
+    late, the wait keeps the table's kind and has no target.
+12. Looking sends nothing, and takes none of my job's data or locks.
+13. A job with no network socket, run without `--targets`, isn't sampled less often for the sake of
+    the network.
+14. The program is one static file, so it reads a job's memory by running `dd`.
 
 ## Other rules that a user would notice
 - A thread is at rest in `parking` routines, or in one unbroken sleep that fills over half of its
@@ -39,7 +44,18 @@
   is open both ways.
 - A parent that waits for its child by a timer, `select` or `epoll` shares the time with it.
 - `sigsuspend` is a wait for a child, even with no child, so a thread that's idle there is never spare.
-- The network isn't a kind of wait for now. Its routines are unknown, with a remark from the table.
+- A sleep that the table lists as `unknown` is `network` if it reads, writes, connects or accepts on a
+  TCP or UDP socket, or is a `poll` or `select` on one or more of those and nothing else. An `epoll`
+  never is. Any other kind that the table gives stands, and it may give `network` too.
+- The network makes no difference to which threads are spare, or which waits go to a child. A spare
+  thread on a network socket is `network` in its program's note.
+- `--targets` divides each kind's time by what was waited on at each sample, and leaves "By program"
+  as it is. A target is a socket's peer, or else its own port, or the path of a file that's being
+  locked, or that's read, written or synced during a wait for a disk.
+- Several sockets are one target: their different ones in byte order, or `many peers` above three. An
+  `epoll`, `poll` or `select` that stays unknown adds ` or something else` to its sockets' target.
+- The rest of a kind's time is `(not identified)`, unless it has no target at all. A spare thread, a
+  wait that went to a child, and a name that's hidden or isn't in the table add to no target.
 - A child with its parent's name shares the parent's line. Names are the kernel's, cut to 15 bytes,
   and a process that renames itself gets a line for each name.
 - The profile ends when the command's own process does. A process whose parent has ended is no longer
