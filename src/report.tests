@@ -2,7 +2,7 @@ import ./sample { Sample, State, Thread }
 import ./scenes { asleep, on_child, on_disk, on_futex, on_pipe, on_timer, process, running, span }
 
 fn printed(samples: [Sample]) -> Text {
-  names = waits.built_in()
+  names = waits.parse(waits.built_in_text + "network on_the_wire")
   render(profile.build(samples, names), samples.size, names)
 }
 
@@ -122,6 +122,7 @@ test "every line of the tree is in its place, with its own time" (chains: List<C
     (Kind.timer, on_timer),
     (Kind.child, on_child),
     (Kind.lock, on_futex),
+    (Kind.network, "on_the_wire"),
   ])
   var samples = List<Sample>(), expected = Map<Text, Int>(), expected_by_kind = Map<Text, Int>()
   for chain in chains {

@@ -8,7 +8,8 @@ import ./waits { Table }
 // or a lock that isn't a parking place is a wait for something that the thread has asked for.
 fn could_be_idle(thread: Thread, names: Table) -> Bool {
   entry = names.look_up(thread.routine)
-  thread.state == :sleeping and (entry.is_parking or entry.kind is :pipe | :timer | :unknown)
+  thread.state == :sleeping
+    and (entry.is_parking or entry.kind is :pipe | :timer | :network | :unknown)
 }
 
 fn is_parked(thread: Thread, names: Table) -> Bool {
@@ -110,7 +111,7 @@ pub fn History.of(samples: [Sample], names: Table) -> History {
 // tie because either may be the job: a worker in one long read, or one that pauses between tasks.
 table Activity | rank: Int {
   active       | 0
-  dormant      | 1  // in one long sleep, on a pipe, a timer or something unknown
+  dormant      | 1  // in one long sleep, on a pipe, a timer, the network or something unknown
   ticking      | 1  // nearly always parked, though it wakes or ends, as a runtime's helpers do
   parked       | 2  // in one long wait for another thread, or to be given work
 }

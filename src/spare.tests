@@ -166,3 +166,13 @@ test "a sleep may resume in another routine after a pause, but a worker is still
 
   expect spare == [2]
 }
+
+test "a routine that the table gives to the network is as idle as an unknown one" {
+  names = waits.parse("{each("network", "unknown")} wait_woken")
+  samples = List.filled_by(100, at => {
+    span(10, [process("app", [running(1), asleep(2, "wait_woken"), waking(3, "wait_woken", at)])])
+  })
+
+  sorted = History.of(samples, names).sort_threads(samples[50].processes[0], names)
+  expect sorted.spare.map(thread => thread.id) == [2]
+}

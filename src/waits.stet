@@ -9,6 +9,7 @@ pub table Kind | can_be_listed: Bool = true {
   lock
   timer
   child
+  network
   unknown
   running      | false
   stopped      | false
@@ -24,7 +25,7 @@ pub type Table { entries: Map<Text, Entry> }
 
 pub table Problem | message: Str {
   not_two_words   | "expected a kind and a routine's name"
-  bad_kind        | "the kind has to be disk, pipe, lock, parking, timer, child or unknown"
+  bad_kind        | "the kind has to be disk, pipe, lock, parking, timer, child, network or unknown"
   bad_name        | "a name has only letters, digits and underscores, and doesn't begin with a digit"
   repeated_name   | "this routine is already listed"
 }

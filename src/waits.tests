@@ -7,8 +7,9 @@ table usual_routine(kind: Kind) -> Str {
   else   => "wait_woken"
 }
 
-test "the built-in table has every kind of wait" {
-  kind = each(Kind.all.filter(kind => kind.can_be_listed))
+// No routine's name shows by itself that its socket is a TCP or UDP one.
+test "the built-in table has every kind of wait but the network" {
+  kind = each(Kind.all.filter(kind => kind.can_be_listed and kind != :network))
   expect built_in().look_up(usual_routine(kind)).kind == kind
 }
 
@@ -49,6 +50,7 @@ test "a table may have comments, remarks, tabs and Windows' line ends" {
 }
 
 expect parse("parking bay").look_up("bay") == Entry { kind: :lock, is_parking: true }
+expect parse("network sk_wait_data").look_up("sk_wait_data") == Entry { kind: :network }
 expect parse("").look_up("do_wait").kind == :unknown
 expect parse("\ndisk") fails InvalidLine { line_number: 2, problem: :not_two_words }
 expect parse("disk a b") fails InvalidLine { line_number: 1, problem: :not_two_words }

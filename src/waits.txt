@@ -1,7 +1,8 @@
 # This table sorts the kernel routines in which threads sleep into kinds of wait.
 #
 # Each line has a kind, a routine's name and, after a #, a remark that the profile prints with it.
-# The kinds are disk, pipe, lock, parking, timer, child and unknown. A name not here is unknown.
+# The kinds are disk, pipe, lock, parking, timer, child, network and unknown.
+# A name that isn't here is unknown.
 # Leave off the suffix that a compiler adds to a name, such as .isra.0.
 # Names differ between versions of Linux, so several lines may be about the same wait.
 
