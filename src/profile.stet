@@ -1,12 +1,12 @@
 // Divides each sample's time among the threads that were seen in it, and adds up the parts.
 part proofs/profile, proofs/promises, proofs/bounds
 
-import ./sample { Process, Sample, Thread, Tree }
+import ./sample { Process, Sample, Subject, Thread, Tree }
 import ./shares
 import ./spare { History }
 import ./waits { Kind, Table }
 
-pub data Wait { kind: Kind, routine: Text? = none }
+pub data Wait { kind: Kind, routine: Text? = none, target: Text? = none }
 
 // What some time was spent on. `programs` leads from the command down to the program that waited,
 // and is empty for time when nothing could be seen.
@@ -23,20 +23,41 @@ pub type Profile {
 pub spec fn Profile.total(self) -> Int { @micros_by_place.values().sum() }
 pub spec fn Profile.time_at(self, place: Place) -> Int { @micros_by_place.get(place) else 0 }
 
+// Returns the kind and the target of a sleep whose name the table lists as this kind.
+fn identify(listed: Kind, subject: Subject?) -> (Kind, Text?) {
+  match (listed, subject) {
+    (:unknown | :network, some(:sockets(peers))) => (:network, peers)
+    (:unknown, some(:sockets_or_else(peers))) => (:unknown, "{peers} or something else")
+    (:lock, some(:locked_file(path))) | (:disk, some(:used_file(path))) => (listed, path)
+    else => (listed, none)
+  }
+}
+
 fn wait_of(thread: Thread, names: Table) -> Wait {
-  // A sleep is only given a kind by its name's line in the table.
-  claim if thread.state is :sleeping | :blocked and result.kind != :unknown {
-    thread.routine is some(name) and names.lists(name) and result.kind == names.look_up(name).kind
+  // A sleep is only given a kind or a target if its name has a line in the table. The kind is that
+  // line's, unless the line says unknown and the thread was seen to be on only network sockets.
+  claim if thread.state is :sleeping | :blocked
+      and (result.kind != :unknown or result.target is not none) {
+    thread.routine is some(name)
+      and names.lists(name)
+      and (result.kind == names.look_up(name).kind
+        or (names.look_up(name).kind == :unknown
+          and result.kind == :network
+          and thread.subject is some(:sockets(_))))
   }
 
+  // A wait has no target unless its subject was seen.
+  claim if thread.subject is none { result.target is none }
   claim result == wait_seen(thread, names)
 
   match thread.state {
     :running => Wait { kind: :running }
     :stopped => Wait { kind: :stopped }
-    :sleeping | :blocked => Wait {
-      kind: names.look_up(thread.routine).kind,
-      routine: thread.routine,
+    :sleeping | :blocked => {
+      is_listed = thread.routine is some(name) and names.lists(name)
+      if not is_listed { return Wait { kind: :unknown, routine: thread.routine } }
+      (kind, target) = identify(names.look_up(thread.routine).kind, thread.subject)
+      Wait { kind, routine: thread.routine, target }
     }
   }
 }

@@ -1,5 +1,8 @@
 import ./sample { Identity }
-import ./scenes { asleep, on_child, on_disk, on_futex, on_pipe, on_timer, process, running, span }
+import ./scenes {
+  asleep, asleep_on, on_child, on_disk, on_file_lock, on_futex, on_pipe, on_socket, on_timer,
+  process, running, span,
+}
 
 // Returns a line such as "sh/cat pipe 50" for each place.
 fn lines(samples: [Sample]) -> List<Text> {
@@ -199,4 +202,74 @@ test "in any tree, the time goes equally to all but the parents that wait" (draw
   credited = build([span(expected.size * 7, processes)], waits.built_in()).micros_by_place
   expect Set.of(credited.filter_map((place, _) => copy place.programs.last())) == expected
   expect credited.values() == List.filled(expected.size, 7)
+}
+
+const mail: Text = "192.0.2.7:25"
+
+test "a sleep's kind and target follow from its line in the table, and what it was seen to be on" {
+  (routine, subject, kind, target): (Str?, Subject?, Kind, Text?) = each(
+    (on_socket, :sockets(mail), :network, mail),
+    (on_socket, none, :unknown, none),
+    (on_socket, :used_file("/list"), :unknown, none),
+    ("do_select", :sockets_or_else(mail), :unknown, "192.0.2.7:25 or something else"),
+    ("on_the_wire", :sockets(mail), :network, mail),
+    ("on_the_wire", :sockets_or_else(mail), :network, none),
+    ("on_the_wire", none, :network, none),
+    (on_timer, :sockets(mail), :timer, none),
+    (on_file_lock, :locked_file("/list"), :lock, "/list"),
+    ("rwsem_down_write_slowpath", :used_file("/list"), :lock, none),
+    (on_disk, :used_file("/list"), :disk, "/list"),
+    (on_disk, :locked_file("/list"), :disk, none),
+    ("brand_new_wait", :sockets(mail), :unknown, none),
+    ("brand_new_wait", :sockets_or_else(mail), :unknown, none),
+    (none, :sockets(mail), :unknown, none),
+  )
+  names = waits.parse(waits.built_in_text + "network on_the_wire")
+  measured = build([span(100, [process("app", [asleep_on(1, routine, subject)])])], names)
+  expect measured.micros_by_place.keys()
+    == [Place { programs: ["app"], wait: Wait { kind, routine, target } }]
+}
+
+test "a spare thread on a socket is noted as the network, and has no time" {
+  samples = [span(100, [process("app", [running(1), asleep_on(2, on_socket, :sockets(mail))])])]
+  expect lines(samples) == ["app running 100"]
+  expect build(samples, waits.built_in()).spare_threads().values() == [[Kind.network]]
+}
+
+// One of a thread's sightings, in a parent that has a child.
+data Sighting { routine: u8, subject: Subject?, wakes: Bool, is_on_descendants_pipes: Bool }
+type Sightings = List<[Sighting; 3]> where it.size <= 12
+
+fn times_by_routine(samples: [Sample]) -> Map<(List<Text>, Text?), Int> {
+  var times = Map<(List<Text>, Text?), Int>()
+  for place, micros in build(samples, waits.built_in()).micros_by_place {
+    times.get_or_insert((place.programs, place.wait.routine), 0) += micros
+  }
+
+  times
+}
+
+test "what threads are on changes neither which are spare nor what goes to a child" (
+  run: Sightings,
+) {
+  routines = [on_socket, "do_sys_poll", on_disk, on_file_lock, on_futex, on_child]
+  samples = List.filled_by(run.size, at => {
+    threads = List.filled_by(3, id => {
+      seen = run[at][id]
+      Thread {
+        ..asleep_on(id, routines[seen.routine % 6], seen.subject),
+        switches: if seen.wakes { at } else { 0 },
+        is_on_descendants_pipes: seen.is_on_descendants_pipes,
+      }
+    })
+
+    span(1000, [process("app", threads), process("cat", [running(9)], parent: 0)])
+  })
+
+  var unseen = copy samples
+  for edit interval in unseen {
+    for edit thread in interval.processes[0].threads { thread.subject = none }
+  }
+
+  expect times_by_routine(samples) == times_by_routine(unseen)
 }

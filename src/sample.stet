@@ -3,6 +3,13 @@
 // A thread that's `blocked` is in a sleep that signals can't interrupt.
 pub type State = running | sleeping | blocked | stopped
 
+// What a sleeping thread's call was seen to be waiting on. Each case holds the target's name.
+pub type Subject =
+  | sockets(Text)          // network sockets, and nothing else
+  | sockets_or_else(Text)  // network sockets in an epoll, or polled along with something else
+  | locked_file(Text)      // a file that it's asking to lock
+  | used_file(Text)        // a file that it's reading, writing or syncing
+
 pub data Thread {
   id: Int,
   state: State,
@@ -11,6 +18,7 @@ pub data Thread {
 
   // It's reading, writing or polling only pipes whose other ends its process's descendants hold.
   is_on_descendants_pipes: Bool = false,
+  subject: Subject? = none,
 }
 
 // Process IDs are reused, and a process that executes another program starts a new story.

@@ -1,5 +1,5 @@
 // Short ways to write samples in tests.
-import ./sample { Identity, Process, Sample, Thread }
+import ./sample { Identity, Process, Sample, Subject, Thread }
 
 pub const on_disk: Str = "submit_bio_wait"
 pub const on_pipe: Str = "anon_pipe_read"
@@ -7,6 +7,7 @@ pub const on_timer: Str = "hrtimer_nanosleep"
 pub const on_file_lock: Str = "locks_lock_inode_wait"
 pub const on_futex: Str = "__futex_wait"
 pub const on_child: Str = "do_wait"
+pub const on_socket: Str = "wait_woken"
 
 pub fn asleep(id: Int, routine: Str?, switches: Int = 0) -> Thread {
   Thread { id, state: :sleeping, routine, switches }
@@ -20,3 +21,7 @@ pub fn process(name: Str, threads: [Thread], parent: Size? = none) -> Process {
 }
 
 pub fn span(micros: Size, processes: [Process]) -> Sample { Sample { micros, processes } }
+
+pub fn asleep_on(id: Int, routine: Str?, subject: Subject?) -> Thread {
+  Thread { ..asleep(id, routine), subject }
+}

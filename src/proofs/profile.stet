@@ -11,15 +11,42 @@ pub spec fn due(interval: Sample, history: History, names: Table, place: Place) 
 spec fn wait_seen(thread: Thread, names: Table) -> Wait {
   if thread.state is :running { return Wait { kind: :running } }
   if thread.state is :stopped { return Wait { kind: :stopped } }
-  Wait { kind: names.kind_of(thread.routine), routine: thread.routine }
+  Wait {
+    kind: kind_seen(thread, names),
+    routine: thread.routine,
+    target: target_seen(thread, names),
+  }
+}
+
+spec fn is_named(thread: Thread, names: Table) -> Bool {
+  thread.routine is some(name) and names.lists(name)
+}
+
+// A sleep that the table lists as unknown is the network if it's on only network sockets.
+spec fn kind_seen(thread: Thread, names: Table) -> Kind {
+  listed = names.kind_of(thread.routine)
+  is_on_sockets = thread.subject is some(:sockets(_))
+  if is_named(thread, names) and listed == :unknown and is_on_sockets { :network } else { listed }
+}
+
+// Each sort of target belongs under one kind of wait.
+spec fn target_seen(thread: Thread, names: Table) -> Text? {
+  if not is_named(thread, names) { return none }
+  kind = kind_seen(thread, names)
+  match thread.subject {
+    some(:sockets(peers)) if kind == :network => peers
+    some(:sockets_or_else(peers)) if kind == :unknown => "{peers} or something else"
+    some(:locked_file(path)) if kind == :lock => path
+    some(:used_file(path)) if kind == :disk => path
+    else => none
+  }
 }
 
 // The table says that this is a wait for a child, or it's a sleep on descendants' pipes whose name
 // the table has.
 spec fn is_for_child(thread: Thread, names: Table) -> Bool {
-  is_named = thread.routine is some(name) and names.lists(name)
   wait_seen(thread, names).kind == :child
-    or (thread.state is :sleeping and thread.is_on_descendants_pipes and is_named)
+    or (thread.state is :sleeping and thread.is_on_descendants_pipes and is_named(thread, names))
 }
 
 // The programs from the command down to the process at `at`.
