@@ -24,6 +24,7 @@ data Options {
   table: cli.File?,      // use this table of waits in place of the built-in one
   out: cli.File?,        // save the profile here, and not on standard error
   every: Period = 20ms,  // the average time between samples
+  targets: Bool,         // show which servers and files each kind of wait was on
   program: Text,
   arguments: cli.Rest,
 }
@@ -113,7 +114,7 @@ fn run(options: Options) -> job.Ending {
 
     measured = profile.build(outcome.samples, names)
     sample_count = outcome.samples.count(interval => interval.processes.size > 0)
-    text = report.render(measured, sample_count, names)
+    text = report.render(measured, sample_count, names, options.targets)
 
     // A pipe that nobody reads would block forever, so a signal now leaves only a little time.
     _ = sockets.until_signal([:int, :quit, :term, :hup], last_chance, () => {

@@ -4,7 +4,12 @@ import ./profile { Place, Profile }
 import ./shares
 import ./waits { Kind, Table }
 
-type Label = program(name: Text, spare: List<Kind>) | kind(Kind) | routine(Text?) | not_sampled
+type Label =
+  | program(name: Text, spare: List<Kind>)
+  | kind(Kind)
+  | routine(Text?)
+  | target(Text?)
+  | not_sampled
 
 // Spare threads take no time, but their kinds are named in case one of them was the real wait.
 fn folded(spare: [Kind]) -> Text {
@@ -23,6 +28,8 @@ fn Label.text(self, names: Table) -> Text {
       remark = names.look_up(name).remark
       if remark.is_empty() { copy name } else { "{name} ({remark})" }
     }
+    :target(none) => "(not identified)"
+    :target(some(name)) => copy name
     :not_sampled => "(not sampled)"
   }
 
@@ -44,11 +51,23 @@ fn path_to(place: Place, spare: Map<List<Text>, List<Kind>>) -> List<Label> {
   path
 }
 
-// Returns the nodes at `depth` above these leaves, largest first.
+// A kind with no target at all has no lines below it.
+fn leaves_by_target(times: Map<Place, Size>) -> List<Leaf> {
+  named = times.filter((place, micros) => place.wait.target is not none and micros > 0)
+  kinds = Set.of(named.map((place, _) => place.wait.kind))
+  times.map((place, micros) => {
+    var path: List<Label> = [:kind(place.wait.kind)]
+    if kinds.has(place.wait.kind) { path.push(:target(place.wait.target)) }
+    Leaf { path, micros }
+  })
+}
+
+// Returns the nodes at `depth` above these leaves, largest first. Ties are in the order of their
+// first leaves, even ones with no time, so dividing a leaf by its targets moves no line.
 fn branches(take leaves: List<Leaf>, depth: Size) -> List<Node> {
   var groups = Map<Label, List<Leaf>>()
   for leaf in take leaves {
-    if leaf.micros > 0 and depth < leaf.path.size {
+    if depth < leaf.path.size {
       label = copy leaf.path[depth]
       groups.get_or_insert(label, []).push(leaf)
     }
@@ -57,7 +76,9 @@ fn branches(take leaves: List<Leaf>, depth: Size) -> List<Node> {
   var nodes = List<Node>()
   for label, group in take groups {
     micros = group.sum(leaf => leaf.micros)
-    nodes.push(Node { label, micros, children: branches(group, depth + 1) })
+    if micros > 0 {
+      nodes.push(Node { label, micros, children: branches(group, depth + 1) })
+    }
   }
 
   nodes.sort_by(node => -node.micros)
@@ -112,12 +133,16 @@ fn draw(nodes: [Node], whole: Amount, indent: Str?, names: Table) -> Text {
   lines
 }
 
-pub fn render(measured: Profile, sample_count: Size, names: Table) -> Text {
+pub fn render(measured: Profile, sample_count: Size, names: Table, shows_targets: Bool) -> Text {
   times = measured.micros_by_place
   whole = Amount { permille: 1000, centiseconds: (times.values().sum() + 5000) / 10_000 }
   spare = measured.spare_threads()
   by_program = times.map((place, micros) => Leaf { path: path_to(place, spare), micros })
-  by_kind = times.map((place, micros) => Leaf { path: [:kind(place.wait.kind)], micros })
+  by_kind = if shows_targets {
+    leaves_by_target(times)
+  } else {
+    times.map((place, micros) => Leaf { path: [:kind(place.wait.kind)], micros })
+  }
 
   "Elapsed: {seconds(whole.centiseconds)}, from {sample_count.with_noun("sample", "samples")}\n"
     + "\nBy program:\n{draw(branches(by_program, 0), whole, none, names)}"

@@ -1,9 +1,12 @@
-import ./sample { Sample, State, Thread }
-import ./scenes { asleep, on_child, on_disk, on_futex, on_pipe, on_timer, process, running, span }
+import ./sample { Sample, State, Subject, Thread }
+import ./scenes {
+  asleep, asleep_on, on_child, on_disk, on_file_lock, on_futex, on_pipe, on_socket, on_timer,
+  process, running, span,
+}
 
-fn printed(samples: [Sample]) -> Text {
+fn printed(samples: [Sample], shows_targets: Bool = false) -> Text {
   names = waits.parse(waits.built_in_text + "network on_the_wire")
-  render(profile.build(samples, names), samples.size, names)
+  render(profile.build(samples, names), samples.size, names, shows_targets)
 }
 
 test "a profile is a tree, and then the totals by kind" {
@@ -162,6 +165,94 @@ test "every line of the tree is in its place, with its own time" (chains: List<C
       roundings = path.count("/") + 2
       expect (amount.permille * elapsed - times[path] * 1000).abs() < roundings * elapsed
       expect (amount.centiseconds * 10_000 - times[path]).abs() < roundings * 10_000
+    }
+  }
+}
+
+fn wait_in(name: Str, micros: Size, routine: Str, subject: Subject?) -> Sample {
+  span(micros, [process(name, [asleep_on(1, routine, subject)])])
+}
+
+test "each kind branches into its targets, summed over all programs" {
+  samples = [
+    wait_in("send", 150_000, on_timer, none),
+    wait_in("send", 30_000, "on_the_wire", none),
+    wait_in("fetch", 690_000, "do_sys_poll", :sockets("[2001:db8::5]:443")),
+    wait_in("fetch", 600_000, "do_sys_poll", :sockets("192.0.2.7:25")),
+    wait_in("send", 1_200_000, on_socket, :sockets("192.0.2.7:25")),
+    wait_in("send", 330_000, on_file_lock, :locked_file("/srv/club/list.lock")),
+  ]
+
+  expect printed(samples, shows_targets: true).cut_text("By kind of wait:\n").1 == """
+     84.0%      2.52s  [network]
+     60.0%      1.80s  ├─ 192.0.2.7:25
+     23.0%      0.69s  ├─ [2001:db8::5]:443
+      1.0%      0.03s  └─ (not identified)
+     11.0%      0.33s  [lock]
+     11.0%      0.33s  └─ /srv/club/list.lock
+      5.0%      0.15s  [timer]
+
+    """
+}
+
+test "time that wasn't sampled isn't identified" {
+  samples = [span(750_000, []), wait_in("app", 250_000, "do_select", :sockets_or_else("port 80"))]
+  expect printed(samples, shows_targets: true).ends_with("""
+    100.0%      1.00s  [unknown]
+     75.0%      0.75s  ├─ (not identified)
+     25.0%      0.25s  └─ port 80 or something else
+
+    """)
+}
+
+test "a target that got no time adds no lines" {
+  samples = [wait_in("app", 0, on_disk, :used_file("/list")), wait_in("app", 9, on_disk, none)]
+  expect printed(samples, shows_targets: true) == printed(samples)
+}
+
+test "a file's name can't add a line or control the terminal" {
+  text = printed([wait_in("app", 10, on_disk, :used_file("/a\nb\u{1b}[2J"))], shows_targets: true)
+  expect text.ends_with("└─ /a\u{fffd}b\u{fffd}[2J\n")
+}
+
+// Lengths are 0 to 3 of a unit, so that ties are common.
+data Targeted { name: Name, is_on_disk: Bool, file: Name?, units: u8 }
+
+test "a kind's targets add up to its line, and move no other" (drawn: List<Targeted>, unit: u32) {
+  var samples = List<Sample>(), unnamed = List<Sample>(), expected = Map<Text, Int>()
+  for next in drawn {
+    micros = Int(next.units % 4) * Int(unit)
+    (kind, routine) = if next.is_on_disk { ("disk", on_disk) } else { ("lock", on_file_lock) }
+    subject = next.file.map(file => {
+      if next.is_on_disk { Subject.used_file(file.name) } else { Subject.locked_file(file.name) }
+    })
+
+    samples.push(wait_in(next.name.name, micros, routine, subject))
+    unnamed.push(wait_in(next.name.name, micros, routine, none))
+    if micros > 0 and next.file is some(file) {
+      expected.get_or_insert("[{kind}]/{file.name}", 0) += micros
+    }
+  }
+
+  text = printed(samples, shows_targets: true)
+  (by_program, by_kind) = text.cut_text("By kind of wait:\n")
+  lines = (by_kind else panic("there are two trees")).lines()
+  kind_lines = lines.filter(line => not line.contains("─")).map(line => "{line}\n")
+  expect "{by_program}By kind of wait:\n{kind_lines.join("")}" == printed(unnamed)
+  expect printed(samples) == printed(unnamed)
+
+  elapsed = samples.sum(interval => interval.micros)
+  shown = read_back(lines)
+  for path, micros in expected {
+    expect (shown[path].permille * elapsed - micros * 1000).abs() < 2 * elapsed
+  }
+
+  for kind in shown.keys().filter(path => not path.contains("/")) {
+    below = shown.filter((path, _) => path.starts_with("{kind}/")).values()
+    expect below.is_empty() == not expected.any((path, _) => path.starts_with(kind))
+    if below.size > 0 {
+      expect below.sum(part => part.permille) == shown[kind].permille
+      expect below.sum(part => part.centiseconds) == shown[kind].centiseconds
     }
   }
 }
