@@ -21,3 +21,13 @@ pub fn add_thread(
   disk.write_file("{folder}/wchan", wchan)
   disk.write_file("{folder}/children", children)
 }
+
+// A row of /proc/net/tcp or a list like it. Its endpoints are as the kernel writes them.
+pub fn socket_row(inode: Int, peer: Str, local: Str = "00000000:1F90") -> Text {
+  "   0: {local} {peer} 01 00000000:00000000 00:00000000 00000000  1000        0 {inode} 1 0 100\n"
+}
+
+pub fn socket_list(rows: [Text]) -> Text {
+  heading = "  sl  local_address rem_address st tx_queue rx_queue tr tm->when retrnsmt uid inode\n"
+  heading + rows.join("")
+}

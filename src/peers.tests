@@ -1,0 +1,64 @@
+import system { FakeDisk }
+import ./fake_proc { socket_list, socket_row }
+
+with Fs, Disk, FileInfo, FileControl = FakeDisk.new()
+
+fn list_sockets(pid: Int, name: Str, rows: [Text]) {
+  Fs.write_file("/proc/{pid}/task/{pid}/net/{name}", socket_list(rows))
+}
+
+fn target_of(inode: Int) -> Text? {
+  var directory = Directory.new()
+  directory.target(10, 10, inode)
+}
+
+test "a socket is named by its peer, or else by its own port" {
+  (version, peer, target) = each(
+    ("", "070200C0:0019", "192.0.2.7:25"),
+    ("", "00000000:0000", "port 8080"),
+    ("6", "B80D0120000000000000000005000000:01BB", "[2001:db8::5]:443"),
+    ("6", "B80D0120000000000000010001000000:FFFF", "[2001:db8::1:0:0:1]:65535"),
+    ("6", "00000000000000000000000001000000:0035", "[::1]:53"),
+    ("6", "0000000000000000FFFF0000070200C0:0019", "192.0.2.7:25"),
+    ("6", "00000000000000000000000000000000:0000", "port 8080"),
+  )
+  rows = [socket_row(7, "0100007F:0001"), socket_row(77, peer), socket_row(777, "0100007F:0002")]
+  list_sockets(10, each("tcp", "udp") + version, rows)
+  expect target_of(77) == target
+}
+
+test "a socket that's in another list, or in none, has no target" {
+  list_sockets(10, "tcp", [socket_row(7, "0100007F:0001")])
+  list_sockets(10, each("raw", "icmp", "udplite"), [socket_row(77, "0100007F:0001")])
+  expect target_of(77) is none
+}
+
+test "a list that can't be read isn't taken for an empty one" {
+  list_sockets(10, "tcp", [socket_row(77, "0100007F:0001")])
+  Fs.denied.push("/proc/10/task/10/net/tcp")
+  expect target_of(77) fails io.Error { reason: :denied, .. }
+}
+
+test "each namespace's lists are read once" {
+  for (pid, namespace) in [(10, 1), (20, 1), (30, 2)] {
+    list_sockets(pid, "tcp", [socket_row(namespace, "0100007F:000{namespace}")])
+    for name in ["tcp6", "udp", "udp6"] { list_sockets(pid, name, []) }
+    io.make_folders("/proc/{pid}/task/{pid}/ns")
+    file_details.make_symlink(system.any_path("net:[{namespace}]"), "/proc/{pid}/task/{pid}/ns/net")
+  }
+
+  var directory = Directory.new()
+  expect directory.target(10, 10, 1) == "127.0.0.1:1" and Fs.read.calls.size == 1
+  expect directory.target(10, 10, 9) is none and directory.target(20, 20, 9) is none
+  expect directory.target(30, 30, 2) == "127.0.0.1:2" and Fs.read.calls.size == 5
+}
+
+test "any bytes are a row, or are skipped" (row: List<u8>) { _ = parse_row(row) }
+
+expect joined(["port 80", "port 80"]) == "port 80"
+expect joined(["port 1", "[::1]:2", "9.0.0.1:3", "port 1"]) == "9.0.0.1:3, [::1]:2, port 1"
+
+expect joined(["9.0.0.1:25", "10.0.0.1:25", "10.0.0.1:110"])
+  == "10.0.0.1:110, 10.0.0.1:25, 9.0.0.1:25"
+
+expect joined(["port 1", "port 2", "port 3", "port 4"]) == "many peers"
