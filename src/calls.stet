@@ -68,8 +68,13 @@ fn parse_call(line: [u8], routine: Str) -> Call? {
   :transfer(descriptor, way)
 }
 
-fn argument(line: [u8], at: Size) -> Int? {
+pub fn argument(line: [u8], at: Size) -> Int? {
   (try (try line.words().get(at + 1)).strip_prefix("0x")).parse_digits(16)
+}
+
+// The kernel may hide this even where it shows the routine, which mustn't cost us the sample.
+pub fn read_line(pid: Int, thread_id: Int) -> List<u8>? {
+  io.read("/proc/{pid}/task/{thread_id}/syscall") catch _ { none }
 }
 
 // Returns none unless the thread is seen to be waiting on a pipe, or in a poll.
@@ -78,8 +83,7 @@ pub fn read(pid: Int, thread: Thread) -> Call? {
   could_be_on_pipe = routine.contains("pipe") or routine.contains("poll")
   if thread.state != :sleeping or not could_be_on_pipe { return none }
   for _ in 0..looks_at_a_call {
-    // The kernel may hide this even where it shows the routine, which mustn't cost us the sample.
-    line = io.read("/proc/{pid}/task/{thread.id}/syscall") catch _ { return none }
+    line = try read_line(pid, thread.id)
     if not line.starts_with("running") { return parse_call(line, routine) }
   }
 

@@ -1,6 +1,6 @@
 // Reads a process's open descriptors, without opening what they refer to.
 //
-// One that can't be read, for whatever reason, is a pipe that can't be identified.
+// One that can't be read, for whatever reason, is one that can't be identified.
 import io
 import system
 import ./calls { Way }
@@ -20,24 +20,54 @@ fn ways_of(flags: Int) -> List<Way> {
   }
 }
 
+fn read_info(pid: Int, thread_id: Int, number: Int) -> List<u8>? {
+  io.read("/proc/{pid}/task/{thread_id}/fdinfo/{number}") catch _ { none }
+}
+
+fn flags_in(info: [u8]) -> Int? { (try proc.field(info, "flags")).parse_digits(8) }
+
+fn link_to(pid: Int, thread_id: Int, number: Int) -> Path {
+  link: Path = "/proc/{pid}/task/{thread_id}/fd/{number}"
+  link.any_links()
+}
+
 pub fn read(pid: Int, thread_id: Int, number: Int) -> Descriptor? {
-  info = io.read("/proc/{pid}/task/{thread_id}/fdinfo/{number}") catch _ { return none }
-  flags = try (try proc.field(info, "flags")).parse_digits(8)
+  info = try read_info(pid, thread_id, number)
+  flags = try flags_in(info)
   inode = try (try proc.field(info, "ino")).to_int()
   Descriptor { pid, thread_id, number, inode, ways: ways_of(flags) }
+}
+
+pub fn numbers(pid: Int, thread_id: Int) -> List<Int> {
+  names = io.list_names("/proc/{pid}/task/{thread_id}/fdinfo") catch _ { return [] }
+  names.filter_map(name => name.to_int())
 }
 
 pub fn read_all(process: Process) -> List<Descriptor> {
   pid = process.identity.pid
   thread_id = process.live_thread_id()
-  names = io.list_names("/proc/{pid}/task/{thread_id}/fdinfo") catch _ { return [] }
-  names.filter_map(name => read(pid, thread_id, try name.to_int()))
+  numbers(pid, thread_id).filter_map(number => read(pid, thread_id, number))
 }
 
 // Returns the pipe's identity, or none if this is something else. Unlike `read`, it asks the file's
 // own disk, which may be the slow one that the job is waiting for, so leave it until last.
 pub fn Descriptor.pipe(self) -> io.Stat? {
-  link: Path = "/proc/{@pid}/task/{@thread_id}/fd/{@number}"
-  found = try (io.stat(link.any_links()) catch _ { none })
+  found = try (io.stat(link_to(@pid, @thread_id, @number)) catch _ { none })
   if found.kind == :pipe { found } else { none }
+}
+
+// Only a file that was opened by its name has O_LARGEFILE. Its bit differs between x86-64 and
+// ARM64, and on each the other bit is O_NOFOLLOW.
+const opened_by_name = 0o100000 | 0o400000 | path_only
+
+// A Unix socket counts as `other`. Any other socket may turn out to be a network one.
+pub type Destination = socket(io.Stat) | other
+
+// Returns what the descriptor leads to, without asking any file's disk.
+pub fn follow(pid: Int, thread_id: Int, number: Int) -> Destination? {
+  info = try read_info(pid, thread_id, number)
+  is_unix_socket = proc.field(info, "scm_fds") is not none
+  if is_unix_socket or (try flags_in(info)) & opened_by_name != 0 { return :other }
+  found = try (io.stat(link_to(pid, thread_id, number)) catch _ { none })
+  if found.kind == :socket { :socket(found) } else { :other }
 }

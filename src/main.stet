@@ -10,7 +10,9 @@ import ./job
 import ./proc
 import ./profile
 import ./report
+import ./requests
 import ./sampler
+import ./subjects
 import ./waits
 
 const last_chance = 5s
@@ -100,12 +102,14 @@ fn run(options: Options) -> job.Ending {
     fail bad_setup("this system's threads can't be sampled: {e}")
   }
 
+  var finder = subjects.Finder.new(names, requests.processor())
   sockets.receive_signals(job.caught_signals, signals => {
     outcome = sampler.watch(
       options.program,
       options.arguments.texts(),
       options.every,
       signals,
+      edit finder,
     ) catch failure {
       fail start_refusal(options.program, failure)
     }

@@ -1,6 +1,5 @@
 // Names network sockets by their peers, from the kernel's lists of TCP and UDP sockets.
 import addr { Endpoint }
-import file_details
 import io
 
 const list_names: List<Text> = ["tcp", "tcp6", "udp", "udp6"]
@@ -33,7 +32,7 @@ fn parse_row(row: [u8]) -> (Int, Socket)? {
 // What has been read for one sample. It isn't kept for the next, since a socket's peer can change.
 pub type Directory {
   by_inode: Map<Int, Socket> = Map(),
-  lists_read: Set<(List<u8>, Text)> = Set(),  // each network namespace has its own
+  lists_read: Set<Int> = Set(),  // by their own inodes, which differ between network namespaces
 }
 
 pub fn Directory.new() -> Directory { Directory {} }
@@ -43,14 +42,12 @@ pub fn Directory.new() -> Directory { Directory {} }
 pub fn Directory.target(edit self, pid: Int, thread_id: Int, inode: Int) -> Text? {
   if @by_inode.get(inode) is some(socket) { return socket.target() }
 
-  // A kernel may be built without namespaces, or without IPv6.
-  folder: Path = "/proc/{pid}/task/{thread_id}"
-  link: Path = "{folder}/ns/net"
-  namespace = file_details.link_target(link) catch io.Error { reason: :missing, .. } { [] }
   for name in list_names {
-    if @lists_read.has((namespace, name)) { continue }
-    rows = io.read("{folder}/net/{name}") catch io.Error { reason: :missing, .. } { continue }
-    @lists_read.add((namespace, name))
+    path: Path = "/proc/{pid}/task/{thread_id}/net/{name}"
+    list = io.stat(path) else continue  // A kernel may be built without IPv6.
+    if @lists_read.has(list.inode) { continue }
+    rows = io.read(path)
+    @lists_read.add(list.inode)
     for (listed, socket) in rows.split('\n').filter_map(parse_row) { @by_inode[listed] = socket }
     if @by_inode.get(inode) is some(socket) { return socket.target() }
   }

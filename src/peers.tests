@@ -1,3 +1,4 @@
+import file_details
 import system { FakeDisk }
 import ./fake_proc { socket_list, socket_row }
 
@@ -40,17 +41,16 @@ test "a list that can't be read isn't taken for an empty one" {
 }
 
 test "each namespace's lists are read once" {
-  for (pid, namespace) in [(10, 1), (20, 1), (30, 2)] {
-    list_sockets(pid, "tcp", [socket_row(namespace, "0100007F:000{namespace}")])
-    for name in ["tcp6", "udp", "udp6"] { list_sockets(pid, name, []) }
-    io.make_folders("/proc/{pid}/task/{pid}/ns")
-    file_details.make_symlink(system.any_path("net:[{namespace}]"), "/proc/{pid}/task/{pid}/ns/net")
-  }
+  list_sockets(10, "tcp", [socket_row(1, "0100007F:0001")])
+  list_sockets(10, "udp", [])
+  list_sockets(30, "tcp", [socket_row(2, "0100007F:0002")])
+  io.make_folders("/proc/20/task/20/net")
+  file_details.make_hard_link("/proc/10/task/10/net/tcp", "/proc/20/task/20/net/tcp")
 
   var directory = Directory.new()
   expect directory.target(10, 10, 1) == "127.0.0.1:1" and Fs.read.calls.size == 1
   expect directory.target(10, 10, 9) is none and directory.target(20, 20, 9) is none
-  expect directory.target(30, 30, 2) == "127.0.0.1:2" and Fs.read.calls.size == 5
+  expect directory.target(30, 30, 2) == "127.0.0.1:2" and Fs.read.calls.size == 3
 }
 
 test "any bytes are a row, or are skipped" (row: List<u8>) { _ = parse_row(row) }

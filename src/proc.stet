@@ -104,13 +104,22 @@ fn read_thread(pid: Int, id: Int) -> Thread? {
   read_thread_once(pid, id)
 }
 
+// A thread's count of switches grows with each sleep, so an equal one shows that it hasn't woken.
+pub fn is_in_same_sleep(pid: Int, thread: Thread) -> Bool {
+  now = (read_thread_once(pid, thread.id) catch _ { none }) else return false
+  now.switches == thread.switches and now.routine == thread.routine
+}
+
 fn read_children(pid: Int, thread_id: Int) -> List<Int> {
   contents = read_if_visible("/proc/{pid}/task/{thread_id}/children") else return []
   contents.words().map(word => word.to_int() else fail Malformed { file: "children" })
 }
 
+pub fn ignore_thread(_process: Identity, _thread: Thread) {}
+
 // Returns the process `root` and those of its descendants that are alive and can be seen.
-pub fn read_tree(root: Int) -> Tree {
+// Each thread is passed to `on_thread` as soon as it has been read.
+pub fn read_tree(root: Int, on_thread: fn(Identity, Thread) = ignore_thread) -> Tree {
   var processes = List<Process>(), seen = Set<Int>(), pending = Deque<(Int, Size?)>()
   pending.push_back((root, none))
   while pending.pop_front() is some((pid, parent)) {
@@ -124,7 +133,12 @@ pub fn read_tree(root: Int) -> Tree {
     if parent is some(at) and processes[at].identity.pid != stat.parent_pid { continue }
 
     ids = list_if_visible("/proc/{pid}/task").filter_map(name => name.to_int())
-    threads = ids.filter_map(id => read_thread(pid, id))
+    threads = ids.filter_map(id => {
+      thread = try read_thread(pid, id)
+      on_thread(stat.identity, thread)
+      thread
+    })
+
     if threads.is_empty() { continue }
     for thread in threads {
       for child in read_children(pid, thread.id) { pending.push_back((child, processes.size)) }

@@ -8,6 +8,7 @@ import ./pipes
 import ./proc
 import ./recording { Recording }
 import ./sample { Sample, Tree }
+import ./subjects
 
 pub data Outcome {
   ending: Ending,
@@ -20,6 +21,7 @@ pub fn watch(
   arguments: [Text],
   period: Duration,
   signals: sockets.SignalQueue,
+  edit finder: subjects.Finder,
 ) -> Outcome {
   began = Clock.monotonic()
   started = job.start(program, arguments)
@@ -51,9 +53,11 @@ pub fn watch(
     rest_of_slot = length - offset
 
     // A sample that fails is no reason to abandon the job. Its time is shown as not sampled.
-    latest = pipe_waits.mark(proc.read_tree(started.pid)) catch e {
+    tree = proc.read_tree(started.pid, (owner, thread) => finder.glance(owner, thread)) catch e {
       trouble = "{e}"
       []
     }
+
+    latest = finder.mark(pipe_waits.mark(tree))
   }
 }

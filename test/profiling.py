@@ -40,6 +40,17 @@ def expect(arguments, minimums, wrapper=()):
     return text
 
 
+def by_kind(text):
+    """Returns the percentage of each line under "By kind of wait", by its kind and its target or None."""
+    shares = {}
+    for line in text.split("By kind of wait:\n")[1].splitlines():
+        found = LINE.match(line)
+        label = line[found.start(4):]
+        kind, target = (kind, label) if found[3] else (label, None)
+        shares[kind, target] = float(found[1])
+    return shares
+
+
 def shell(script):
     return ["sh", "-c", script]
 

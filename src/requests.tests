@@ -1,0 +1,32 @@
+fn line_of(call: Str, stack: Str = "0x7ffc00001000") -> Text { "{call} {stack} 0x7f0020\n" }
+
+// These numbers are from the kernel's unistd.h for each processor.
+test "a call has its own number on each processor" {
+  (x86_64, aarch64, request): (Int, Int, Request) = each(
+    (0, 63, :transfer([3])),
+    (42, 203, :transfer([3])),
+    (288, 242, :transfer([3])),
+    (40, 71, :transfer([3, 4])),
+    (275, 76, :transfer([3, 5])),
+  )
+  expect parse(line_of("{x86_64} 0x3 0x4 0x5 0x0 0x0 0x0"), :x86_64) == request
+  expect parse(line_of("{aarch64} 0x3 0x4 0x5 0x0 0x0 0x0"), :aarch64) == request
+}
+
+test "no two calls share a number" {
+  on = each(Processor.all)
+  numbers = Syscall.all.filter_map(call => call.number(on))
+  expect Set.of(numbers).size == numbers.size
+}
+
+// On x86-64, 202 is futex. On ARM64 it's accept.
+expect parse(line_of("202 0x3 0x0 0x0 0x0 0x0 0x0"), :x86_64) is none
+
+expect parse(line_of("0 0x100000003 0x0 0x0 0x0 0x0 0x0"), :x86_64) == :transfer([3])
+expect parse(line_of("0 0x3 0x0 0x0 0x0 0x0 0x0", stack: "0xffc01000"), :x86_64) is none
+expect parse(line_of("-1"), :x86_64) is none
+expect parse("running\n", :x86_64) is none
+
+test "any bytes are a request, or are skipped" (line: List<u8>, on: Processor) {
+  _ = parse(line, on)
+}

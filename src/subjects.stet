@@ -1,0 +1,135 @@
+// Finds what sleeping threads are waiting on.
+import unix
+import ./descriptors
+import ./peers { Directory }
+import ./proc
+import ./requests { Processor }
+import ./sample { Identity, Process, Subject, Thread, Tree }
+import ./waits { Kind, Table }
+
+// Searches that find no network socket get one part in this many of the time.
+const rest_per_search = 25
+
+// What a thread's descriptors led to while it slept. Which sockets are the network's is left until
+// later, since a short sleep would be over by the time that's known.
+type Clue = sockets(inodes: List<Int>)
+
+// Whether a process has been seen to hold a network socket.
+type Search = found | not_before(MonotonicTime)
+
+pub type Finder {
+  names: Table,
+  processor: Processor?,
+  searches: Map<Identity, Search> = Map(),
+  clues: Map<Int, Clue?> = Map(),  // for each thread that has been looked at for this sample
+}
+
+pub fn Finder.new(take names: Table, processor: Processor?) -> Finder {
+  Finder { names, processor }
+}
+
+// Returns the table's kind for this thread's sleep, if the table has its name.
+fn Finder.listed_kind(self, thread: Thread) -> Kind? {
+  routine = try thread.routine
+  if @names.lists(routine) { @names.look_up(routine).kind } else { none }
+}
+
+// A splice between a pipe and a socket may be waiting for the pipe.
+fn Finder.could_be_on_network(self, thread: Thread) -> Bool {
+  @listed_kind(thread) is some(:unknown | :network)
+    and thread.routine?.contains("pipe") == false
+    and not thread.is_on_descendants_pipes
+}
+
+fn sockets_among(pid: Int, thread_id: Int, numbers: [Int]) -> List<Int>? {
+  var inodes = List<Int>()
+  for number in numbers {
+    if try descriptors.follow(pid, thread_id, number) is :socket(socket) {
+      inodes.push(socket.inode)
+    }
+  }
+
+  inodes
+}
+
+fn Finder.read_socket_clue(self, pid: Int, thread: Thread) -> Clue? {
+  :transfer(numbers) = try requests.read(pid, thread.id, try @processor)
+  :sockets(try sockets_among(pid, thread.id, numbers))
+}
+
+// A clue only counts if the thread is still in the sleep that was sampled, once it has been read.
+fn Finder.look(edit self, process: Identity, thread: Thread) {
+  if @clues.has(thread.id) { return }
+  if not @could_be_on_network(thread) or @searches.get(process) != :found { return }
+  clue = @read_socket_clue(process.pid, thread)
+  is_sure = clue is not none and proc.is_in_same_sleep(process.pid, thread)
+  @clues[thread.id] = if is_sure { clue } else { none }
+}
+
+fn holds_network_socket(process: Process, edit directory: Directory) -> Bool {
+  pid = process.identity.pid
+  thread_id = process.live_thread_id()
+  for number in descriptors.numbers(pid, thread_id) {
+    some(:socket(socket)) = descriptors.follow(pid, thread_id, number) else continue
+    target = directory.target(pid, thread_id, socket.inode) catch _ { return false }
+    if target is not none { return true }
+  }
+
+  false
+}
+
+// Time spent waiting for a processor is left out, or a busy machine would put off the next search.
+fn processor_time() -> Duration { 1us * (unix.Process.read_clock(:thread) / 1000) }
+
+// A process's sleeps are only looked at once it has had a network socket, so that other jobs are
+// sampled as often as if the network were never looked for. `sharers` may all need searching.
+fn Finder.search(edit self, process: Process, sharers: Size, edit directory: Directory) {
+  match @searches.get(process.identity) {
+    some(:found) => return
+    some(:not_before(time)) if Clock.monotonic() < time => return
+    else => {}
+  }
+
+  began = processor_time()
+  @searches[process.identity] = if holds_network_socket(process, edit directory) {
+    :found
+  } else {
+    :not_before(Clock.monotonic() + (processor_time() - began) * rest_per_search * sharers)
+  }
+}
+
+fn subject_of(clue: Clue, pid: Int, thread: Thread, edit directory: Directory) -> Subject? {
+  :sockets(inodes) = clue
+  targets = inodes.filter_map(inode => directory.target(pid, thread.id, inode)) catch _ {
+    return none
+  }
+
+  if targets.is_empty() { none } else { :sockets(peers.joined(targets)) }
+}
+
+// Looks at a thread that has just been read, since its sleep may not last until `mark`.
+pub fn Finder.glance(edit self, process: Identity, thread: Thread) { @look(process, thread) }
+
+// Sets the subject of each thread that's seen to have one. If the sample failed, pass no processes.
+pub fn Finder.mark(edit self, take tree: Tree) -> Tree {
+  var directory = Directory.new()
+  sleepers = tree.filter(process => process.threads.any(thread => @could_be_on_network(thread)))
+  for process in sleepers {
+    @search(process, sleepers.size, edit directory)
+    for thread in process.threads { @look(process.identity, thread) }
+  }
+
+  clues = replace(edit @clues, Map())
+  var processes: List<Process> = tree
+  for edit process in processes {
+    pid = process.identity.pid
+    for edit thread in process.threads {
+      some(some(clue)) = clues.get(thread.id) else continue
+      thread.subject = subject_of(clue, pid, thread, edit directory)
+    }
+  }
+
+  alive = Set.of(processes.map(process => copy process.identity))
+  @searches.retain((identity, _) => alive.has(identity))
+  processes
+}

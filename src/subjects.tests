@@ -1,0 +1,193 @@
+import file_details
+import io
+import system { Disks, FakeDisk }
+import tasks
+import unix { FakeProcess }
+import ./fake_proc { socket_list, socket_row }
+import ./scenes { asleep, on_socket, on_timer, process }
+
+with Fs, Disk, Disks, FileInfo, FileControl = FakeDisk.new()
+with unix.Process = FakeProcess.new()
+
+const folder: Str = "/proc/10/task/10"
+
+// What a descriptor of process 10 may lead to.
+table Opened | is_socket: Bool | peer: Text? {
+  mail       | true            | "192.0.2.7:25"
+  mail_again | true            | "192.0.2.7:25"
+  web        | true            | "[2001:db8::5]:443"
+  names      | true            | "10.0.0.1:53"
+  listener   | true            | "port 8080"
+  local      | true            | none
+  netlink    | true            | none
+  pipe       | false           | none
+  file       | false           | none
+}
+
+// Makes this in /opened, unless it's there already.
+fn Opened.stat(self) -> io.Stat {
+  path: Path = "/opened/{@name}"
+  if io.stat(path) is some(made) { return made }
+  io.make_folders("/opened")
+  if @is_socket {
+    _ = Disks.make_socket("/opened/{@name}")
+  } else if self == :pipe {
+    file_details.make_pipe(path, 0o600)
+  } else {
+    io.save(path, "")
+  }
+
+  io.stat(path) else panic("it has just been made")
+}
+
+fn open(number: Int, opened: Opened) {
+  link: Path = "/proc/10/task/10/fd/{number}"
+  io.make_folders("/proc/10/task/10/fd")
+  io.remove(link)
+  file_details.make_symlink(system.any_path("/opened/{opened.name}"), link)
+  flags = if opened == :file { "0100002" } else { "02" }
+  extra = if opened == :local { "scm_fds: 0\n" } else { "" }
+  info = "pos:\t0\nflags:\t{flags}\nino:\t{opened.stat().inode}\n{extra}"
+  Fs.write_file("{folder}/fdinfo/{number}", info)
+}
+
+fn list_sockets(name: Str, peers: [(Opened, Str)]) {
+  rows = peers.map(((opened, peer)) => socket_row(opened.stat().inode, peer))
+  Fs.write_file("{folder}/net/{name}", socket_list(rows))
+}
+
+fn set_status(routine: Str, switches: Int) {
+  counts = "voluntary_ctxt_switches:\t{switches}\nnonvoluntary_ctxt_switches:\t0\n"
+  Fs.write_file("{folder}/status", "Name:\tapp\nState:\tS (sleeping)\n{counts}")
+  Fs.write_file("{folder}/wchan", routine)
+}
+
+// Process 10 sleeps in this call, whose number is x86-64's. The rest of its arguments are 0.
+fn sleeping(routine: Str?, call: Str, switches: Int = 0) -> Tree {
+  zeros = " 0x0".repeat(7 - call.words().count())
+  Fs.write_file("{folder}/syscall", "{call}{zeros} 0x7ffc00001000 0x7f0020\n")
+  set_status(routine else "0", switches)
+  mail = "070200C0:0019"
+  list_sockets("tcp", [(:mail, mail), (:mail_again, mail), (:listener, "00000000:0000")])
+  list_sockets("tcp6", [(:web, "B80D0120000000000000000005000000:01BB")])
+  list_sockets("udp", [(:names, "0100000A:0035")])
+  [process("app", [asleep(10, routine, switches)])]
+}
+
+fn new_finder() -> Finder { Finder.new(waits.built_in(), :x86_64) }
+
+fn found_by(edit finder: Finder, tree: Tree) -> Subject? {
+  finder.glance(tree[0].identity, tree[0].threads[0])
+  finder.mark(tree)[0].threads[0].subject
+}
+
+fn found(tree: Tree) -> Subject? {
+  var finder = new_finder()
+  found_by(edit finder, tree)
+}
+
+const receive: Str = "45 0x3"
+const on_mail = Subject.sockets("192.0.2.7:25")
+
+test "a call is on the network if, and only if, its own descriptor is" (
+  own: Opened,
+  other: Opened,
+) {
+  open(3, own)
+  open(4, other)
+  expect found(sleeping(on_socket, receive)) == own.peer.map(peer => Subject.sockets(peer))
+}
+
+test "a splice is on its socket at either end, unless it sleeps at its pipe" {
+  open(3, :mail)
+  open(4, :pipe)
+  call = each("275 0x3 0x0 0x4", "275 0x4 0x0 0x3")
+  expect found(sleeping(on_socket, call)) == on_mail
+
+  var finder = Finder.new(waits.parse("unknown pipe_wait_readable"), :x86_64)
+  expect found_by(edit finder, sleeping("pipe_wait_readable", call)) is none
+}
+
+test "a sleep isn't looked at if its name is hidden, unfamiliar or of another kind" {
+  open(3, :mail)
+  tree = sleeping(each(none, "brand_new_wait", on_timer), receive)
+  expect found(tree) is none and Fs.read.calls.is_empty() and Fs.list.calls.is_empty()
+}
+
+test "a socket isn't guessed at if any part of it is hidden" {
+  open(3, :mail)
+  tree = sleeping(on_socket, receive)
+  var finder = new_finder()
+  expect found_by(edit finder, tree) == on_mail
+  Fs.denied.push("{folder}/{each("syscall", "fdinfo/3", "status", "net/tcp")}")
+  expect found_by(edit finder, tree) is none
+}
+
+test "nor if the call isn't known, or its descriptor is closed" {
+  open(3, :mail)
+  expect found(sleeping(on_socket, each("running", "3 0x3", "426 0x3", "45 0x9"))) is none
+}
+
+test "nor on a processor whose calls aren't known" {
+  open(3, :mail)
+  var finder = Finder.new(waits.built_in(), none)
+  expect found_by(edit finder, sleeping(on_socket, receive)) is none
+}
+
+test "nor if the thread has woken since it was sampled, even to make the same call" {
+  open(3, :mail)
+  tree = sleeping(on_socket, receive)
+  (routine, switches) = each((on_socket, 1), ("0", 0))
+  set_status(routine, switches)
+  expect found(tree) is none
+}
+
+test "a sleep that's over by the end of the sample is known from the glance at it" {
+  open(3, :mail)
+  open(4, :web)
+  tree = sleeping(on_socket, receive)
+  var finder = new_finder()
+  _ = found_by(edit finder, tree)
+  finder.glance(tree[0].identity, tree[0].threads[0])
+  _ = sleeping(on_socket, "45 0x4", switches: 1)
+  expect finder.mark(tree)[0].threads[0].subject == on_mail
+}
+
+test "a target is what the descriptor leads to at each sample" (turns: List<Opened>) {
+  var finder = new_finder()
+  for opened in turns.first_items(8) {
+    open(3, opened)
+    subject = found_by(edit finder, sleeping(on_socket, receive))
+    expect subject == opened.peer.map(peer => Subject.sockets(peer))
+    _ = tasks.sleep(1h)
+  }
+}
+
+test "a socket that's connected again has its new peer" {
+  open(3, :names)
+  tree = sleeping(on_socket, receive)
+  var finder = new_finder()
+  expect found_by(edit finder, tree) == :sockets("10.0.0.1:53")
+  list_sockets("udp", [(:names, "0200000A:0035")])
+  expect found_by(edit finder, tree) == :sockets("10.0.0.2:53")
+}
+
+test "a process with only a local socket has neither its call nor the network's lists read" {
+  open(3, :local)
+  expect found(sleeping(on_socket, receive)) is none
+  expect Fs.read.calls.size == 1  // This is the socket's fdinfo.
+}
+
+test "a search that finds nothing isn't repeated for 25 times as long as it took" {
+  open(3, :file)
+  tree = sleeping(on_socket, receive)
+  var finder = new_finder()
+  for nanoseconds in [0, 4_000_000] { unix.Process.read_clock.answer_next(nanoseconds) }
+  expect found_by(edit finder, tree) is none
+
+  open(3, :mail)
+  _ = tasks.sleep(90ms)
+  expect found_by(edit finder, tree) is none and Fs.list.calls.size == 1
+  _ = tasks.sleep(20ms)
+  expect found_by(edit finder, tree) == on_mail
+}

@@ -1,0 +1,151 @@
+"""A job for targets.py, which sleeps for a second in the case that its first argument names.
+
+Each case passes `wait` the kind and the target that it should be shown under, and its sleep.
+"""
+import ctypes
+import json
+import os
+import signal
+import socket
+import struct
+import sys
+
+libc = ctypes.CDLL(None)
+kept = []
+
+
+def wait(kind, target, sleep):
+    with open(sys.argv[2], "w") as expected:
+        json.dump([kind, target], expected)
+    signal.signal(signal.SIGALRM, lambda *_: os._exit(0))
+    signal.setitimer(signal.ITIMER_REAL, 1)
+    sleep()
+    sys.exit("the call didn't sleep")
+
+
+def server(host="127.0.0.1", kind=socket.SOCK_STREAM, backlog=16):
+    """It never answers."""
+    made = socket.socket(socket.AF_INET6 if ":" in host else socket.AF_INET, kind)
+    made.bind((host, 0))
+    if kind == socket.SOCK_STREAM:
+        made.listen(backlog)
+    kept.append(made)
+    return made
+
+
+def port(of):
+    return of.getsockname()[1]
+
+
+def name(of):
+    return ("[%s]:%d" if of.family == socket.AF_INET6 else "%s:%d") % of.getsockname()[:2]
+
+
+def client(of):
+    made = socket.socket(of.family, of.type)
+    made.connect(of.getsockname())
+    kept.append(made)
+    return made
+
+
+def filled(line):
+    try:
+        while True:
+            line.send(bytes(1 << 16), socket.MSG_DONTWAIT)
+    except BlockingIOError:
+        return line
+
+
+def forever(write):
+    while True:
+        write()
+
+
+def many_messages(call, line, *rest):
+    data = ctypes.create_string_buffer(1 << 16)
+    vector = ctypes.create_string_buffer(struct.pack("PN", ctypes.addressof(data), len(data)))
+    header = struct.pack("PIPNPNiLL", 0, 0, ctypes.addressof(vector), 1, 0, 0, 0, 0, 0)
+    forever(lambda: call(line.fileno(), ctypes.create_string_buffer(header), 1, 0, *rest))
+
+
+def splice_to(line):
+    reading, writing = os.pipe()
+    forever(lambda: os.splice(reading, line.fileno(), os.write(writing, bytes(4096))))
+
+
+def send_file(line):
+    source = os.open(sys.executable, os.O_RDONLY)
+    forever(lambda: os.sendfile(line.fileno(), source, 0, 1 << 20))
+
+
+CALLS = {
+    "read": lambda line: os.read(line.fileno(), 1),
+    "readv": lambda line: os.readv(line.fileno(), [bytearray(1)]),
+    "preadv2": lambda line: os.preadv(line.fileno(), [bytearray(1)], -1),
+    "recvfrom": lambda line: line.recv(1),
+    "recvmsg": lambda line: line.recvmsg(1),
+    "recvmmsg": lambda line: many_messages(libc.recvmmsg, line, None),
+    "splice from": lambda line: os.splice(line.fileno(), os.pipe()[1], 1),
+    "write": lambda line: forever(lambda: os.write(line.fileno(), bytes(1 << 16))),
+    "writev": lambda line: forever(lambda: os.writev(line.fileno(), [bytes(1 << 16)])),
+    "pwritev2": lambda line: forever(lambda: os.pwritev(line.fileno(), [bytes(1 << 16)], -1)),
+    "sendto": lambda line: forever(lambda: line.send(bytes(1 << 16))),
+    "sendmsg": lambda line: forever(lambda: line.sendmsg([bytes(1 << 16)])),
+    "sendmmsg": lambda line: many_messages(libc.sendmmsg, line),
+    "splice to": lambda line: splice_to(filled(line)),
+    "sendfile": send_file,
+}
+
+
+def on_client(call, of=None):
+    of = of or server()
+    wait("[network]", name(of), lambda: call(client(of)))
+
+
+def on_own_port(call, own):
+    wait("[network]", f"port {port(own)}", lambda: call(own))
+
+
+def connect(call):
+    """A server whose queue is full leaves a new client connecting."""
+    full = server(backlog=0)
+    client(full)
+    wait("[network]", name(full), lambda: call(socket.socket(), full.getsockname()))
+
+
+def mapped():
+    mail, line = server(), socket.socket(socket.AF_INET6)
+    line.connect(("::ffff:127.0.0.1", port(mail)))
+    wait("[network]", name(mail), lambda: line.recv(1))
+
+
+def elsewhere(sleep):
+    """The job has a connection too, which it isn't waiting on."""
+    client(server())
+    wait("[unknown]", None, sleep)
+
+
+def local(kind=socket.SOCK_STREAM):
+    kept.append(socket.socketpair(type=kind))
+    return kept[-1][0]
+
+
+RECEIVE = CALLS["recvfrom"]
+CASES = {label: lambda call=call: on_client(call) for label, call in CALLS.items()} | {
+    "connect": lambda: connect(socket.socket.connect),
+    "accept": lambda: on_own_port(lambda own: libc.accept(own.fileno(), None, None), server()),
+    "accept4": lambda: on_own_port(socket.socket.accept, server()),
+    "UDP": lambda: on_client(RECEIVE, server(kind=socket.SOCK_DGRAM)),
+    "UDP with no peer": lambda: on_own_port(RECEIVE, server(kind=socket.SOCK_DGRAM)),
+    "IPv6": lambda: on_client(RECEIVE, server("::1")),
+    "IPv6 UDP": lambda: on_client(RECEIVE, server("::1", socket.SOCK_DGRAM)),
+    "IPv6 accept": lambda: on_own_port(socket.socket.accept, server("::1")),
+    "IPv6 mapped": mapped,
+    "local stream": lambda: elsewhere(lambda: RECEIVE(local())),
+    "local datagram": lambda: elsewhere(lambda: RECEIVE(local(socket.SOCK_DGRAM))),
+    "netlink": lambda: elsewhere(lambda: RECEIVE(socket.socket(socket.AF_NETLINK, socket.SOCK_RAW))),
+    "terminal": lambda: elsewhere(lambda: os.read(os.openpty()[1], 1)),
+}
+
+if __name__ == "__main__":
+    CASES[sys.argv[1]]()

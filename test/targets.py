@@ -1,0 +1,89 @@
+#!/usr/bin/env python3
+"""Profiles waits on each sort of target, on the real kernel, with the built program, $PROGRAM."""
+import json
+import sys
+from concurrent.futures import ThreadPoolExecutor
+
+import target_job
+from profiling import WITHOUT_ROOT, by_kind, profile, python
+
+
+def has_ipv6():
+    try:
+        target_job.server("::1")
+        return True
+    except OSError:
+        return False
+
+
+def check(case, options):
+    """Nearly all of the sleep has its kind and target, and no other target is named at all."""
+    note = f"{case} {len(options)}.json"
+    text, _ = profile(*options, sys.executable, "-S", target_job.__file__, case, note, wrapper=WITHOUT_ROOT)
+    with open(note) as expected:
+        kind, target = json.load(expected)
+    target = target if options else None
+    shares = by_kind(text)
+    asleep = 100 - shares.get(("[running]", None), 0)
+    named = {key for key in shares if key[1] not in (None, "(not identified)")}
+    is_right = (
+        shares.get((kind, target), 0) > 0.75 * asleep
+        and {key for key in named if key[0] != "[disk]"} == ({(kind, target)} if target else set())
+        and (kind == "[network]" or "[network]" not in text)
+    )
+    return "" if is_right else f"{case} {options}, expected {kind} {target}:\n{text}\n"
+
+
+cases = [
+    (case, options)
+    for case in target_job.CASES if has_ipv6() or "IPv6" not in case
+    for options in [[], ["--targets"]]
+]
+with ThreadPoolExecutor(6) as pool:
+    failures = [failure for failure in pool.map(lambda case: check(*case), cases) if failure]
+assert not failures, "".join(failures) + f"{len(failures)} of {len(cases)} cases failed"
+
+mail, web = target_job.server(), target_job.server(backlog=64)
+MAIL, WEB = target_job.name(mail), target_job.name(web)
+SETUP = f"""
+import os, select, socket, struct
+def mail(): return socket.create_connection({mail.getsockname()})
+def web(): return socket.create_connection({web.getsockname()})
+def block(line, seconds):
+    line.setsockopt(socket.SOL_SOCKET, socket.SO_RCVTIMEO, struct.pack("ll", *divmod(int(seconds * 1e6), 10**6)))
+    try: line.recv(1)
+    except BlockingIOError: pass
+"""
+
+
+def expect_targets(script, minimums, options=()):
+    text, _ = profile("--targets", *options, *python(script, SETUP), wrapper=WITHOUT_ROOT)
+    shares = by_kind(text)
+    assert all(shares.get(key, 0) >= minimum for key, minimum in minimums.items()), (minimums, text)
+    return text
+
+
+# Spare threads are noted as the network, and add to no target.
+text = expect_targets("""
+for _ in range(8): start(web().recv, 1)
+block(mail(), 2); time.sleep(1)
+""", {("[network]", MAIL): 50, ("[timer]", None): 25})
+assert "(+ 28 spare threads: 20 lock, 8 network)" in text and WEB not in text, text
+
+# A table that doesn't have the name leaves the wait unknown, and one that gives it a kind is obeyed.
+for line, shown in [("", ("[unknown]", None)), ("timer", ("[timer]", None)), ("network", ("[network]", MAIL))]:
+    with open("table", "w") as table:
+        table.writelines(f"{line} {name}\n" for name in ["wait_woken", "sk_wait_data"] if line)
+    text = expect_targets("block(mail(), 1.5)", {shown: 70}, ["-t", "table"])
+    assert (MAIL in text) == (line == "network"), text
+
+# Two servers take turns at one descriptor's number, with a local socket between them.
+text = expect_targets("""
+near, far = socket.socketpair()
+lines = [mail(), near, web()]
+shared = lines[0].dup()
+for _ in range(25):
+    for line, seconds in zip(lines, [0.06, 0.03, 0.03]):
+        os.dup2(line.fileno(), shared.fileno())
+        block(shared, seconds)
+""", {("[network]", MAIL): 35, ("[network]", WEB): 14, ("[unknown]", None): 14})
