@@ -2,7 +2,7 @@
 import exec
 import io
 import tasks
-import ./sample { Process, Thread }
+import ./sample { Thread }
 
 // A busy reader sleeps again within microseconds, so a thread that has woken gets more looks.
 const looks_at_a_call = 10
@@ -113,26 +113,29 @@ fn parse_polled(entries: [u8]) -> List<Awaited> {
 // Stet reads a private file in /proc only from its start, so dd reads this part of it, which takes
 // a millisecond or two. The file is opened here and not by dd, since many systems let only a
 // process's ancestors open it.
-pub fn PollArray.read(self, process: Process) -> List<Awaited>? {
-  size = entry_size * Int(@count)
+pub fn read_memory(pid: Int, thread_id: Int, address: Int, size: Int) -> List<u8>? {
   options = exec.Start {
-    input: :file("/proc/{process.identity.pid}/task/{process.live_thread_id()}/mem", :read),
+    input: :file("/proc/{pid}/task/{thread_id}/mem", :read),
     input_permit: exec.any_input(),
     output: :pipe,
     group: :new_group,  // This keeps it from signals that are meant for the job.
   }
 
   // This isn't `exec.run`, whose signals main's claim couldn't tell from ones that go to the job.
-  command: Command = "dd iflag=skip_bytes,count_bytes skip={@address} count={size}"
+  command: Command = "dd iflag=skip_bytes,count_bytes skip={address} count={size}"
   :started(child) = exec.start(command, options) else return none
   output = try Exec.stream(child, :output)
-  var entries = List<u8>()
+  var contents = List<u8>()
   tasks.limit_waits(1s, () => {
-    while output.next() is some(piece) { entries.extend(piece) }
+    while output.next() is some(piece) { contents.extend(piece) }
   }) catch _ {
     return none
   }
 
   _ = take child
-  if entries.size == size { parse_polled(entries) } else { none }
+  if contents.size == size { contents } else { none }
+}
+
+pub fn PollArray.read(self, pid: Int, thread_id: Int) -> List<Awaited>? {
+  parse_polled(try read_memory(pid, thread_id, @address, entry_size * Int(@count)))
 }

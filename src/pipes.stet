@@ -12,7 +12,8 @@ fn Sleeper.is_still_in_call(self, process: Process) -> Bool {
 // Reading other threads' polls may have taken a while, and the runtime prints a complaint if it's
 // asked for the memory of a process that has gone.
 fn Sleeper.read_poll(self, process: Process, array: PollArray) -> List<Awaited>? {
-  if @is_still_in_call(process) { array.read(process) } else { none }
+  if not @is_still_in_call(process) { return none }
+  array.read(process.identity.pid, process.live_thread_id())
 }
 
 fn sleepers_in(process: Process) -> List<Sleeper> {

@@ -110,6 +110,12 @@ pub fn is_in_same_sleep(pid: Int, thread: Thread) -> Bool {
   now.switches == thread.switches and now.routine == thread.routine
 }
 
+// Returns how many descriptors the kernel has made room for in this thread's process.
+pub fn descriptor_room(pid: Int, thread_id: Int) -> Size? {
+  status = io.read("/proc/{pid}/task/{thread_id}/status") catch _ { return none }
+  Size.of(try (try field(status, "FDSize")).to_int())
+}
+
 fn read_children(pid: Int, thread_id: Int) -> List<Int> {
   contents = read_if_visible("/proc/{pid}/task/{thread_id}/children") else return []
   contents.words().map(word => word.to_int() else fail Malformed { file: "children" })

@@ -1,6 +1,8 @@
 // Reads what a sleeping thread's system call is asking for, and of which descriptors.
 import unix
-import ./calls
+import ./calls { PollArray }
+import ./proc
+import ./sample { Thread }
 
 pub type Processor = x86_64 | aarch64
 
@@ -11,28 +13,33 @@ pub fn processor() -> Processor? {
 }
 
 // Where a call's arguments have its descriptors.
-type Form = first | first_two | first_and_third
+type Form = first | first_two | first_and_third | poll | select
 
 // A routine's name doesn't tell these apart as it does the calls on pipes, so the processor
 // matters.
-table Syscall | x86_64: Int? | aarch64: Int? | form: Form {
-  read        | 0            | 63            | :first
-  write       | 1            | 64            | :first
-  readv       | 19           | 65            | :first
-  writev      | 20           | 66            | :first
-  preadv2     | 327          | 286           | :first
-  pwritev2    | 328          | 287           | :first
-  connect     | 42           | 203           | :first
-  accept      | 43           | 202           | :first
-  accept4     | 288          | 242           | :first
-  sendto      | 44           | 206           | :first
-  recvfrom    | 45           | 207           | :first
-  sendmsg     | 46           | 211           | :first
-  recvmsg     | 47           | 212           | :first
-  sendmmsg    | 307          | 269           | :first
-  recvmmsg    | 299          | 243           | :first
-  sendfile    | 40           | 71            | :first_two
-  splice      | 275          | 76            | :first_and_third
+table Syscall     | x86_64: Int? | aarch64: Int? | form: Form {
+  read            | 0            | 63            | :first
+  write           | 1            | 64            | :first
+  readv           | 19           | 65            | :first
+  writev          | 20           | 66            | :first
+  preadv2         | 327          | 286           | :first
+  pwritev2        | 328          | 287           | :first
+  connect         | 42           | 203           | :first
+  accept          | 43           | 202           | :first
+  accept4         | 288          | 242           | :first
+  sendto          | 44           | 206           | :first
+  recvfrom        | 45           | 207           | :first
+  sendmsg         | 46           | 211           | :first
+  recvmsg         | 47           | 212           | :first
+  sendmmsg        | 307          | 269           | :first
+  recvmmsg        | 299          | 243           | :first
+  sendfile        | 40           | 71            | :first_two
+  splice          | 275          | 76            | :first_and_third
+  poll            | 7            | none          | :poll
+  ppoll           | 271          | 73            | :poll
+  restart_syscall | 219          | 128           | :poll
+  select          | 23           | none          | :select
+  pselect6        | 270          | 72            | :select
 }
 
 fn Syscall.number(self, on: Processor) -> Int? {
@@ -42,8 +49,13 @@ fn Syscall.number(self, on: Processor) -> Int? {
   }
 }
 
+// Where a select's sets are, in its process's memory. Each has a bit for `count` descriptors.
+pub data SelectSets { addresses: List<Int>, count: u32 }
+
 pub type Request =
   | transfer(descriptors: List<Int>)  // to read, write, connect or accept
+  | poll(PollArray)
+  | select(SelectSets)
 
 // The kernel ignores the high half of a register that holds an int.
 fn int_argument(line: [u8], at: Size) -> u32? { u32.wrap(try calls.argument(line, at)) }
@@ -54,21 +66,52 @@ fn transfer(line: [u8], positions: [Size]) -> Request? {
   :transfer(descriptors)
 }
 
+// A set that's left out has a null address.
+fn select(line: [u8]) -> Request? {
+  var addresses = List<Int>()
+  for at in 1..=3 { addresses.push(try calls.argument(line, at)) }
+  addresses.retain(address => address != 0)
+  :select(SelectSets { addresses, count: try int_argument(line, 0) })
+}
+
 // The line has the call's number, its six arguments, and then the stack's address.
-fn parse(line: [u8], on: Processor) -> Request? {
+fn parse(line: [u8], routine: Str, on: Processor) -> Request? {
   number = try (try line.words().first()).to_int()
   call = try Syscall.all.first_where(call => call.number(on) == number)
 
   // A 32-bit program has other numbers for its calls.
   if u32.of(try calls.argument(line, 6)) is not none { return none }
+
+  // A poll that was stopped goes on as restart_syscall, but so do other calls.
+  if call == :restart_syscall and not routine.contains("poll") { return none }
   match call.form {
     :first => transfer(line, [0])
     :first_two => transfer(line, [0, 1])
     :first_and_third => transfer(line, [0, 2])
+    :poll =>
+      :poll(PollArray { address: try calls.argument(line, 0), count: try int_argument(line, 1) })
+    :select => select(line)
   }
 }
 
 // Returns none if the thread has woken, or its call is hidden or isn't one of those above.
-pub fn read(pid: Int, thread_id: Int, on: Processor) -> Request? {
-  parse(try calls.read_line(pid, thread_id), on)
+pub fn read(pid: Int, thread: Thread, on: Processor) -> Request? {
+  parse(try calls.read_line(pid, thread.id), try thread.routine, on)
+}
+
+// Returns the descriptors below `count` that are in this set.
+fn members(set: [u8], count: Int) -> List<Int> {
+  var numbers = List<Int>()
+  for number in 0..count {
+    if (set[number / 8] >> (number % 8)) & 1 == 1 { numbers.push(number) }
+  }
+
+  numbers
+}
+
+// Returns the descriptors in the set at `address`. The kernel reads no further than its table of
+// the process's descriptors reaches, so a set may be shorter than the count that's given for it.
+pub fn SelectSets.read(self, pid: Int, thread_id: Int, address: Int) -> List<Int>? {
+  count = min(Int(@count), try proc.descriptor_room(pid, thread_id))
+  members(try calls.read_memory(pid, thread_id, address, count.ceil_div(8)), count)
 }

@@ -8,9 +8,11 @@ test "a call has its own number on each processor" {
     (288, 242, :transfer([3])),
     (40, 71, :transfer([3, 4])),
     (275, 76, :transfer([3, 5])),
+    (271, 73, :poll(PollArray { address: 3, count: 4 })),
+    (270, 72, :select(SelectSets { addresses: [4, 5], count: 3 })),
   )
-  expect parse(line_of("{x86_64} 0x3 0x4 0x5 0x0 0x0 0x0"), :x86_64) == request
-  expect parse(line_of("{aarch64} 0x3 0x4 0x5 0x0 0x0 0x0"), :aarch64) == request
+  expect parse(line_of("{x86_64} 0x3 0x4 0x5 0x0 0x0 0x0"), "nap", :x86_64) == request
+  expect parse(line_of("{aarch64} 0x3 0x4 0x5 0x0 0x0 0x0"), "nap", :aarch64) == request
 }
 
 test "no two calls share a number" {
@@ -20,13 +22,21 @@ test "no two calls share a number" {
 }
 
 // On x86-64, 202 is futex. On ARM64 it's accept.
-expect parse(line_of("202 0x3 0x0 0x0 0x0 0x0 0x0"), :x86_64) is none
+expect parse(line_of("202 0x3 0x0 0x0 0x0 0x0 0x0"), "nap", :x86_64) is none
 
-expect parse(line_of("0 0x100000003 0x0 0x0 0x0 0x0 0x0"), :x86_64) == :transfer([3])
-expect parse(line_of("0 0x3 0x0 0x0 0x0 0x0 0x0", stack: "0xffc01000"), :x86_64) is none
-expect parse(line_of("-1"), :x86_64) is none
-expect parse("running\n", :x86_64) is none
+expect parse(line_of("0 0x100000003 0x0 0x0 0x0 0x0 0x0"), "nap", :x86_64) == :transfer([3])
+expect parse(line_of("0 0x3 0x0 0x0 0x0 0x0 0x0", stack: "0xffc01000"), "nap", :x86_64) is none
+expect parse(line_of("-1"), "nap", :x86_64) is none
+expect parse("running\n", "nap", :x86_64) is none
 
 test "any bytes are a request, or are skipped" (line: List<u8>, on: Processor) {
-  _ = parse(line, on)
+  _ = parse(line, "do_poll", on)
 }
+
+test "a call that was restarted is a poll only in a poll's routine" {
+  line = line_of("219 0x1000 0x2 0x0 0x0 0x0 0x0")
+  expect parse(line, "do_sys_poll", :x86_64) == :poll(PollArray { address: 0x1000, count: 2 })
+  expect parse(line, "do_nanosleep", :x86_64) is none
+}
+
+expect members([0b1000_1001, 0b110], 10) == [0, 3, 7, 9]

@@ -3,7 +3,7 @@ import unix
 import ./descriptors
 import ./peers { Directory }
 import ./proc
-import ./requests { Processor }
+import ./requests { Processor, Request }
 import ./sample { Identity, Process, Subject, Thread, Tree }
 import ./waits { Kind, Table }
 
@@ -12,16 +12,23 @@ const rest_per_search = 25
 
 // What a thread's descriptors led to while it slept. Which sockets are the network's is left until
 // later, since a short sleep would be over by the time that's known.
-type Clue = sockets(inodes: List<Int>)
+type Clue = sockets(inodes: List<Int>, has_others: Bool)
 
 // Whether a process has been seen to hold a network socket.
 type Search = found | not_before(MonotonicTime)
+
+// One sleep of one thread, since its count of switches grows each time that it wakes.
+data Sleep { process: Identity, thread: Thread }
 
 pub type Finder {
   names: Table,
   processor: Processor?,
   searches: Map<Identity, Search> = Map(),
   clues: Map<Int, Clue?> = Map(),  // for each thread that has been looked at for this sample
+
+  // A poll's descriptors are slow to read, so they're kept for as long as its sleep lasts.
+  earlier: Map<Sleep, List<Int>> = Map(),
+  latest: Map<Sleep, List<Int>> = Map(),
 }
 
 pub fn Finder.new(take names: Table, processor: Processor?) -> Finder {
@@ -52,16 +59,44 @@ fn sockets_among(pid: Int, thread_id: Int, numbers: [Int]) -> List<Int>? {
   inodes
 }
 
-fn Finder.read_socket_clue(self, pid: Int, thread: Thread) -> Clue? {
-  :transfer(numbers) = try requests.read(pid, thread.id, try @processor)
-  :sockets(try sockets_among(pid, thread.id, numbers))
+// Returns the descriptors that a request is on. Memory is read through the thread `reader`, and not
+// once the sleep is over, since the runtime prints a complaint if the process has gone.
+fn Sleep.read_descriptors(self, request: Request, reader: Int) -> List<Int>? {
+  pid = @process.pid
+  match request {
+    :transfer(numbers) => numbers
+    :poll(array) => {
+      if array.count == 0 or not proc.is_in_same_sleep(pid, @thread) { return none }
+      (try array.read(pid, reader)).map(awaited => awaited.descriptor)
+    }
+    :select(sets) => {
+      var numbers = List<Int>()
+      for address in sets.addresses {
+        if not proc.is_in_same_sleep(pid, @thread) { return none }
+        numbers.append(try sets.read(pid, reader, address))
+      }
+
+      numbers
+    }
+  }
+}
+
+fn Finder.read_socket_clue(edit self, sleep: Sleep, reader: Int) -> Clue? {
+  pid = sleep.process.pid
+  request = try requests.read(pid, sleep.thread, try @processor)
+  numbers = @earlier.swap_remove(sleep) else try sleep.read_descriptors(request, reader)
+  @latest[sleep] = numbers
+  inodes = try sockets_among(pid, sleep.thread.id, numbers)
+
+  // A transfer's other descriptor is a pipe or a file, which has routines of its own to sleep in.
+  :sockets(inodes, request is not :transfer(_) and inodes.size < numbers.size)
 }
 
 // A clue only counts if the thread is still in the sleep that was sampled, once it has been read.
-fn Finder.look(edit self, process: Identity, thread: Thread) {
+fn Finder.look(edit self, process: Identity, thread: Thread, reader: Int) {
   if @clues.has(thread.id) { return }
   if not @could_be_on_network(thread) or @searches.get(process) != :found { return }
-  clue = @read_socket_clue(process.pid, thread)
+  clue = @read_socket_clue(Sleep { process, thread }, reader)
   is_sure = clue is not none and proc.is_in_same_sleep(process.pid, thread)
   @clues[thread.id] = if is_sure { clue } else { none }
 }
@@ -99,16 +134,27 @@ fn Finder.search(edit self, process: Process, sharers: Size, edit directory: Dir
 }
 
 fn subject_of(clue: Clue, pid: Int, thread: Thread, edit directory: Directory) -> Subject? {
-  :sockets(inodes) = clue
+  :sockets(inodes, has_others) = clue
   targets = inodes.filter_map(inode => directory.target(pid, thread.id, inode)) catch _ {
     return none
   }
 
-  if targets.is_empty() { none } else { :sockets(peers.joined(targets)) }
+  if targets.is_empty() { return none }
+
+  // A socket that isn't listed is of another sort, unless it has been closed since the sleep.
+  has_unlisted = targets.size < inodes.size
+  if has_unlisted and not proc.is_in_same_sleep(pid, thread) { return none }
+  target = peers.joined(targets)
+  if has_others or has_unlisted { :sockets_or_else(target) } else { :sockets(target) }
 }
 
-// Looks at a thread that has just been read, since its sleep may not last until `mark`.
-pub fn Finder.glance(edit self, process: Identity, thread: Thread) { @look(process, thread) }
+// Looks at a thread that has just been read, since its sleep may not last until `mark`. A poll
+// or a select is left until then, so that running dd doesn't hold up the rest of the sample.
+pub fn Finder.glance(edit self, process: Identity, thread: Thread) {
+  routine = thread.routine else return
+  if routine.contains("poll") or routine.contains("select") { return }
+  @look(process, thread, thread.id)
+}
 
 // Sets the subject of each thread that's seen to have one. If the sample failed, pass no processes.
 pub fn Finder.mark(edit self, take tree: Tree) -> Tree {
@@ -116,9 +162,11 @@ pub fn Finder.mark(edit self, take tree: Tree) -> Tree {
   sleepers = tree.filter(process => process.threads.any(thread => @could_be_on_network(thread)))
   for process in sleepers {
     @search(process, sleepers.size, edit directory)
-    for thread in process.threads { @look(process.identity, thread) }
+    reader = process.live_thread_id()
+    for thread in process.threads { @look(process.identity, thread, reader) }
   }
 
+  @earlier = replace(edit @latest, Map())
   clues = replace(edit @clues, Map())
   var processes: List<Process> = tree
   for edit process in processes {

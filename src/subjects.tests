@@ -1,3 +1,4 @@
+import exec { FakeExec, FakeStreams, Script, Scripts }
 import file_details
 import io
 import system { Disks, FakeDisk }
@@ -7,6 +8,7 @@ import ./fake_proc { socket_list, socket_row }
 import ./scenes { asleep, on_socket, on_timer, process }
 
 with Fs, Disk, Disks, FileInfo, FileControl = FakeDisk.new()
+with Exec, Scripts = FakeExec.new(), Net = FakeStreams.new()
 with unix.Process = FakeProcess.new()
 
 const folder: Str = "/proc/10/task/10"
@@ -58,7 +60,7 @@ fn list_sockets(name: Str, peers: [(Opened, Str)]) {
 
 fn set_status(routine: Str, switches: Int) {
   counts = "voluntary_ctxt_switches:\t{switches}\nnonvoluntary_ctxt_switches:\t0\n"
-  Fs.write_file("{folder}/status", "Name:\tapp\nState:\tS (sleeping)\n{counts}")
+  Fs.write_file("{folder}/status", "Name:\tapp\nState:\tS (sleeping)\nFDSize:\t64\n{counts}")
   Fs.write_file("{folder}/wchan", routine)
 }
 
@@ -190,4 +192,106 @@ test "a search that finds nothing isn't repeated for 25 times as long as it took
   expect found_by(edit finder, tree) is none and Fs.list.calls.size == 1
   _ = tasks.sleep(20ms)
   expect found_by(edit finder, tree) == on_mail
+}
+
+// Process 10 is in a poll or a select on its descriptors from 1 to `count`, which is at most 6.
+fn watching(count: Int, is_select: Bool, switches: Int = 0) -> Tree {
+  var memory = List<u8>()
+  if is_select {
+    memory.push(u8((2 << count) - 2))
+  } else {
+    for number in 1..=count { memory.extend([u8(number), 0, 0, 0, 1, 0, 0, 0]) }
+  }
+
+  Exec.register("dd", Script { steps: [:stdout(memory.utf8_lossy())] })
+  if is_select { return sleeping("do_select", "270 0x7 0x0 0x1000", switches) }
+  sleeping("do_sys_poll", "7 0x1000 0x{count} 0xffffffff", switches)
+}
+
+type Watched = List<Opened> where it.size <= 6
+
+// This is the ticket's rule for the target of a wait on several descriptors.
+fn target_of(watched: [Opened]) -> Text? {
+  var targets = watched.filter_map(opened => opened.peer).sorted()
+  targets.dedup()
+  if targets.is_empty() {
+    none
+  } else if targets.size > 3 {
+    "many peers"
+  } else {
+    targets.join(", ")
+  }
+}
+
+test "a poll or a select is on the network if it has only network sockets" (watched: Watched) {
+  open(9, :mail)
+  for at, opened in watched { open(at + 1, opened) }
+  is_pure = watched.all(opened => opened.peer is not none)
+  expect found(watching(watched.size, each(false, true))) == target_of(watched).map(target => {
+    if is_pure { Subject.sockets(target) } else { Subject.sockets_or_else(target) }
+  })
+}
+
+test "a select's sets are each read, but only as far as the kernel reads them" {
+  open(1, :mail)
+  Exec.register("dd", Script { steps: [:stdout("\u{2}" + "\u{0}".repeat(7))] })
+  expect found(sleeping("do_select", "23 0x100000 0x10 0x20 0x30")) == on_mail
+  expect Exec.calls.map(call => call[2..].join(" "))
+    == ["skip=16 count=8", "skip=32 count=8", "skip=48 count=8"]
+}
+
+test "a poll isn't guessed at if a descriptor is closed, or if dd fails" {
+  open(1, :mail)
+  is_select = each(false, true)
+  expect found(watching(2, is_select)) is none
+
+  tree = watching(1, is_select)
+  Exec.register("dd", each(Script { code: 1 }, Script { runnable: false }))
+  expect found(tree) is none
+}
+
+test "nor if the thread wakes while dd is running" {
+  open(1, :mail)
+  tree = watching(1, is_select: true)
+  Exec.register("dd", Script { steps: [:sleep(2ms), :stdout("\u{2}")] })
+  expect found(tree) == on_mail
+
+  (subject, _) = tasks.all(
+    () => found(tree),
+    () => {
+      _ = tasks.sleep(1ms)
+      set_status("do_select", 1)
+    },
+  )
+
+  expect subject is none
+}
+
+test "a socket that's closed after its poll isn't taken for something else" {
+  open(1, :mail)
+  tree = watching(1, is_select: false)
+  set_status("do_sys_poll", 1)
+  var directory = Directory.new()
+  clue = Clue.sockets([Opened.mail.stat().inode, 12_345], false)
+  expect subject_of(clue, 10, tree[0].threads[0], edit directory) is none
+}
+
+test "a poll's descriptors are read once for each sleep, and followed for each sample" {
+  is_select = each(false, true)
+  var finder = new_finder()
+  for opened in [Opened.mail, Opened.web] {
+    open(1, opened)
+    expect found_by(edit finder, watching(1, is_select))
+      == opened.peer.map(peer => Subject.sockets(peer))
+  }
+
+  expect Exec.calls.size == 1
+  open(2, :local)
+  expect found_by(edit finder, watching(2, is_select, switches: 1))
+    == :sockets_or_else("[2001:db8::5]:443")
+}
+
+test "dd isn't run for a process with no network socket" {
+  open(1, each(:local, :netlink, :pipe, :file))
+  expect found(watching(1, each(false, true))) is none and Exec.calls.is_empty()
 }

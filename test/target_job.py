@@ -5,10 +5,12 @@ Each case passes `wait` the kind and the target that it should be shown under, a
 import ctypes
 import json
 import os
+import select
 import signal
 import socket
 import struct
 import sys
+import time
 
 libc = ctypes.CDLL(None)
 kept = []
@@ -78,6 +80,32 @@ def send_file(line):
     forever(lambda: os.sendfile(line.fileno(), source, 0, 1 << 20))
 
 
+def poll_array(lines):
+    numbers = [line if isinstance(line, int) else line.fileno() for line in lines]
+    return ctypes.create_string_buffer(b"".join(struct.pack("ihh", number, select.POLLIN, 0) for number in numbers))
+
+
+def poll(*lines):
+    libc.poll(poll_array(lines), len(lines), -1)
+
+
+def poll_with_pause(line):
+    """The kernel resumes a poll that was stopped as another call."""
+    waiter = os.getpid()
+    if os.fork() == 0:
+        for number in [signal.SIGSTOP, signal.SIGCONT]:
+            time.sleep(0.02)
+            os.kill(waiter, number)
+        os._exit(0)
+    poll(line)
+
+
+def select_past_its_set(line):
+    """Old programs give their limit on descriptors as the count, however short the set is."""
+    bits = (1 << line.fileno()).to_bytes(128, "little") + b"\xff" * 128
+    libc.select(2048, ctypes.create_string_buffer(bits), None, None, None)
+
+
 CALLS = {
     "read": lambda line: os.read(line.fileno(), 1),
     "readv": lambda line: os.readv(line.fileno(), [bytearray(1)]),
@@ -94,6 +122,14 @@ CALLS = {
     "sendmmsg": lambda line: many_messages(libc.sendmmsg, line),
     "splice to": lambda line: splice_to(filled(line)),
     "sendfile": send_file,
+    "poll": poll,
+    "ppoll": lambda line: libc.ppoll(poll_array([line]), 1, None, None),
+    "poll with gaps": lambda line: poll(-1, line, -1),
+    "poll with a pause": poll_with_pause,
+    "poll with a timeout": lambda line: (line.settimeout(9), line.recv(1)),
+    "select": lambda line: select.select([line], [], []),
+    "select for errors": lambda line: select.select([], [], [line], 9),
+    "select past its set": select_past_its_set,
 }
 
 
@@ -130,6 +166,29 @@ def local(kind=socket.SOCK_STREAM):
     return kept[-1][0]
 
 
+def on_several(call, count, *others):
+    """Waits on two connections to each of `count` servers, and on any other descriptors."""
+    servers = [server(f"127.0.0.{8 + at}") for at in range(count)]
+    lines = [client(of) for of in servers * 2]
+    target = ", ".join(sorted(map(name, servers))) if count <= 3 else "many peers"
+    if others:
+        wait("[unknown]", f"{target} or something else", lambda: call(*lines, *others))
+    wait("[network]", target, lambda: call(*lines))
+
+
+def select_in_turn(*lines):
+    select.select(lines[:1], [], lines[1:])
+
+
+def connect_by_poll(line, address):
+    line.settimeout(9)
+    line.connect(address)
+
+
+def netlink():
+    return socket.socket(socket.AF_NETLINK, socket.SOCK_RAW)
+
+
 RECEIVE = CALLS["recvfrom"]
 CASES = {label: lambda call=call: on_client(call) for label, call in CALLS.items()} | {
     "connect": lambda: connect(socket.socket.connect),
@@ -143,8 +202,21 @@ CASES = {label: lambda call=call: on_client(call) for label, call in CALLS.items
     "IPv6 mapped": mapped,
     "local stream": lambda: elsewhere(lambda: RECEIVE(local())),
     "local datagram": lambda: elsewhere(lambda: RECEIVE(local(socket.SOCK_DGRAM))),
-    "netlink": lambda: elsewhere(lambda: RECEIVE(socket.socket(socket.AF_NETLINK, socket.SOCK_RAW))),
+    "netlink": lambda: elsewhere(lambda: RECEIVE(netlink())),
     "terminal": lambda: elsewhere(lambda: os.read(os.openpty()[1], 1)),
+    "connect by poll": lambda: connect(connect_by_poll),
+    "poll of 3": lambda: on_several(poll, 3),
+    "poll of 4": lambda: on_several(poll, 4),
+    "select of 3": lambda: on_several(select_in_turn, 3),
+    "select of 100": lambda: on_several(select_in_turn, 100),
+    "poll with a pipe": lambda: on_several(poll, 2, os.pipe()[0]),
+    "poll with a terminal": lambda: on_several(poll, 4, os.openpty()[1]),
+    "poll with netlink": lambda: on_several(poll, 1, netlink()),
+    "select with a local socket": lambda: on_several(select_in_turn, 1, local()),
+    "poll of a local socket": lambda: elsewhere(lambda: poll(local())),
+    "poll of nothing": lambda: elsewhere(poll),
+    "poll of only gaps": lambda: elsewhere(lambda: poll(-1)),
+    "select of nothing": lambda: elsewhere(lambda: select.select([], [], [])),
 }
 
 if __name__ == "__main__":

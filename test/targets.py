@@ -87,3 +87,12 @@ for _ in range(25):
         os.dup2(line.fileno(), shared.fileno())
         block(shared, seconds)
 """, {("[network]", MAIL): 35, ("[network]", WEB): 14, ("[unknown]", None): 14})
+
+# A connection is closed, and the next has its descriptor's number.
+expect_targets("""
+with web() as line: select.select([line], [], [], 1)
+with mail() as line: polled = select.poll(); polled.register(line, select.POLLIN); polled.poll(2000)
+""", {("[network]", MAIL): 50, ("[network]", WEB): 25})
+
+# A parent with a connection still leaves a wait on its child's pipe to the child.
+expect_targets("line = mail(); subprocess.run(['sleep', '2'], capture_output=True)", {("[timer]", None): 80})
