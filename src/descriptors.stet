@@ -71,3 +71,15 @@ pub fn follow(pid: Int, thread_id: Int, number: Int) -> Destination? {
   found = try (io.stat(link_to(pid, thread_id, number)) catch _ { none })
   if found.kind == :socket { :socket(found) } else { :other }
 }
+
+// Returns the inodes of what an epoll watches on this device. The numbers that it lists may have
+// been reused since. Its devices are spelled as stat's are if they're below 256, as the sockets'
+// is.
+pub fn watched_on(device: Int, pid: Int, thread_id: Int, epoll: Int) -> List<Int>? {
+  info = try read_info(pid, thread_id, epoll)
+  info.split('\n').filter_map(line => {
+    [.., inode, owner] = line.words().list() else return none
+    if (try owner.strip_prefix("sdev:")).parse_digits(16) != device { return none }
+    (try inode.strip_prefix("ino:")).parse_digits(16)
+  })
+}

@@ -102,7 +102,7 @@ fn run(options: Options) -> job.Ending {
     fail bad_setup("this system's threads can't be sampled: {e}")
   }
 
-  var finder = subjects.Finder.new(names, requests.processor())
+  var finder = subjects.Finder.new(names, requests.processor(), options.targets)
   sockets.receive_signals(job.caught_signals, signals => {
     outcome = sampler.watch(
       options.program,

@@ -13,7 +13,7 @@ pub fn processor() -> Processor? {
 }
 
 // Where a call's arguments have its descriptors.
-type Form = first | first_two | first_and_third | poll | select
+type Form = first | first_two | first_and_third | poll | select | epoll
 
 // A routine's name doesn't tell these apart as it does the calls on pipes, so the processor
 // matters.
@@ -40,6 +40,9 @@ table Syscall     | x86_64: Int? | aarch64: Int? | form: Form {
   restart_syscall | 219          | 128           | :poll
   select          | 23           | none          | :select
   pselect6        | 270          | 72            | :select
+  epoll_wait      | 232          | none          | :epoll
+  epoll_pwait     | 281          | 22            | :epoll
+  epoll_pwait2    | 441          | 441           | :epoll
 }
 
 fn Syscall.number(self, on: Processor) -> Int? {
@@ -56,6 +59,7 @@ pub type Request =
   | transfer(descriptors: List<Int>)  // to read, write, connect or accept
   | poll(PollArray)
   | select(SelectSets)
+  | epoll(descriptor: Int)
 
 // The kernel ignores the high half of a register that holds an int.
 fn int_argument(line: [u8], at: Size) -> u32? { u32.wrap(try calls.argument(line, at)) }
@@ -91,6 +95,7 @@ fn parse(line: [u8], routine: Str, on: Processor) -> Request? {
     :poll =>
       :poll(PollArray { address: try calls.argument(line, 0), count: try int_argument(line, 1) })
     :select => select(line)
+    :epoll => :epoll(try int_argument(line, 0))
   }
 }
 

@@ -8,6 +8,7 @@ test "a call has its own number on each processor" {
     (288, 242, :transfer([3])),
     (40, 71, :transfer([3, 4])),
     (275, 76, :transfer([3, 5])),
+    (281, 22, :epoll(3)),
     (271, 73, :poll(PollArray { address: 3, count: 4 })),
     (270, 72, :select(SelectSets { addresses: [4, 5], count: 3 })),
   )

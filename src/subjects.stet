@@ -1,4 +1,5 @@
 // Finds what sleeping threads are waiting on.
+import io
 import unix
 import ./descriptors
 import ./peers { Directory }
@@ -14,8 +15,8 @@ const rest_per_search = 25
 // later, since a short sleep would be over by the time that's known.
 type Clue = sockets(inodes: List<Int>, has_others: Bool)
 
-// Whether a process has been seen to hold a network socket.
-type Search = found | not_before(MonotonicTime)
+// Whether a process has been seen to hold a network socket. All sockets are on one device.
+type Search = found(socket_device: Int) | not_before(MonotonicTime)
 
 // One sleep of one thread, since its count of switches grows each time that it wakes.
 data Sleep { process: Identity, thread: Thread }
@@ -23,6 +24,7 @@ data Sleep { process: Identity, thread: Thread }
 pub type Finder {
   names: Table,
   processor: Processor?,
+  wants_targets: Bool,  // if not, only what makes a wait the network is looked for
   searches: Map<Identity, Search> = Map(),
   clues: Map<Int, Clue?> = Map(),  // for each thread that has been looked at for this sample
 
@@ -31,8 +33,8 @@ pub type Finder {
   latest: Map<Sleep, List<Int>> = Map(),
 }
 
-pub fn Finder.new(take names: Table, processor: Processor?) -> Finder {
-  Finder { names, processor }
+pub fn Finder.new(take names: Table, processor: Processor?, wants_targets: Bool) -> Finder {
+  Finder { names, processor, wants_targets }
 }
 
 // Returns the table's kind for this thread's sleep, if the table has its name.
@@ -65,6 +67,7 @@ fn Sleep.read_descriptors(self, request: Request, reader: Int) -> List<Int>? {
   pid = @process.pid
   match request {
     :transfer(numbers) => numbers
+    :epoll(_) => none
     :poll(array) => {
       if array.count == 0 or not proc.is_in_same_sleep(pid, @thread) { return none }
       (try array.read(pid, reader)).map(awaited => awaited.descriptor)
@@ -81,9 +84,13 @@ fn Sleep.read_descriptors(self, request: Request, reader: Int) -> List<Int>? {
   }
 }
 
-fn Finder.read_socket_clue(edit self, sleep: Sleep, reader: Int) -> Clue? {
+fn Finder.read_socket_clue(edit self, sleep: Sleep, reader: Int, device: Int) -> Clue? {
   pid = sleep.process.pid
   request = try requests.read(pid, sleep.thread, try @processor)
+  if request is :epoll(number) and @wants_targets {
+    return :sockets(try descriptors.watched_on(device, pid, sleep.thread.id, number), true)
+  }
+
   numbers = @earlier.swap_remove(sleep) else try sleep.read_descriptors(request, reader)
   @latest[sleep] = numbers
   inodes = try sockets_among(pid, sleep.thread.id, numbers)
@@ -95,22 +102,23 @@ fn Finder.read_socket_clue(edit self, sleep: Sleep, reader: Int) -> Clue? {
 // A clue only counts if the thread is still in the sleep that was sampled, once it has been read.
 fn Finder.look(edit self, process: Identity, thread: Thread, reader: Int) {
   if @clues.has(thread.id) { return }
-  if not @could_be_on_network(thread) or @searches.get(process) != :found { return }
-  clue = @read_socket_clue(Sleep { process, thread }, reader)
+  if not @could_be_on_network(thread) { return }
+  some(:found(device)) = @searches.get(process) else return
+  clue = @read_socket_clue(Sleep { process, thread }, reader, device)
   is_sure = clue is not none and proc.is_in_same_sleep(process.pid, thread)
   @clues[thread.id] = if is_sure { clue } else { none }
 }
 
-fn holds_network_socket(process: Process, edit directory: Directory) -> Bool {
+fn find_network_socket(process: Process, edit directory: Directory) -> io.Stat? {
   pid = process.identity.pid
   thread_id = process.live_thread_id()
   for number in descriptors.numbers(pid, thread_id) {
     some(:socket(socket)) = descriptors.follow(pid, thread_id, number) else continue
-    target = directory.target(pid, thread_id, socket.inode) catch _ { return false }
-    if target is not none { return true }
+    target = directory.target(pid, thread_id, socket.inode) catch _ { return none }
+    if target is not none { return socket }
   }
 
-  false
+  none
 }
 
 // Time spent waiting for a processor is left out, or a busy machine would put off the next search.
@@ -120,14 +128,14 @@ fn processor_time() -> Duration { 1us * (unix.Process.read_clock(:thread) / 1000
 // sampled as often as if the network were never looked for. `sharers` may all need searching.
 fn Finder.search(edit self, process: Process, sharers: Size, edit directory: Directory) {
   match @searches.get(process.identity) {
-    some(:found) => return
+    some(:found(_)) => return
     some(:not_before(time)) if Clock.monotonic() < time => return
     else => {}
   }
 
   began = processor_time()
-  @searches[process.identity] = if holds_network_socket(process, edit directory) {
-    :found
+  @searches[process.identity] = if find_network_socket(process, edit directory) is some(socket) {
+    :found(socket.device)
   } else {
     :not_before(Clock.monotonic() + (processor_time() - began) * rest_per_search * sharers)
   }

@@ -76,7 +76,7 @@ fn sleeping(routine: Str?, call: Str, switches: Int = 0) -> Tree {
   [process("app", [asleep(10, routine, switches)])]
 }
 
-fn new_finder() -> Finder { Finder.new(waits.built_in(), :x86_64) }
+fn new_finder() -> Finder { Finder.new(waits.built_in(), :x86_64, wants_targets: true) }
 
 fn found_by(edit finder: Finder, tree: Tree) -> Subject? {
   finder.glance(tree[0].identity, tree[0].threads[0])
@@ -106,7 +106,7 @@ test "a splice is on its socket at either end, unless it sleeps at its pipe" {
   call = each("275 0x3 0x0 0x4", "275 0x4 0x0 0x3")
   expect found(sleeping(on_socket, call)) == on_mail
 
-  var finder = Finder.new(waits.parse("unknown pipe_wait_readable"), :x86_64)
+  var finder = Finder.new(waits.parse("unknown pipe_wait_readable"), :x86_64, wants_targets: true)
   expect found_by(edit finder, sleeping("pipe_wait_readable", call)) is none
 }
 
@@ -132,7 +132,7 @@ test "nor if the call isn't known, or its descriptor is closed" {
 
 test "nor on a processor whose calls aren't known" {
   open(3, :mail)
-  var finder = Finder.new(waits.built_in(), none)
+  var finder = Finder.new(waits.built_in(), none, wants_targets: true)
   expect found_by(edit finder, sleeping(on_socket, receive)) is none
 }
 
@@ -294,4 +294,29 @@ test "a poll's descriptors are read once for each sleep, and followed for each s
 test "dd isn't run for a process with no network socket" {
   open(1, each(:local, :netlink, :pipe, :file))
   expect found(watching(1, each(false, true))) is none and Exec.calls.is_empty()
+}
+
+// Process 10 waits on its descriptor 3, an epoll whose entries all have descriptor 9's number.
+fn in_epoll(watched: [Opened]) -> Tree {
+  open(9, :names)
+  entries = watched.map(opened => {
+    // What isn't a socket has a socket's inode, on another device.
+    socket = (if opened.is_socket { opened } else { Opened.web }).stat()
+    device = socket.device + if opened.is_socket { 0 } else { 1 }
+    "tfd: 9 events: 19 data: 9  pos:0 ino:{socket.inode.hex(1)} sdev:{device.hex(1)}\n"
+  })
+
+  Fs.write_file("{folder}/fdinfo/3", "pos:\t0\nflags:\t02\nino:\t1034\n{entries.join("")}")
+  sleeping("do_epoll_wait", "232 0x3")
+}
+
+test "an epoll may always be waiting for something but its sockets" (watched: Watched) {
+  expect found(in_epoll(watched))
+    == target_of(watched).map(target => Subject.sockets_or_else(target))
+}
+
+test "an epoll's sockets aren't read unless targets are wanted" {
+  var finder = Finder.new(waits.built_in(), :x86_64, wants_targets: false)
+  expect found_by(edit finder, in_epoll([:mail])) is none
+  expect found_by(edit finder, sleeping(on_socket, "45 0x9")) == :sockets("10.0.0.1:53")
 }

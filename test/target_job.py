@@ -176,6 +176,31 @@ def on_several(call, count, *others):
     wait("[network]", target, lambda: call(*lines))
 
 
+def epoll(*lines, call=select.epoll.poll):
+    loop = select.epoll()
+    for line in lines:
+        loop.register(line, select.EPOLLIN)
+    call(loop)
+
+
+def epoll_pwait(loop):
+    libc.epoll_pwait(loop.fileno(), ctypes.create_string_buffer(16), 1, -1, None)
+
+
+def on_epoll(call):
+    mail = server()
+    wait("[unknown]", f"{name(mail)} or something else", lambda: epoll(client(mail), call=call))
+
+
+def epoll_of_reused_number():
+    """An epoll goes on watching a socket whose number has gone to another."""
+    mail = server()
+    line = client(mail)
+    kept.append(line.dup())
+    reuse = lambda loop: (os.dup2(client(server()).fileno(), line.fileno()), loop.poll())
+    wait("[unknown]", f"{name(mail)} or something else", lambda: epoll(line, call=reuse))
+
+
 def select_in_turn(*lines):
     select.select(lines[:1], [], lines[1:])
 
@@ -213,6 +238,11 @@ CASES = {label: lambda call=call: on_client(call) for label, call in CALLS.items
     "poll with a terminal": lambda: on_several(poll, 4, os.openpty()[1]),
     "poll with netlink": lambda: on_several(poll, 1, netlink()),
     "select with a local socket": lambda: on_several(select_in_turn, 1, local()),
+    "epoll": lambda: on_epoll(select.epoll.poll),
+    "epoll_pwait": lambda: on_epoll(epoll_pwait),
+    "epoll of a reused number": epoll_of_reused_number,
+    "epoll with others": lambda: on_several(epoll, 3, local(), os.pipe()[0], os.eventfd(0)),
+    "epoll of a local socket": lambda: elsewhere(lambda: epoll(local())),
     "poll of a local socket": lambda: elsewhere(lambda: poll(local())),
     "poll of nothing": lambda: elsewhere(poll),
     "poll of only gaps": lambda: elsewhere(lambda: poll(-1)),
