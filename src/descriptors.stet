@@ -83,3 +83,18 @@ pub fn watched_on(device: Int, pid: Int, thread_id: Int, epoll: Int) -> List<Int
     (try inode.strip_prefix("ino:")).parse_digits(16)
   })
 }
+
+// Returns the full path of the one file that these descriptors lead to, apart from any pipe or
+// socket. Nothing says which of two files a copy is waiting for, and a removed file has no path.
+pub fn only_path(pid: Int, thread_id: Int, awaited: [Int]) -> Text? {
+  var paths = Set<Text>()
+  for number in awaited {
+    if (try flags_in(try read_info(pid, thread_id, number))) & opened_by_name == 0 { continue }
+
+    // This only locates the file, by O_PATH, so it asks nothing of its disk and disturbs no lock.
+    paths.add(try (io.real_path(link_to(pid, thread_id, number)) catch _ { none }))
+  }
+
+  [path] = paths.keys() else return none
+  path
+}

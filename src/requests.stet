@@ -4,6 +4,8 @@ import ./calls { PollArray }
 import ./proc
 import ./sample { Thread }
 
+const waiting_locks: List<u32> = [7, 38]  // F_SETLKW and F_OFD_SETLKW
+
 pub type Processor = x86_64 | aarch64
 
 // Returns none on a processor whose numbers for the calls aren't known.
@@ -13,7 +15,7 @@ pub fn processor() -> Processor? {
 }
 
 // Where a call's arguments have its descriptors.
-type Form = first | first_two | first_and_third | poll | select | epoll
+type Form = first | first_two | first_and_third | poll | select | epoll | flock | fcntl
 
 // A routine's name doesn't tell these apart as it does the calls on pipes, so the processor
 // matters.
@@ -24,6 +26,13 @@ table Syscall     | x86_64: Int? | aarch64: Int? | form: Form {
   writev          | 20           | 66            | :first
   preadv2         | 327          | 286           | :first
   pwritev2        | 328          | 287           | :first
+  pread64         | 17           | 67            | :first
+  pwrite64        | 18           | 68            | :first
+  preadv          | 295          | 69            | :first
+  pwritev         | 296          | 70            | :first
+  fsync           | 74           | 82            | :first
+  fdatasync       | 75           | 83            | :first
+  sync_file_range | 277          | 84            | :first
   connect         | 42           | 203           | :first
   accept          | 43           | 202           | :first
   accept4         | 288          | 242           | :first
@@ -35,6 +44,7 @@ table Syscall     | x86_64: Int? | aarch64: Int? | form: Form {
   recvmmsg        | 299          | 243           | :first
   sendfile        | 40           | 71            | :first_two
   splice          | 275          | 76            | :first_and_third
+  copy_file_range | 326          | 285           | :first_and_third
   poll            | 7            | none          | :poll
   ppoll           | 271          | 73            | :poll
   restart_syscall | 219          | 128           | :poll
@@ -43,6 +53,8 @@ table Syscall     | x86_64: Int? | aarch64: Int? | form: Form {
   epoll_wait      | 232          | none          | :epoll
   epoll_pwait     | 281          | 22            | :epoll
   epoll_pwait2    | 441          | 441           | :epoll
+  flock           | 73           | 32            | :flock
+  fcntl           | 72           | 25            | :fcntl
 }
 
 fn Syscall.number(self, on: Processor) -> Int? {
@@ -56,10 +68,11 @@ fn Syscall.number(self, on: Processor) -> Int? {
 pub data SelectSets { addresses: List<Int>, count: u32 }
 
 pub type Request =
-  | transfer(descriptors: List<Int>)  // to read, write, connect or accept
+  | transfer(descriptors: List<Int>)  // to read, write, sync, connect or accept
   | poll(PollArray)
   | select(SelectSets)
   | epoll(descriptor: Int)
+  | lock(descriptor: Int)
 
 // The kernel ignores the high half of a register that holds an int.
 fn int_argument(line: [u8], at: Size) -> u32? { u32.wrap(try calls.argument(line, at)) }
@@ -96,6 +109,8 @@ fn parse(line: [u8], routine: Str, on: Processor) -> Request? {
       :poll(PollArray { address: try calls.argument(line, 0), count: try int_argument(line, 1) })
     :select => select(line)
     :epoll => :epoll(try int_argument(line, 0))
+    :fcntl if not waiting_locks.has(try int_argument(line, 1)) => none
+    :flock | :fcntl => :lock(try int_argument(line, 0))
   }
 }
 

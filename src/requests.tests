@@ -9,6 +9,9 @@ test "a call has its own number on each processor" {
     (40, 71, :transfer([3, 4])),
     (275, 76, :transfer([3, 5])),
     (281, 22, :epoll(3)),
+    (74, 82, :transfer([3])),
+    (326, 285, :transfer([3, 5])),
+    (73, 32, :lock(3)),
     (271, 73, :poll(PollArray { address: 3, count: 4 })),
     (270, 72, :select(SelectSets { addresses: [4, 5], count: 3 })),
   )
@@ -41,3 +44,8 @@ test "a call that was restarted is a poll only in a poll's routine" {
 }
 
 expect members([0b1000_1001, 0b110], 10) == [0, 3, 7, 9]
+
+test "fcntl asks for a lock only by the commands that wait for one" {
+  (command, request): (Str, Request?) = each(("7", :lock(3)), ("26", :lock(3)), ("4", none))
+  expect parse(line_of("72 0x3 0x{command} 0x0 0x0 0x0 0x0"), "fcntl_setlk", :x86_64) == request
+}

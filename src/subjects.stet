@@ -6,14 +6,14 @@ import ./peers { Directory }
 import ./proc
 import ./requests { Processor, Request }
 import ./sample { Identity, Process, Subject, Thread, Tree }
-import ./waits { Kind, Table }
+import ./waits { Entry, Table }
 
 // Searches that find no network socket get one part in this many of the time.
 const rest_per_search = 25
 
 // What a thread's descriptors led to while it slept. Which sockets are the network's is left until
 // later, since a short sleep would be over by the time that's known.
-type Clue = sockets(inodes: List<Int>, has_others: Bool)
+type Clue = sockets(inodes: List<Int>, has_others: Bool) | file(Subject)
 
 // Whether a process has been seen to hold a network socket. All sockets are on one device.
 type Search = found(socket_device: Int) | not_before(MonotonicTime)
@@ -37,17 +37,30 @@ pub fn Finder.new(take names: Table, processor: Processor?, wants_targets: Bool)
   Finder { names, processor, wants_targets }
 }
 
-// Returns the table's kind for this thread's sleep, if the table has its name.
-fn Finder.listed_kind(self, thread: Thread) -> Kind? {
+// Returns the table's line for this thread's sleep, if it has one.
+fn Finder.entry_for(self, thread: Thread) -> Entry? {
   routine = try thread.routine
-  if @names.lists(routine) { @names.look_up(routine).kind } else { none }
+  if @names.lists(routine) { @names.look_up(routine) } else { none }
 }
 
 // A splice between a pipe and a socket may be waiting for the pipe.
 fn Finder.could_be_on_network(self, thread: Thread) -> Bool {
-  @listed_kind(thread) is some(:unknown | :network)
+  @entry_for(thread)?.kind is some(:unknown | :network)
     and thread.routine?.contains("pipe") == false
     and not thread.is_on_descendants_pipes
+}
+
+fn Finder.could_be_on_file(self, thread: Thread) -> Bool {
+  entry = @entry_for(thread) else return false
+  entry.kind is :disk | :lock and not entry.is_parking
+}
+
+fn Finder.read_file_clue(self, pid: Int, thread: Thread) -> Clue? {
+  match try requests.read(pid, thread, try @processor) {
+    :lock(number) => :file(:locked_file(try descriptors.only_path(pid, thread.id, [number])))
+    :transfer(numbers) => :file(:used_file(try descriptors.only_path(pid, thread.id, numbers)))
+    :poll(_) | :select(_) | :epoll(_) => none
+  }
 }
 
 fn sockets_among(pid: Int, thread_id: Int, numbers: [Int]) -> List<Int>? {
@@ -67,7 +80,7 @@ fn Sleep.read_descriptors(self, request: Request, reader: Int) -> List<Int>? {
   pid = @process.pid
   match request {
     :transfer(numbers) => numbers
-    :epoll(_) => none
+    :epoll(_) | :lock(_) => none
     :poll(array) => {
       if array.count == 0 or not proc.is_in_same_sleep(pid, @thread) { return none }
       (try array.read(pid, reader)).map(awaited => awaited.descriptor)
@@ -102,9 +115,14 @@ fn Finder.read_socket_clue(edit self, sleep: Sleep, reader: Int, device: Int) ->
 // A clue only counts if the thread is still in the sleep that was sampled, once it has been read.
 fn Finder.look(edit self, process: Identity, thread: Thread, reader: Int) {
   if @clues.has(thread.id) { return }
-  if not @could_be_on_network(thread) { return }
-  some(:found(device)) = @searches.get(process) else return
-  clue = @read_socket_clue(Sleep { process, thread }, reader, device)
+  clue = if @wants_targets and @could_be_on_file(thread) {
+    @read_file_clue(process.pid, thread)
+  } else if @could_be_on_network(thread) and @searches.get(process) is some(:found(device)) {
+    @read_socket_clue(Sleep { process, thread }, reader, device)
+  } else {
+    return
+  }
+
   is_sure = clue is not none and proc.is_in_same_sleep(process.pid, thread)
   @clues[thread.id] = if is_sure { clue } else { none }
 }
@@ -141,8 +159,13 @@ fn Finder.search(edit self, process: Process, sharers: Size, edit directory: Dir
   }
 }
 
-fn subject_of(clue: Clue, pid: Int, thread: Thread, edit directory: Directory) -> Subject? {
-  :sockets(inodes, has_others) = clue
+fn name_sockets(
+  inodes: [Int],
+  has_others: Bool,
+  pid: Int,
+  thread: Thread,
+  edit directory: Directory,
+) -> Subject? {
   targets = inodes.filter_map(inode => directory.target(pid, thread.id, inode)) catch _ {
     return none
   }
@@ -164,7 +187,8 @@ pub fn Finder.glance(edit self, process: Identity, thread: Thread) {
   @look(process, thread, thread.id)
 }
 
-// Sets the subject of each thread that's seen to have one. If the sample failed, pass no processes.
+// Sets the subject of each thread that's seen to have one. Call it once after each sample's
+// glances.
 pub fn Finder.mark(edit self, take tree: Tree) -> Tree {
   var directory = Directory.new()
   sleepers = tree.filter(process => process.threads.any(thread => @could_be_on_network(thread)))
@@ -181,7 +205,11 @@ pub fn Finder.mark(edit self, take tree: Tree) -> Tree {
     pid = process.identity.pid
     for edit thread in process.threads {
       some(some(clue)) = clues.get(thread.id) else continue
-      thread.subject = subject_of(clue, pid, thread, edit directory)
+      thread.subject = match clue {
+        :sockets(inodes, has_others) =>
+          name_sockets(inodes, has_others, pid, thread, edit directory)
+        :file(subject) => subject
+      }
     }
   }
 

@@ -5,7 +5,7 @@ import system { Disks, FakeDisk }
 import tasks
 import unix { FakeProcess }
 import ./fake_proc { socket_list, socket_row }
-import ./scenes { asleep, on_socket, on_timer, process }
+import ./scenes { asleep, on_disk, on_file_lock, on_futex, on_socket, on_timer, process }
 
 with Fs, Disk, Disks, FileInfo, FileControl = FakeDisk.new()
 with Exec, Scripts = FakeExec.new(), Net = FakeStreams.new()
@@ -24,6 +24,7 @@ table Opened | is_socket: Bool | peer: Text? {
   netlink    | true            | none
   pipe       | false           | none
   file       | false           | none
+  other_file | false           | none
 }
 
 // Makes this in /opened, unless it's there already.
@@ -47,7 +48,7 @@ fn open(number: Int, opened: Opened) {
   io.make_folders("/proc/10/task/10/fd")
   io.remove(link)
   file_details.make_symlink(system.any_path("/opened/{opened.name}"), link)
-  flags = if opened == :file { "0100002" } else { "02" }
+  flags = if opened is :file | :other_file { "0100002" } else { "02" }
   extra = if opened == :local { "scm_fds: 0\n" } else { "" }
   info = "pos:\t0\nflags:\t{flags}\nino:\t{opened.stat().inode}\n{extra}"
   Fs.write_file("{folder}/fdinfo/{number}", info)
@@ -272,8 +273,8 @@ test "a socket that's closed after its poll isn't taken for something else" {
   tree = watching(1, is_select: false)
   set_status("do_sys_poll", 1)
   var directory = Directory.new()
-  clue = Clue.sockets([Opened.mail.stat().inode, 12_345], false)
-  expect subject_of(clue, 10, tree[0].threads[0], edit directory) is none
+  inodes = [Opened.mail.stat().inode, 12_345]
+  expect name_sockets(inodes, false, 10, tree[0].threads[0], edit directory) is none
 }
 
 test "a poll's descriptors are read once for each sleep, and followed for each sample" {
@@ -319,4 +320,53 @@ test "an epoll's sockets aren't read unless targets are wanted" {
   var finder = Finder.new(waits.built_in(), :x86_64, wants_targets: false)
   expect found_by(edit finder, in_epoll([:mail])) is none
   expect found_by(edit finder, sleeping(on_socket, "45 0x9")) == :sockets("10.0.0.1:53")
+}
+
+const flock: Str = "73 0x3 0x2"
+const fsync: Str = "74 0x3"
+
+test "a wait for a lock or a disk is on the file that its descriptor leads to at each sample" {
+  var finder = new_finder()
+  for opened in [Opened.file, Opened.other_file] {
+    open(3, opened)
+    path = "/opened/{opened.name}"
+    expect found_by(edit finder, sleeping(on_file_lock, flock)) == :locked_file(path)
+    expect found_by(edit finder, sleeping(on_disk, fsync)) == :used_file(path)
+  }
+}
+
+test "a call on two descriptors is on a file only if it has just that one" {
+  (other, subject): (Opened, Subject?) = each(
+    (:mail, :used_file("/opened/file")),
+    (:pipe, :used_file("/opened/file")),
+    (:file, :used_file("/opened/file")),
+    (:other_file, none),
+  )
+  open(3, :file)
+  open(4, other)
+  expect found(sleeping(on_disk, each("40 0x3 0x4", "326 0x4 0x0 0x3"))) == subject
+}
+
+test "a file isn't guessed at if the call isn't on one, or it has no path" {
+  for (number, opened) in [(3, Opened.file), (4, Opened.other_file), (5, Opened.mail)] {
+    open(number, opened)
+  }
+
+  io.remove("/opened/other_file")
+  call = each("-1", "257 0x3", "306 0x3", "74 0x4", "0 0x5", "74 0x9", "326 0x3 0x0 0x4")
+  expect found(sleeping(on_disk, call)) is none
+}
+
+test "nor if the thread has woken since it was sampled" {
+  open(3, :file)
+  tree = sleeping(on_disk, fsync)
+  set_status(on_disk, 1)
+  expect found(tree) is none
+}
+
+test "nothing is read for a parked thread, or for a file unless targets are wanted" {
+  open(3, :file)
+  (routine, wants_targets) = each((on_futex, true), (on_disk, false), (on_file_lock, false))
+  var finder = Finder.new(waits.built_in(), :x86_64, wants_targets)
+  expect found_by(edit finder, sleeping(routine, flock)) is none and Fs.read.calls.is_empty()
 }

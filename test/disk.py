@@ -5,7 +5,7 @@ import re
 import subprocess
 import sys
 
-from profiling import profile, python
+from profiling import by_kind, profile, python
 
 file_system = subprocess.check_output(["stat", "-f", "-c", "%T", "."], text=True).strip()
 if file_system not in ["ext2/ext3", "xfs", "btrfs"]:
@@ -32,3 +32,16 @@ while time.monotonic() < end:
     named = 100 - shares.get("job/[running]", 0) - nameless
     assert shares.get("job/[disk]", 0) >= 0.75 * named > 0, text
     assert not any(kind in text for kind in ["[timer]", "[pipe]", "[child]"]), text
+
+# Two files take turns at one descriptor's number, and only the first is ever waited for.
+text, _ = profile("--targets", "--every", "2ms", *python("""
+import os
+block, end = bytes(1 << 22), time.monotonic() + 3
+while time.monotonic() < end:
+    with open("synced", "r+b" if os.path.exists("synced") else "wb", buffering=0) as file:
+        file.write(block); os.fsync(file)
+    with open("/etc/passwd"): time.sleep(0.001)
+"""))
+shares = by_kind(text)
+assert shares.get(("[disk]", os.path.realpath("synced")), 0) >= 0.6 * shares["[disk]", None], text
+assert "passwd" not in text, text

@@ -3,6 +3,7 @@
 Each case passes `wait` the kind and the target that it should be shown under, and its sleep.
 """
 import ctypes
+import fcntl
 import json
 import os
 import select
@@ -214,6 +215,19 @@ def netlink():
     return socket.socket(socket.AF_NETLINK, socket.SOCK_RAW)
 
 
+def on_lock(lock, ending=b".lock", shown=".lock"):
+    """The lock is held by the job's own first descriptor, and the file is opened through a link."""
+    stem = os.path.realpath(f"held {os.getpid()}")
+    kept.append(open(os.fsencode(stem) + ending, "w"))
+    os.symlink(kept[-1].name, f"{stem}.link")
+    (fcntl.flock if lock is fcntl.flock else lock_description)(kept[-1], fcntl.LOCK_EX)
+    wait("[lock]", stem + shown, lambda: lock(open(f"{stem}.link", "r+"), fcntl.LOCK_EX))
+
+
+def lock_description(file, _):
+    fcntl.fcntl(file, fcntl.F_OFD_SETLKW, struct.pack("hhqqii", fcntl.F_WRLCK, 0, 0, 0, 0, 0))
+
+
 RECEIVE = CALLS["recvfrom"]
 CASES = {label: lambda call=call: on_client(call) for label, call in CALLS.items()} | {
     "connect": lambda: connect(socket.socket.connect),
@@ -247,6 +261,10 @@ CASES = {label: lambda call=call: on_client(call) for label, call in CALLS.items
     "poll of nothing": lambda: elsewhere(poll),
     "poll of only gaps": lambda: elsewhere(lambda: poll(-1)),
     "select of nothing": lambda: elsewhere(lambda: select.select([], [], [])),
+    "flock": lambda: on_lock(fcntl.flock),
+    "lockf": lambda: on_lock(fcntl.lockf),
+    "lock of a description": lambda: on_lock(lock_description),
+    "lock with an odd name": lambda: on_lock(fcntl.flock, b"\n\x1b\xff (deleted)", "\ufffd" * 3 + " (deleted)"),
 }
 
 if __name__ == "__main__":
