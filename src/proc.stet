@@ -104,10 +104,13 @@ fn read_thread(pid: Int, id: Int) -> Thread? {
   read_thread_once(pid, id)
 }
 
-// A thread's count of switches grows with each sleep, so an equal one shows that it hasn't woken.
+// Returns true if the sleep in which this thread was read has lasted until now. The count of
+// switches grows only once a new sleep has fully begun, so it's read after the routine that shows
+// one has.
 pub fn is_in_same_sleep(pid: Int, thread: Thread) -> Bool {
-  now = (read_thread_once(pid, thread.id) catch _ { none }) else return false
-  now.switches == thread.switches and now.routine == thread.routine
+  name = io.read("/proc/{pid}/task/{thread.id}/wchan") catch _ { return false }
+  status = io.read("/proc/{pid}/task/{thread.id}/status") catch _ { return false }
+  parse_routine(name) == thread.routine and parse_status(status)?.switches == thread.switches
 }
 
 // Returns how many descriptors the kernel has made room for in this thread's process.
