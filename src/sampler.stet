@@ -26,9 +26,9 @@ pub fn watch(
   began = Clock.monotonic()
   started = job.start(program, arguments)
   var recorded = Recording.new(period), trouble: Text? = none
-  var latest: Tree? = none, rest_of_slot = 0s, pipe_waits = pipes.Finder.new()
+  var latest: Tree? = none, next_slot = Clock.monotonic() - began, pipe_waits = pipes.Finder.new()
   loop {
-    next_slot = Clock.monotonic() - began + rest_of_slot
+    rest_of_slot = max(next_slot - (Clock.monotonic() - began), 0s)
     length = recorded.slot_length(next_slot)
     offset = 1us * Random.below(length.micros())
     event = started.wait(rest_of_slot + offset, signals)
@@ -44,13 +44,12 @@ pub fn watch(
     if event is :resumed {
       recorded.add_pause(until: now.micros())
       latest = none
-      rest_of_slot = 0s
+      next_slot = now
       continue
     }
 
     // The first slot also has the time that the job took to start.
     if latest.take() is some(seen) { recorded.add(seen, until: min(next_slot, now).micros()) }
-    rest_of_slot = length - offset
 
     // A sample that fails is no reason to abandon the job. Its time is shown as not sampled.
     tree = proc.read_tree(started.pid, (owner, thread) => finder.glance(owner, thread)) catch e {
@@ -58,6 +57,10 @@ pub fn watch(
       []
     }
 
-    latest = finder.mark(pipe_waits.mark(tree))
+    // The slot's end is fixed before its sleeps are looked at. Otherwise a wait that's slow to look
+    // at would stand for more time than others, and looking would make samples fewer.
+    marked = pipe_waits.mark(tree)
+    next_slot = Clock.monotonic() - began + length - offset
+    latest = finder.mark(marked)
   }
 }

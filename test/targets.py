@@ -1,6 +1,7 @@
 #!/usr/bin/env python3
 """Profiles waits on each sort of target, on the real kernel, with the built program, $PROGRAM."""
 import json
+import os
 import sys
 from concurrent.futures import ThreadPoolExecutor
 
@@ -96,3 +97,28 @@ with mail() as line: polled = select.poll(); polled.register(line, select.POLLIN
 
 # A parent with a connection still leaves a wait on its child's pipe to the child.
 expect_targets("line = mail(); subprocess.run(['sleep', '2'], capture_output=True)", {("[timer]", None): 80})
+
+# Looking at a wait adds nothing to its share, even if dd takes far longer than the time between samples.
+os.mkdir("slow")
+WITH_OTHER_DD = ["env", f"PATH={os.path.abspath('slow')}:{os.environ['PATH']}"]
+with open("slow/dd", "w") as slow:
+    slow.write("#!/bin/sh\nsleep 0.04\n")
+os.chmod("slow/dd", 0o755)
+text, _ = profile("--every", "5ms", *python("""
+import random
+line, end = mail(), time.monotonic() + 8
+while time.monotonic() < end:
+    select.select([line], [], [], random.uniform(0.002, 0.01))
+    time.sleep(random.uniform(0.002, 0.01))
+""", SETUP), wrapper=WITH_OTHER_DD)
+assert 30 <= by_kind(text)["[timer]", None] <= 70 and "[network]" not in text, text
+
+# A job with no network socket never has dd run, however many of its threads poll.
+with open("slow/dd", "w") as slow:
+    slow.write("#!/bin/sh\ntouch ran\n")
+profile(*python("""
+pairs = [socket.socketpair() for _ in range(50)]
+for near, _ in pairs: start(lambda near=near: [select.select([near], [], [], 0.01) for _ in range(999)])
+select.select([socket.socket(socket.AF_NETLINK, socket.SOCK_RAW)], [], [], 1)
+""", SETUP), wrapper=WITH_OTHER_DD)
+assert not os.path.exists("ran")
