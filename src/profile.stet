@@ -6,7 +6,7 @@ import ./shares
 import ./spare { History }
 import ./waits { Kind, Table }
 
-pub data Wait { kind: Kind, routine: Text? = none, target: Text? = none }
+pub data Wait { kind: Kind, routine: Text? = none, target: Subject? = none }
 
 // What some time was spent on. `programs` leads from the command down to the program that waited,
 // and is empty for time when nothing could be seen.
@@ -23,14 +23,14 @@ pub type Profile {
 pub spec fn Profile.total(self) -> Int { @micros_by_place.values().sum() }
 pub spec fn Profile.time_at(self, place: Place) -> Int { @micros_by_place.get(place) else 0 }
 
-// Returns the kind and the target of a sleep whose name the table lists as this kind.
-fn identify(listed: Kind, subject: Subject?) -> (Kind, Text?) {
-  match (listed, subject) {
-    (:unknown | :network, some(:sockets(peers))) => (:network, peers)
-    (:unknown, some(:sockets_or_else(peers))) => (:unknown, "{peers} or something else")
-    (:lock, some(:locked_file(path))) | (:disk, some(:used_file(path))) => (listed, path)
-    else => (listed, none)
-  }
+// The kind of a sleep that's on this subject, if the table lists its name as `listed`. It's none
+// if the subject has no place there.
+table kind_with(listed: Kind, subject: Subject) -> Kind? {
+  :unknown or :network | :sockets(_)         => :network
+  :unknown             | :sockets_or_else(_) => :unknown
+  :lock                | :locked_file(_)     => :lock
+  :disk                | :used_file(_)       => :disk
+  _                    | _                   => none
 }
 
 fn wait_of(thread: Thread, names: Table) -> Wait {
@@ -46,8 +46,8 @@ fn wait_of(thread: Thread, names: Table) -> Wait {
           and thread.subject is some(:sockets(_))))
   }
 
-  // A wait has no target unless its subject was seen.
-  claim if thread.subject is none { result.target is none }
+  // A wait has no target but the one that was seen.
+  claim result.target is none or result.target == thread.subject
   claim result == wait_seen(thread, names)
 
   match thread.state {
@@ -55,9 +55,12 @@ fn wait_of(thread: Thread, names: Table) -> Wait {
     :stopped => Wait { kind: :stopped }
     :sleeping | :blocked => {
       is_listed = thread.routine is some(name) and names.lists(name)
-      if not is_listed { return Wait { kind: :unknown, routine: thread.routine } }
-      (kind, target) = identify(names.look_up(thread.routine).kind, thread.subject)
-      Wait { kind, routine: thread.routine, target }
+      listed = names.look_up(thread.routine).kind
+      if is_listed and thread.subject is some(target) and kind_with(listed, target) is some(kind) {
+        return Wait { kind, routine: thread.routine, target }
+      }
+
+      Wait { kind: listed, routine: thread.routine }
     }
   }
 }

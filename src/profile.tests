@@ -207,23 +207,24 @@ test "in any tree, the time goes equally to all but the parents that wait" (draw
 const mail: Text = "192.0.2.7:25"
 
 test "a sleep's kind and target follow from its line in the table, and what it was seen to be on" {
-  (routine, subject, kind, target): (Str?, Subject?, Kind, Text?) = each(
-    (on_socket, :sockets(mail), :network, mail),
-    (on_socket, none, :unknown, none),
-    (on_socket, :used_file("/list"), :unknown, none),
-    ("do_select", :sockets_or_else(mail), :unknown, "192.0.2.7:25 or something else"),
-    ("on_the_wire", :sockets(mail), :network, mail),
-    ("on_the_wire", :sockets_or_else(mail), :network, none),
-    ("on_the_wire", none, :network, none),
-    (on_timer, :sockets(mail), :timer, none),
-    (on_file_lock, :locked_file("/list"), :lock, "/list"),
-    ("rwsem_down_write_slowpath", :used_file("/list"), :lock, none),
-    (on_disk, :used_file("/list"), :disk, "/list"),
-    (on_disk, :locked_file("/list"), :disk, none),
-    ("brand_new_wait", :sockets(mail), :unknown, none),
-    ("brand_new_wait", :sockets_or_else(mail), :unknown, none),
-    (none, :sockets(mail), :unknown, none),
+  (routine, subject, kind, is_shown): (Str?, Subject?, Kind, Bool) = each(
+    (on_socket, :sockets(mail), :network, true),
+    (on_socket, none, :unknown, false),
+    (on_socket, :used_file("/list"), :unknown, false),
+    ("do_select", :sockets_or_else(mail), :unknown, true),
+    ("on_the_wire", :sockets(mail), :network, true),
+    ("on_the_wire", :sockets_or_else(mail), :network, false),
+    ("on_the_wire", none, :network, false),
+    (on_timer, :sockets(mail), :timer, false),
+    (on_file_lock, :locked_file("/list"), :lock, true),
+    ("rwsem_down_write_slowpath", :used_file("/list"), :lock, false),
+    (on_disk, :used_file("/list"), :disk, true),
+    (on_disk, :locked_file("/list"), :disk, false),
+    ("brand_new_wait", :sockets(mail), :unknown, false),
+    ("brand_new_wait", :sockets_or_else(mail), :unknown, false),
+    (none, :sockets(mail), :unknown, false),
   )
+  target = if is_shown { subject } else { none }
   names = waits.parse(waits.built_in_text + "network on_the_wire")
   measured = build([span(100, [process("app", [asleep_on(1, routine, subject)])])], names)
   expect measured.micros_by_place.keys()

@@ -1,6 +1,7 @@
 // Prints a profile as a tree.
 import printf
 import ./profile { Place, Profile }
+import ./sample { Subject }
 import ./shares
 import ./waits { Kind, Table }
 
@@ -8,7 +9,7 @@ type Label =
   | program(name: Text, spare: List<Kind>)
   | kind(Kind)
   | routine(Text?)
-  | target(Text?)
+  | target(Subject?)
   | not_sampled
 
 // Spare threads take no time, but their kinds are named in case one of them was the real wait.
@@ -29,7 +30,8 @@ fn Label.text(self, names: Table) -> Text {
       if remark.is_empty() { copy name } else { "{name} ({remark})" }
     }
     :target(none) => "(not identified)"
-    :target(some(name)) => copy name
+    :target(some(:sockets(name) | :locked_file(name) | :used_file(name))) => copy name
+    :target(some(:sockets_or_else(name))) => "{name} or something else"
     :not_sampled => "(not sampled)"
   }
 

@@ -14,7 +14,7 @@ spec fn wait_seen(thread: Thread, names: Table) -> Wait {
   Wait {
     kind: kind_seen(thread, names),
     routine: thread.routine,
-    target: target_seen(thread, names),
+    target: if shows_target(thread, names) { thread.subject } else { none },
   }
 }
 
@@ -30,15 +30,14 @@ spec fn kind_seen(thread: Thread, names: Table) -> Kind {
 }
 
 // Each sort of target belongs under one kind of wait.
-spec fn target_seen(thread: Thread, names: Table) -> Text? {
-  if not is_named(thread, names) { return none }
+spec fn shows_target(thread: Thread, names: Table) -> Bool {
   kind = kind_seen(thread, names)
-  match thread.subject {
-    some(:sockets(peers)) if kind == :network => peers
-    some(:sockets_or_else(peers)) if kind == :unknown => "{peers} or something else"
-    some(:locked_file(path)) if kind == :lock => path
-    some(:used_file(path)) if kind == :disk => path
-    else => none
+  is_named(thread, names) and match thread.subject {
+    some(:sockets(_)) => kind == :network
+    some(:sockets_or_else(_)) => kind == :unknown
+    some(:locked_file(_)) => kind == :lock
+    some(:used_file(_)) => kind == :disk
+    none => false
   }
 }
 
