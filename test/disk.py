@@ -43,5 +43,7 @@ while time.monotonic() < end:
     with open("/etc/passwd"): time.sleep(0.001)
 """))
 shares = by_kind(text)
-assert shares.get(("[disk]", os.path.realpath("synced")), 0) >= 0.6 * shares["[disk]", None], text
+
+# The faster the disk, the more of its waits are over before they're identified.
+assert shares.get(("[disk]", os.path.realpath("synced")), 0) >= 0.4 * shares["[disk]", None], text
 assert "passwd" not in text, text
