@@ -56,6 +56,14 @@ None.
   `epoll`, `poll` or `select` that stays unknown adds ` or something else` to its sockets' target.
 - The rest of a kind's time is `(not identified)`, unless it has no target at all. A spare thread, a
   wait that went to a child, and a name that's hidden or isn't in the table add to no target.
+- A socket is only a target under `[network]` or `[unknown]`, and a file under `[lock]` or `[disk]`. So
+  a wait on a socket that the table calls a timer has none. `(not identified)` is sorted as a target is,
+  and under `[unknown]` it includes the time that wasn't sampled.
+- `sendfile`, `splice` and `copy_file_range` are reads and writes. Between two different files they
+  have no target. Nor has a file that's been removed, or a lock that's inside the kernel.
+- A look only counts if the thread hasn't woken since it was sampled. A process's sleeps aren't looked
+  at for the network until it's seen to hold a network socket. Searches that find none take at most a
+  twenty-fifth of the time, apart from each process's first.
 - A child with its parent's name shares the parent's line. Names are the kernel's, cut to 15 bytes,
   and a process that renames itself gets a line for each name.
 - The profile ends when the command's own process does. A process whose parent has ended is no longer
@@ -63,6 +71,7 @@ None.
 - The run is cut into slots, and each is sampled once, at a random moment. A slot is a tenth of the
   time so far, but at least 1ms and at most `--every`, plus the time to read its sample. If the job
   ends before a slot's sample, the one before stands for that time, or else it's `(not sampled)`.
+  Running `dd` or reading the kernel's lists to name a wait's sockets doesn't lengthen its slot.
 - Once 200,000 sightings of threads and 200 samples are held, one of every two, chosen at random,
   stands for both, and samples are taken half as often. The heading counts those that were kept.
 - A pause of the profiler, as by Ctrl-Z, is `(not sampled)`, and so is the slot before it. Any SIGCONT

@@ -35,10 +35,37 @@ When the command ends, a profile like this one goes to standard error:
 |-|-|
 | `-o FILE` | Saves the profile there, or adds it if the command's output goes to that file. If that fails, it's printed. |
 | `-t FILE` | Uses your table of waits in place of the built-in one. |
+| `--targets` | Shows which servers and files each kind of wait was on. |
 | `--every TIME` | Sets the average time between samples, which is 20ms by default. They're closer at first, so that a short run has enough. |
 
 The command keeps its input, output and exit code. If it wasn't started, the code is 2 for a wrong
 option or table, 127 if it wasn't found, and otherwise 126. Ctrl-C still gives you the profile so far.
+
+## Which server, or which file
+This job waits two seconds for a server that never answers, and then sleeps for one:
+
+    waiting run --targets python3 -c '
+    import select, socket, time
+    server = socket.create_server(("127.0.0.1", 2525))
+    select.select([socket.create_connection(("127.0.0.1", 2525))], [], [], 2)
+    time.sleep(1)'
+
+"By program" is as it would be without the option, and the profile ends like this:
+
+    By kind of wait:
+     65.6%      2.00s  [network]
+     65.6%      2.00s  └─ 127.0.0.1:2525
+     32.8%      1.00s  [timer]
+      1.6%      0.05s  [running]
+
+| Target | What was waited on |
+|-|-|
+| `192.0.2.7:25`, `[2001:db8::5]:443` | A socket with that peer, or one that's connecting to it. Names are never looked up. |
+| `port 8080` | A socket with no peer, such as a listening one. |
+| `192.0.2.7:25, port 8080`, `many peers` | Several sockets at once. Up to three different targets are listed. |
+| `192.0.2.7:25 or something else` | An `epoll` that watches that socket, or a `poll` or `select` that has other things too. These stay `[unknown]`. |
+| `/srv/club/list.lock` | A lock on that file, or a disk while that file was read, written or synced. |
+| `(not identified)` | The rest of that kind's time. A kind with no target at all has no lines below it. |
 
 ## Reading a profile
 - **Each moment is counted once.** Programs that are alive together share it equally, and a program's
@@ -49,8 +76,11 @@ option or table, 127 if it wasn't found, and otherwise 126. Ctrl-C still gives y
 - **Spare threads take no time.** They were idle for nearly all of their lives, and are summed up on
   their program's line. A thread that's stuck on a pipe or a socket for the whole run can look the
   same, so their kinds are given too.
+- **`[network]`** is reading, writing, connecting or accepting on a TCP or UDP socket, or a `poll` or
+  `select` on only those. It's found with or without `--targets`.
 - **`[unknown]`** is a routine that the table doesn't sort, or whose name the kernel hides, as it does
-  for a program that runs as another user. Waits for the network are here.
+  for a program that runs as another user. Waits on a local socket or a terminal are here, and so is
+  every `epoll`, since an event loop watches idle connections too.
 - `[running]` includes waiting for a free processor, and `[stopped]` is a pause by a signal or a
   debugger. `(not sampled)` is time when nothing could be seen, as after Ctrl-Z.
 
@@ -66,10 +96,25 @@ option or table, 127 if it wasn't found, and otherwise 126. Ctrl-C still gives y
   Linux 5.14, a 64-bit program on x86-64 or ARM64, and a system that lets you debug your own children.
   A child that runs as another user hides its pipes. A wait may also end before it's identified, so a
   parent keeps some of the time of children that live for only a few milliseconds.
-- **A `poll` is identified by running `dd`,** which has to be on your PATH. It copies the poll's list
-  of descriptors from the command's memory, without stopping it, in a millisecond or two. Samples are
-  slower, and so fewer, if a parent has many polling threads or its children have thousands of open
-  files.
+- **Where looking fails, a wait keeps the table's kind and has no target,** so a wait for the network
+  stays `[unknown]`. Looking takes a 64-bit program on x86-64 or ARM64, a system that lets you debug
+  your own children, and a routine that's in the table. It doesn't see a UDP socket that has no port
+  yet, a socket from another network namespace, an `epoll` inside another, or io_uring's work.
+- **So does a wait that ends before the look does.** That takes about a tenth of a millisecond, which
+  is longer than many of a fast disk's waits. For a `poll` or a `select` it takes about two, and more
+  if many threads poll, so a fifth of a job's 10ms polls may stay `[unknown]`. A socket that's closed
+  within a few milliseconds of the sample is missed too.
+- **A process's first network socket may be noticed late,** by about a third of a second for each
+  thousand files that it has open, and by more if many processes are waiting. That's what keeps a job
+  with no network socket sampled as often as ever.
+- **Not every wait for a disk has a file.** Opening a file, a mapped page, a copy between two files
+  and a file that's been removed have none. A mapped page that's fetched in the middle of a read or a
+  write is put down to that call's file.
+- **A `poll` or a `select` is identified by running `dd`,** which has to be on your PATH. It copies the
+  list of descriptors from the command's memory, without stopping it, in a millisecond or two. Samples
+  are slower, and so fewer, if a parent has many polling threads or its children have thousands of open
+  files. They are for a job that uses the network too, if it has many polling threads or the machine has
+  thousands of connections.
 - **`sigsuspend` is always `[child]`,** since shells wait there, even if a program wants an alarm.
 - **A process whose parent has ended isn't followed,** so `(job &) | cat` shows only `cat`'s wait.
 - **A signal that's sent to the whole process group, as by `kill %1`, may reach the command twice.**
@@ -82,6 +127,9 @@ Routines' names differ between kernels. If you know what an unknown one is, add 
     echo 'disk zil_commit_impl  # ZFS is saving' >> waits.txt
     waiting run -t waits.txt -o profile.txt sleep 1
 
+A routine that's listed as `unknown` becomes `[network]` whenever its thread is seen to be on the
+network. Any other kind stands, including `network` itself.
+
 ## What's proved, and what's tested
 Proved of the profile, for any samples and any table, whenever building it returns:
 - Its times add up to the samples' lengths, to the microsecond. Given which threads are spare, each
@@ -91,7 +139,11 @@ Proved of the profile, for any samples and any table, whenever building it retur
 - None goes to a wait for a child while a child of that process is seen. That includes a sleep that
   the sample says is on only descendants' pipes, if the table has its name. Finding those sleeps is
   only tested.
-- A sleep whose name is hidden, or isn't in the table, is unknown.
+- A sleep whose name is hidden, or isn't in the table, is unknown and has no target. Any other has the
+  table's kind, except that an unknown one is the network if the sample says it's on only network sockets.
+- A wait has no target but the one in its sample. A target's name changes neither its wait's kind nor
+  whether the wait goes to a child. Only tested: finding the targets, and that they make no difference
+  to which threads are spare.
 - A *real* thread is one that's running, stopped or in a sleep that can't be interrupted, one that
   waits for a disk, a child or a lock other than the table's `parking` ones, or a main thread that isn't
   parked. It's never set aside. Unless it waits for a child that's seen, its wait gets at least an equal
@@ -120,11 +172,16 @@ Only tested:
 - **Finding the waits on descendants' pipes:** on drawn families of processes, and on the real kernel
   without root's capabilities, for each kind of call, pipe and holder of the other end. ARM64's numbers
   for the calls haven't been tried on a real machine.
+- **Finding the network and the targets:** on drawn sets of descriptors, and on the real kernel without
+  root's capabilities, for nearly every call on a socket, each sort of socket and file lock, and a synced file.
+  That looking leaves a job's data and locks alone, and adds nothing to a wait's share, is tried there
+  too. ARM64 and a second network namespace haven't been tried on a real machine.
 - **Pauses:** that one of any length leaves each thread's share as it was.
 - **The table:** reading it, and that each built-in line has the kind that its name suggests. Only
   the names that the test machine's kernel uses are tried for real.
-- **The report:** grouping the times into a tree, which is compared with a plain model, the notes on
-  spare threads, and writing it out without harm to the command's own output.
+- **The report:** grouping the times into a tree, which is compared with a plain model, that a
+  kind's targets add up to its line and move no other, the notes on spare threads, and writing it out
+  without harm to the command's own output.
 - **The command:** that it's started and waited for, that its streams and arguments pass through, that
   each signal is caught or passed on, and that the profiler ends by SIGINT if the command did.
 

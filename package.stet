@@ -3,7 +3,7 @@ stet 55 sha384:26ddffcae810c9e652173bd82c143449b901fbec22662ef3d37be99e9c436ea6b
 // All that this program may access. If its code needs more, stet check says what to add.
 limits src/main.stet
   // Only the table, /proc and the standard streams are read. But the links in /proc/PID/fd may lead
-  // anywhere, and they're followed to ask whether they lead to a pipe.
+  // anywhere, and they're followed to ask which pipe, socket or file they lead to.
   may read anything
   may edit $--out
   may run anything
