@@ -1,7 +1,9 @@
 # Notes
 
 ## Open questions about the spec
-None.
+- Should the printed lines still add up with `--min`? Its ticket leaves small lines out, but doesn't
+  lift rules 1 and 10. So where those rules need it, one line such as `(200 small lines)` has their
+  sum, even if that's small too. If you'd rather not see it, those two rules need an exception.
 
 ## Rules that must always hold
 1. No time is lost or counted twice: the shares add up to the elapsed time.
@@ -24,6 +26,8 @@ None.
 13. A job with no network socket, run without `--targets`, isn't sampled less often for the sake of
     the network.
 14. The program is one static file, so it reads a job's memory by running `dd`.
+15. With `--min`, every line that isn't small is still there, in the same order, and with the same
+    percentage and seconds as without it. A line is small if it would show less than PERCENT.
 
 ## Other rules that a user would notice
 - A thread is at rest in `parking` routines, or in one unbroken sleep that fills over half of its
@@ -82,6 +86,13 @@ None.
 - On a busy processor, the kernel may give no name for a sleep that has just begun. So a job with many
   short waits can have some `(name hidden)` time even though its names are visible.
 - Lines are rounded so that they add up, so a last digit may differ from the plainly rounded one.
+- `--min` leaves out each small line and all that's below it, including `(not sampled)`, `(name hidden)`
+  and `(not identified)`. The line above still counts its time. A routine that had a line of its own
+  keeps it, even if it's the only one left.
+- At the top level of each tree, and among a kind's targets, a last line counts the small ones and has
+  their sum, unless that's `0.0% 0.00s`. Below a program there's no such line.
+- PERCENT is from 0 to 100, with at most one digit after a point, and may end in `%`. `.5` will do, but
+  `5.`, a sign or an exponent is refused.
 - Signals that would end the profiler, such as SIGTERM, SIGHUP and SIGUSR1, are passed on to the
   command. SIGINT and SIGQUIT aren't, since a terminal sends them to both. If the profiler is killed,
   by SIGKILL, a fault or one of its own limits, the command runs on.
