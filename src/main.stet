@@ -118,7 +118,7 @@ fn run(options: Options) -> job.Ending {
 
     measured = profile.build(outcome.samples, names)
     sample_count = outcome.samples.count(interval => interval.processes.size > 0)
-    text = report.render(measured, sample_count, names, options.targets)
+    text = report.render(measured, sample_count, names, options.targets, min_permille: 0)
 
     // A pipe that nobody reads would block forever, so a signal now leaves only a little time.
     _ = sockets.until_signal([:int, :quit, :term, :hup], last_chance, () => {

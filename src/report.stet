@@ -112,30 +112,71 @@ fn Amount.divide(self, nodes: [Node]) -> List<Amount> {
   List.filled_by(nodes.size, at => Amount { permille: permilles[at], centiseconds: times[at] })
 }
 
-// `indent` is none at the top level, whose lines aren't joined.
-fn draw(nodes: [Node], whole: Amount, indent: Str?, names: Table) -> Text {
-  if nodes.is_empty() { return "" }
-  var lines = ""
-  for at, amount in whole.divide(nodes) {
-    node = nodes[at]
-    (joint, below) = match indent {
-      none => ("", "")
-      some(above) if at == nodes.size - 1 => ("{above}└─ ", "{above}   ")
-      some(above) => ("{above}├─ ", "{above}│  ")
-    }
+// What a line stands for: the node at this position in its branch, or this many small ones.
+type Content = node(Size) | small(Size)
+data Line { content: Content, amount: Amount }
 
-    lines.add("{amount.text()}  {joint}{node.label.text(names)}")
-    if node.children is [only] and only.label is :routine(_) {
-      lines.add(" {only.label.text(names)}\n")
+// Chooses a branch's lines, given each node's amount. If they have to add up, the small ones leave
+// their sum behind.
+fn lines_of(amounts: [Amount], min_permille: Size, must_add_up: Bool) -> List<Line> {
+  var lines = List<Line>(), left_out = Amount { permille: 0, centiseconds: 0 }
+  for at, amount in amounts {
+    if amount.permille >= min_permille {
+      lines.push(Line { content: :node(at), amount })
     } else {
-      lines.add("\n{draw(node.children, amount, below, names)}")
+      left_out.permille += amount.permille
+      left_out.centiseconds += amount.centiseconds
     }
+  }
+
+  if must_add_up and (left_out.permille > 0 or left_out.centiseconds > 0) {
+    lines.push(Line { content: :small(amounts.size - lines.size), amount: left_out })
   }
 
   lines
 }
 
-pub fn render(measured: Profile, sample_count: Size, names: Table, shows_targets: Bool) -> Text {
+// `indent` is none at the top level, whose lines aren't joined.
+fn draw(nodes: [Node], whole: Amount, indent: Str?, names: Table, min_permille: Size) -> Text {
+  if nodes.is_empty() { return "" }
+
+  // The top level adds up to the elapsed time, and a kind's targets to its line.
+  must_add_up = indent is none or nodes[0].label is :target(_)
+  lines = lines_of(whole.divide(nodes), min_permille, must_add_up)
+  var text = ""
+  for at, line in lines {
+    (joint, below) = match indent {
+      none => ("", "")
+      some(above) if at == lines.size - 1 => ("{above}└─ ", "{above}   ")
+      some(above) => ("{above}├─ ", "{above}│  ")
+    }
+
+    text.add("{line.amount.text()}  {joint}")
+    match line.content {
+      :small(count) => text.add("({count.with_noun("small line", "small lines")})\n")
+      :node(position) => {
+        node = nodes[position]
+        text.add(node.label.text(names))
+        if node.children is [only] and only.label is :routine(_) {
+          text.add(" {only.label.text(names)}\n")
+        } else {
+          text.add("\n{draw(node.children, line.amount, below, names, min_permille)}")
+        }
+      }
+    }
+  }
+
+  text
+}
+
+// A line that would show less than `min_permille` is left out.
+pub fn render(
+  measured: Profile,
+  sample_count: Size,
+  names: Table,
+  shows_targets: Bool,
+  min_permille: Size,
+) -> Text {
   times = measured.micros_by_place
   whole = Amount { permille: 1000, centiseconds: (times.values().sum() + 5000) / 10_000 }
   spare = measured.spare_threads()
@@ -147,6 +188,6 @@ pub fn render(measured: Profile, sample_count: Size, names: Table, shows_targets
   }
 
   "Elapsed: {seconds(whole.centiseconds)}, from {sample_count.with_noun("sample", "samples")}\n"
-    + "\nBy program:\n{draw(branches(by_program, 0), whole, none, names)}"
-    + "\nBy kind of wait:\n{draw(branches(by_kind, 0), whole, none, names)}"
+    + "\nBy program:\n{draw(branches(by_program, 0), whole, none, names, min_permille)}"
+    + "\nBy kind of wait:\n{draw(branches(by_kind, 0), whole, none, names, min_permille)}"
 }

@@ -4,9 +4,9 @@ import ./scenes {
   process, running, span,
 }
 
-fn printed(samples: [Sample], shows_targets: Bool = false) -> Text {
+fn printed(samples: [Sample], shows_targets: Bool = false, min_permille: Size = 0) -> Text {
   names = waits.parse(waits.built_in_text + "network on_the_wire")
-  render(profile.build(samples, names), samples.size, names, shows_targets)
+  render(profile.build(samples, names), samples.size, names, shows_targets, min_permille)
 }
 
 test "a profile is a tree, and then the totals by kind" {
@@ -253,6 +253,167 @@ test "a kind's targets add up to its line, and move no other" (drawn: List<Targe
     if below.size > 0 {
       expect below.sum(part => part.permille) == shown[kind].permille
       expect below.sum(part => part.centiseconds) == shown[kind].centiseconds
+    }
+  }
+}
+
+test "small lines are left out, and the line above still counts their time" {
+  shell = process("mail.sh", [asleep(1, on_child)])
+  sweeper = process("sweeper", [asleep(4, on_child)], parent: 0)
+  spare = asleep(3, on_futex)
+  samples = [
+    span(100_000, []),
+    span(400_000, [process("mail.sh", [running(1)])]),
+    span(7_000_000, [shell, process("send", [asleep(2, "wait_woken"), spare], parent: 0)]),
+    span(900_000, [shell, process("send", [asleep(2, none), spare], parent: 0)]),
+    span(1_000_000, [shell, process("send", [asleep(2, on_disk), spare], parent: 0)]),
+    span(600_000, [shell, sweeper, process("helper", [asleep(5, on_timer)], parent: 1)]),
+  ]
+
+  expect printed(samples, min_permille: 100) == """
+    Elapsed: 10.00s, from 6 samples
+
+    By program:
+     99.0%      9.90s  mail.sh
+     89.0%      8.90s  └─ send  (+ 1 spare thread: 1 lock)
+     79.0%      7.90s     ├─ [unknown]
+     70.0%      7.00s     │  └─ wait_woken (often the network or a terminal)
+     10.0%      1.00s     └─ [disk] submit_bio_wait
+      1.0%      0.10s  (1 small line)
+
+    By kind of wait:
+     80.0%      8.00s  [unknown]
+     10.0%      1.00s  [disk]
+     10.0%      1.00s  (2 small lines)
+
+    """
+}
+
+test "200 small targets take one line, so that their kind still adds up" {
+  var samples = List.filled_by(200, at => wait_in("send", 30_000, on_socket, :sockets("port {at}")))
+  samples.push(wait_in("send", 4_000_000, on_socket, :sockets("192.0.2.7:25")))
+  expect printed(samples, shows_targets: true, min_permille: 10).ends_with("""
+    By kind of wait:
+    100.0%     10.00s  [network]
+     40.0%      4.00s  ├─ 192.0.2.7:25
+     60.0%      6.00s  └─ (200 small lines)
+
+    """)
+}
+
+test "a line is small by the percentage that it shows, wherever it comes" {
+  samples = Name.all.map(name => wait_in(name.name, 1_000_000, on_timer, none))
+  expect printed(samples, min_permille: 333) == printed(samples)
+  expect printed(samples, min_permille: 334).contains("""
+    By program:
+     33.4%      1.00s  bob
+     33.4%      1.00s  └─ [timer] hrtimer_nanosleep
+     66.6%      2.00s  (2 small lines)
+
+    """)
+}
+
+test "small lines that show no time leave no line behind" {
+  (micros, ending) = each(
+    (4_000, "100.0%    100.00s  [timer]\n"),
+    (10_000, "100.0%    100.00s  [timer]\n  0.0%      0.01s  (1 small line)\n"),
+  )
+  samples = [wait_in("app", 100_000_000, on_timer, none), wait_in("app", micros, on_disk, none)]
+  expect printed(samples, min_permille: 1).ends_with(ending)
+}
+
+// A printed line, without its joints.
+data Row { depth: Int, amount: Amount, label: Text }
+
+fn row_on(line: Str) -> Row {
+  drawing = line.cut_text("s  ").1 else panic("a label follows the numbers")
+  bare = drawing.replace("│", " ").replace("├─", "  ").replace("└─", "  ")
+  label = bare.trim_start()
+  Row { depth: (bare.size - label.size) / 3, amount: amount_on(line), label }
+}
+
+// Whether the branch at this depth has another line among the rows that follow.
+fn goes_on(later: [Row], depth: Int) -> Bool {
+  later.first_where(row => row.depth <= depth)?.depth == depth
+}
+
+fn redrawn(rows: [Row]) -> List<Text> {
+  List.filled_by(rows.size, at => {
+    row = rows[at]
+    var joints = ""
+    for depth in 1..=row.depth {
+      joints.add(match (depth == row.depth, goes_on(rows[at + 1..], depth)) {
+        (true, true) => "├─ "
+        (true, false) => "└─ "
+        (false, true) => "│  "
+        (false, false) => "   "
+      })
+    }
+
+    "{row.amount.text()}  {joints}{row.label}"
+  })
+}
+
+fn total_of(rows: [Row]) -> Amount {
+  Amount {
+    permille: rows.sum(row => row.amount.permille),
+    centiseconds: rows.sum(row => row.amount.centiseconds),
+  }
+}
+
+// Lengths are 0 to 3 of a unit, so that ties are common, and some are far shorter than the rest.
+data Stretch { names: Lineage, wait: u8, file: Name?, units: u8, is_brief: Bool }
+
+fn Stretch.sample(self, unit: u32) -> Sample {
+  micros = Int(@units % 4) * Int(unit) / if @is_brief { 500 } else { 1 }
+  routines: List<Str?> = [on_disk, "io_schedule", on_timer, "nap", none]
+  if @wait % 6 == 5 { return span(micros, []) }
+  last = asleep_on(9, routines[@wait % 6], @file.map(file => Subject.used_file(file.name)))
+  span(micros, List.filled_by(@names.size, at => {
+    thread = if at < @names.size - 1 { asleep(at, on_child) } else { copy last }
+    process(@names[at].name, [thread], parent: Size.of(at - 1))
+  }))
+}
+
+test "only the small lines go, and the sums and joints still fit" (
+  drawn: List<Stretch>,
+  unit: u32,
+  pick: u16,
+) {
+  samples = drawn.map(next => next.sample(unit))
+  shows_targets = each(false, true)
+  full = printed(samples, shows_targets)
+
+  // The least is just what some line shows, or just above that.
+  shown = full.lines().filter(line => line.contains("%")).map(line => amount_on(line).permille)
+  picked = if shown.is_empty() { 0 } else { shown[Int(pick) % shown.size] }
+  least = picked + each(0, 1)
+  before = full.split_text("\n\n").list()
+  text = printed(samples, shows_targets, min_permille: least)
+  after = text.split_text("\n\n").list()
+  expect after.size == 3 and after[0] == before[0]
+
+  for section in 1..=2 {
+    all_rows = before[section].lines()[1..].map(row_on)
+    rows = after[section].lines()[1..].map(row_on)
+    expect rows.filter(row => not row.label.contains("small line"))
+      == all_rows.filter(row => row.amount.permille >= least)
+    expect after[section].lines()[1..].join("\n") == redrawn(rows).join("\n")
+    expect total_of(rows.filter(row => row.depth == 0))
+      == total_of(all_rows.filter(row => row.depth == 0))
+
+    for at, row in rows {
+      if row.label.contains("small line") {
+        expect row.depth == 0 or section == 2
+        expect not goes_on(rows[at + 1..], row.depth) and row.amount != total_of([])
+      }
+
+      // Only a disk has targets here.
+      if section == 2 and row.label == "[disk]" and all_rows.any(other => other.depth == 1) {
+        below = rows[at + 1..]
+        end = below.find_where(other => other.depth == 0) else below.size
+        expect total_of(below[..end]) == row.amount
+      }
     }
   }
 }
