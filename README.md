@@ -36,6 +36,7 @@ When the command ends, a profile like this one goes to standard error:
 | `-o FILE` | Saves the profile there, or adds it if the command's output goes to that file. If that fails, it's printed. |
 | `-t FILE` | Uses your table of waits in place of the built-in one. |
 | `--targets` | Shows which servers and files each kind of wait was on. |
+| `--min PERCENT` | Leaves out the lines that show less than this, such as `1`, `0.5` or `2.5%`. |
 | `--every TIME` | Sets the average time between samples, which is 20ms by default. They're closer at first, so that a short run has enough. |
 
 The command keeps its input, output and exit code. If it wasn't started, the code is 2 for a wrong
@@ -66,6 +67,20 @@ This job waits two seconds for a server that never answers, and then sleeps for 
 | `192.0.2.7:25 or something else` | An `epoll` that watches that socket, or a `poll` or `select` that has other things too. These stay `[unknown]`. |
 | `/srv/club/list.lock` | A lock on that file, or a disk while that file was read, written or synced. |
 | `(not identified)` | The rest of that kind's time. A kind with no target at all has no lines below it. |
+
+## Leaving out the small lines
+With `--min 1`, a line that would show less than 1.0% is left out, along with all that's below it. The
+line above still counts its time, and the others keep their order and their numbers. So with
+`--targets`, a job that talks to many servers may end like this:
+
+    By kind of wait:
+     99.5%     59.70s  [network]
+     40.0%     24.00s  ├─ 192.0.2.7:25
+     59.5%     35.70s  └─ (199 small lines)
+      0.5%      0.30s  (2 small lines)
+
+A line such as `(199 small lines)` has their sum, so that the top level still adds up to the elapsed
+time, and a kind's targets to its line. It's only printed in those places, and not for `0.0% 0.00s`.
 
 ## Reading a profile
 - **Each moment is counted once.** Programs that are alive together share it equally, and a program's

@@ -7,6 +7,7 @@ import sockets
 import system
 import unix
 import ./job
+import ./percent { Percent }
 import ./proc
 import ./profile
 import ./report
@@ -23,10 +24,11 @@ type Action =
   | table         // print the built-in table of waits, to edit
 
 data Options {
-  table: cli.File?,      // use this table of waits in place of the built-in one
-  out: cli.File?,        // save the profile here, and not on standard error
-  every: Period = 20ms,  // the average time between samples
-  targets: Bool,         // show which servers and files each kind of wait was on
+  table: cli.File?,                        // use this table of waits in place of the built-in one
+  out: cli.File?,                          // save the profile here, and not on standard error
+  every: Period = 20ms,                    // the average time between samples
+  targets: Bool,                           // show which servers and files each kind of wait was on
+  min: Percent = Percent { permille: 0 },  // leave out the lines that show less than this
   program: Text,
   arguments: cli.Rest,
 }
@@ -39,6 +41,7 @@ Options is cli.Cli {
   table as "-t --table FILE",
   out as "-o --out FILE",
   every as "--every TIME",
+  min as "--min PERCENT",
   program as "PROGRAM",
   arguments as "ARGUMENTS"
 }
@@ -118,7 +121,7 @@ fn run(options: Options) -> job.Ending {
 
     measured = profile.build(outcome.samples, names)
     sample_count = outcome.samples.count(interval => interval.processes.size > 0)
-    text = report.render(measured, sample_count, names, options.targets, min_permille: 0)
+    text = report.render(measured, sample_count, names, options.targets, options.min.permille)
 
     // A pipe that nobody reads would block forever, so a signal now leaves only a little time.
     _ = sockets.until_signal([:int, :quit, :term, :hup], last_chance, () => {

@@ -298,3 +298,42 @@ test "a profile is saved, or else printed" {
     expect run.stderr.ends_with("100.0%     10.00s  [unknown]\n")
   })
 }
+
+test "small lines are left out of a profile that's printed or saved" {
+  with_tool(() => {
+    Exec.register("mail", mail)
+    (option, is_listed) = each(
+      ("", true),
+      ("--min 0", true),
+      ("--min 2.5%", true),
+      ("--min 20", false),
+      ("--min=20.0", false),
+    )
+    is_saved = each(false, true)
+    tool = start_command("run {option} {if is_saved { "-o profile" } else { "" }} mail")
+    _ = tasks.sleep(9s)
+    main_host().edit_disk(disk => add_thread(edit disk, job_pid, job_pid, "S", on_disk))
+    expect tool.wait_for_exit(1m) == 3
+
+    text = if is_saved { read_file("profile") else "" } else { tool.stderr() }
+    expect text.contains("100.0%     10.00s  mail\n") and text.contains("[unknown] nap\n")
+    expect text.contains("[disk]") == is_listed
+  })
+}
+
+test "a wrong percentage is refused before the job starts" {
+  with_tool(() => {
+    run = run_command("run --min {each("100.1", "0.25", "-1", "lots", "")} echo sent")
+    expect run.exit_code == 2 and run.stderr.contains("--min") and Exec.calls.is_empty()
+  })
+}
+
+test "--min is in the help, and after the command it's the command's own" {
+  with_tool(() => {
+    expect run_command("run --help").stdout.contains("--min PERCENT")
+    Exec.register("mail", mail)
+    run = run_command("run --min 0 mail --min lots")
+    expect run.exit_code == 3 and run.stderr.contains("Elapsed")
+    expect Exec.calls == [["mail", "--min", "lots"]]
+  })
+}
