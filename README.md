@@ -175,7 +175,11 @@ Proved of the rest:
 - The samples' lengths add up to the time that was recorded, even after a long run's are thinned.
   Thinning keeps one sample of each pair, and time is only recorded as unseen if nothing was seen, its
   sample was far overdue, or the sampler reported a pause.
-- Dividing a printed line's percentage and seconds among the lines below it loses nothing to rounding.
+- Dividing a printed line's percentage and seconds among the lines below it loses nothing to rounding,
+  and gives none of them a larger percentage than its own.
+- Given the numbers of a branch's lines, `--min` keeps just those that aren't small, in order and with
+  those numbers. Where a branch has to add up, it does. Picking those branches and drawing the lines
+  are only tested.
 - The command is started at most once. Once it has ended, `main` returns its exit code, or 128 plus its
   signal's number. It's only sent a signal that the profiler got, and never SIGINT or SIGQUIT.
 
@@ -196,7 +200,8 @@ Only tested:
   the names that the test machine's kernel uses are tried for real.
 - **The report:** grouping the times into a tree, which is compared with a plain model, that a
   kind's targets add up to its line and move no other, the notes on spare threads, and writing it out
-  without harm to the command's own output.
+  without harm to the command's own output. A profile with `--min` is compared with the same one
+  without it, for its lines, sums and joints. Reading PERCENT is tested too.
 - **The command:** that it's started and waited for, that its streams and arguments pass through, that
   each signal is caught or passed on, and that the profiler ends by SIGINT if the command did.
 

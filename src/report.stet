@@ -106,6 +106,9 @@ fn Amount.divide(self, nodes: [Node]) -> List<Amount> {
   claim result.sum(part => part.permille) == @permille
   claim result.sum(part => part.centiseconds) == @centiseconds
 
+  // So all that's below a small line is small too.
+  claim every part in result { part.permille <= @permille }
+
   weights = nodes.map(node => node.micros)
   permilles = shares.apportion(@permille, weights)
   times = shares.apportion(@centiseconds, weights)
@@ -116,11 +119,39 @@ fn Amount.divide(self, nodes: [Node]) -> List<Amount> {
 type Content = node(Size) | small(Size)
 data Line { content: Content, amount: Amount }
 
+// The lines for those nodes before `end` that aren't small.
+spec fn not_small(amounts: [Amount], end: Int, min_permille: Int) -> List<Line> {
+  range_list(0, end)
+    .filter(at => not (amounts[at].permille < min_permille))
+    .map(at => Line { content: :node(at), amount: amounts[at] })
+}
+
 // Chooses a branch's lines, given each node's amount. If they have to add up, the small ones leave
 // their sum behind.
 fn lines_of(amounts: [Amount], min_permille: Size, must_add_up: Bool) -> List<Line> {
+  // The nodes that are listed are just those that aren't small, in order, with their own numbers.
+  claim result.filter(line => line.content is :node(_))
+    == not_small(amounts, amounts.size, min_permille)
+
+  // No time is lost or counted twice.
+  claim if must_add_up {
+    result.sum(line => line.amount.permille) == amounts.sum(part => part.permille)
+      and result.sum(line => line.amount.centiseconds) == amounts.sum(part => part.centiseconds)
+  }
+
+  // No line is added unless it's needed.
+  claim if not must_add_up or amounts.all(part => part.permille >= min_permille) {
+    result.all(line => line.content is :node(_))
+  }
+
   var lines = List<Line>(), left_out = Amount { permille: 0, centiseconds: 0 }
   for at, amount in amounts {
+    invariant lines == not_small(amounts, at, min_permille)
+    invariant lines.sum(line => line.amount.permille) + left_out.permille
+      == amounts[..at].sum(part => part.permille)
+    invariant lines.sum(line => line.amount.centiseconds) + left_out.centiseconds
+      == amounts[..at].sum(part => part.centiseconds)
+
     if amount.permille >= min_permille {
       lines.push(Line { content: :node(at), amount })
     } else {
