@@ -54,6 +54,7 @@ proof fn due_is_at_least(scene: Scene, history: History, place: Place) {
   processes = interval.processes
   due_is_never_negative(interval, history, names, place)
   if processes.size == 0 {
+    // With no process, the whole sample is a gap.
     gap_is_due(scene, history, place)
   } else if range_list(0, processes.size).find_where(at => scene.has_real_wait(at, place))
       is some(at) {
@@ -65,7 +66,6 @@ proof fn due_is_at_least(scene: Scene, history: History, place: Place) {
       spare.real_threads_count(history, process, thread, names)
     }
 
-    prove answers_for(processes, at, history, names).has(place.wait)
     answer_gets_its_share(scene, history, at, place)
   }
 }
@@ -189,6 +189,8 @@ proof fn bounds_of_due_from(programs: [Text], waits: [Wait], micros: Int, place:
 
   turns = range_list(0, waits.size)
   shares.even_shares_add_up(micros, waits.size, waits.size)
+
+  // No turn gives this place more than that turn's even share.
   sum_le(
     turns,
     turn => due_for_wait(programs, waits, micros, turn, place),

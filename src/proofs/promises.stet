@@ -103,6 +103,7 @@ pub proof fn every_process_shows(
         due(interval, history, names, place) >= scene.candidates_share(at)
       }
     } by {
+      // A thread that isn't set aside answers for its process, and every answer gets a share.
       kept_waits_are_answered(scene, history, at, thread)
       answer_gets_its_share(scene, history, at, place)
     }
