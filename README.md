@@ -146,42 +146,55 @@ A routine that's listed as `unknown` becomes `[network]` whenever its thread is 
 network. Any other kind stands, including `network` itself.
 
 ## What's proved, and what's tested
-Proved of the profile, for any samples and any table, whenever building it returns:
-- Its times add up to the samples' lengths, to the microsecond. Given which threads are spare, each
-  program's wait gets exactly what the sharing above gives it.
+The proofs take the samples as given. Whether those show what your job really did is only tested.
+
+Proved of the profile, for any samples and any table, unless the profiler crashes:
+- Its times add up to the samples' lengths, to the microsecond. Once the spare threads are chosen, each
+  program's wait gets exactly the share that "Reading a profile" describes.
 - A sample's time is `(not sampled)` if, and only if, the sample has no process. Otherwise it only goes
   to programs and waits that were in that sample.
-- None goes to a wait for a child while a child of that process is seen. That includes a sleep that
-  the sample says is on only descendants' pipes, if the table has its name. Finding those sleeps is
-  only tested.
+- No time goes to a wait for a child while a child of that process is seen. That includes a sleep that
+  was found to be on only descendants' pipes, if the table has its name.
 - A sleep whose name is hidden, or isn't in the table, is unknown and has no target. Any other has the
-  table's kind, except that an unknown one is the network if the sample says it's on only network sockets.
-- A wait has no target but the one in its sample. A target's name changes neither its wait's kind nor
-  whether the wait goes to a child. Only tested: finding the targets, and that they make no difference
-  to which threads are spare.
-- A *real* thread is one that's running, stopped or in a sleep that can't be interrupted, one that
-  waits for a disk, a child or a lock other than the table's `parking` ones, or a main thread that isn't
-  parked. It's never set aside. Unless it waits for a child that's seen, its wait gets at least an equal
-  share, which parents that only wait and idle threads don't shrink, however many there are.
-- An *idle* thread, which may be the main one, is parked, as it was for nine tenths of the time that
-  it was seen and not stopped. It gets no time beside a real thread. Only tested: that it gives way to
-  any other worker, that threads in one long sleep elsewhere are set aside, and how a process with no
-  real thread shares its time.
-- Every process in a sample has a wait that gets a share, unless it waits for a child that's seen.
+  table's kind, except that an unknown one is the network if it was found to be on only network sockets.
+- A wait has no target but the one that was found for its thread. A target's name changes neither the
+  wait's kind nor whether it goes to a child.
+- Every process in a sample gets a share, unless one of its threads waits for a child that's seen.
 
-Those bounds are defined in src/proofs/promises.stet, and the exact shares in src/proofs/profile.stet.
+Proved of spare threads, where *parked* means asleep in one of the table's `parking` routines:
+- A *real* thread is never set aside. That's one that is:
+  - running, stopped, or in a sleep that can't be interrupted;
+  - waiting for a disk, a child, or a lock in which it isn't parked; or
+  - the main thread, unless it's parked.
+- A parked thread gets no time while its process has a real thread, if it was parked for nine tenths of
+  the time that it was seen and not stopped. That goes for the main thread too.
+- A real thread's wait gets at least an equal share, unless it's for a child that's seen. Those parked
+  threads don't shrink that share, and nor do threads that wait for a child that's seen. An idle
+  *process* does, so one busy worker in a pool of eight processes gets an eighth of the time.
+
+The rest of choosing spare threads is only tested: that parked ones give way to other workers, that
+ones in a long sleep elsewhere are set aside, that targets make no difference, and who gets the time in
+a process with no real thread. So a worker that waits for a server, a pipe or a timer may be set aside,
+along with its target.
+
+The shares are defined in src/proofs/profile.stet, and the promises about them in
+src/proofs/promises.stet.
 
 Proved of the rest:
-- The samples' lengths add up to the time that was recorded, even after a long run's are thinned.
-  Thinning keeps one sample of each pair, and time is only recorded as unseen if nothing was seen, its
-  sample was far overdue, or the sampler reported a pause.
-- Dividing a printed line's percentage and seconds among the lines below it loses nothing to rounding,
-  and gives none of them a larger percentage than its own.
-- Given the numbers of a branch's lines, `--min` keeps just those that aren't small, in order and with
-  those numbers. Where a branch has to add up, it does. Picking those branches and drawing the lines
-  are only tested.
-- The command is started at most once. Once it has ended, `main` returns its exit code, or 128 plus its
-  signal's number. It's only sent a signal that the profiler got, and never SIGINT or SIGQUIT.
+- The samples' lengths add up to the time that was recorded, even after a long run's are thinned by
+  keeping one of each pair.
+- Time is only recorded as `(not sampled)` if nothing was seen, a pause was reported, or a sample would
+  stand for more than 2s plus twice the time between samples. That last case includes a job so large
+  that the profiler takes that long to look at it, so most of such a run can be `(not sampled)`.
+- Dividing a line's percentage and seconds among the lines below it loses nothing to rounding, and
+  gives none of them a larger percentage than its own.
+- Of the lines directly below another, or at the top level, `--min` keeps just those that aren't small,
+  in order and with the same numbers. With `(N small lines)`, they add up as before. Where that line is
+  wanted, and drawing the tree, are only tested.
+- The command is started at most once. It's only sent a signal that the profiler got, and never SIGINT
+  or SIGQUIT.
+- Once the command has ended, the exit code is the command's, or 128 plus its signal's number, unless
+  the profiler itself crashes or ends by a signal.
 
 Only tested:
 - **Taking the samples:** reading the clock and /proc, finding the children, noticing a pause, and
@@ -199,9 +212,11 @@ Only tested:
 - **The table:** reading it, and that each built-in line has the kind that its name suggests. Only
   the names that the test machine's kernel uses are tried for real.
 - **The report:** grouping the times into a tree, which is compared with a plain model, that a
-  kind's targets add up to its line and move no other, the notes on spare threads, and writing it out
-  without harm to the command's own output. A profile with `--min` is compared with the same one
-  without it, for its lines, sums and joints. Reading PERCENT is tested too.
+  kind's targets add up to its line and move no other, the notes on spare threads, and writing it out.
+  That `-o` spares the command's output is only tested where the command writes to the standard output
+  and error that it was given. It can destroy a log that the command opens itself (see REVIEWS.md).
+  A profile with `--min` is compared with the same one without it, for its lines, sums and joints.
+  Reading PERCENT is tested too.
 - **The command:** that it's started and waited for, that its streams and arguments pass through, that
   each signal is caught or passed on, and that the profiler ends by SIGINT if the command did.
 
