@@ -1,9 +1,7 @@
 # Notes
 
 ## Open questions about the spec
-- Should the printed lines still add up with `--min`? Its ticket leaves small lines out, but doesn't
-  lift rules 1 and 10. So where those rules need it, one line such as `(200 small lines)` has their
-  sum, even if that's small too. If you'd rather not see it, those two rules need an exception.
+None.
 
 ## Rules that must always hold
 1. No time is lost or counted twice: the shares add up to the elapsed time.
