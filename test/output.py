@@ -2,6 +2,7 @@
 """Sends the profile of the built program, $PROGRAM, to each place where it could do harm."""
 import itertools
 import os
+import re
 import subprocess
 from pathlib import Path
 
@@ -36,10 +37,32 @@ for name, redirection in itertools.product(
     holder = next(text for text in profiled if named in text) if named else Path(name).read_text()
     assert "Elapsed: " in holder, case
 
-# Any other file is replaced. Stet warns of that if the file has a second name.
-os.remove("alias")
-logs = logs_after([PROGRAM, "run", "-o", "log", *JOB], ">>other 2>&1")
-assert logs[0].startswith("Elapsed: ") and logs[1] == "yesterday\nprinted\nwarned\n", logs
+
+def log_after(script, before="yesterday\n"):
+    """Returns the log's lines, with PROFILE in place of each profile."""
+    Path("log").write_text(before)
+    run = subprocess.run(["sh", "-ec", f'waiting() {{ "$PROGRAM" "$@"; }}; {script}'], capture_output=True)
+    assert (run.returncode, run.stderr) == (0, b""), (script, run)
+    profile = r"^\n?Elapsed: .*\n\nBy program:\n( *[\d.]+% .*\n)*\nBy kind of wait:\n( *[\d.]+% .*\n)*"
+    return re.sub(profile, "PROFILE\n", Path("log").read_text(), flags=re.M).splitlines()
+
+
+def expect_log(script, lines, **options):
+    found = log_after(script, **options)
+    assert found == lines, (script, found)
+
+
+# A log that the profiler can't know of is kept too.
+for job in [
+    "sh -c 'echo sent >> log'",
+    "sh -c 'exec >>log 2>&1; echo sent; sleep 0.2'",
+    "sh -c 'echo sent >&3' 3>>log",
+    "sh -c 'echo sent; until grep -q sent log; do sleep 0.1; done' | tee -a log",
+]:
+    expect_log(f"waiting run -o log {job}", ["yesterday", "sent", "PROFILE"])
+expect_log("waiting run -o log sh -c 'exec >>log 2>&1; sleep 0.2'", ["yesterday", "PROFILE"])
+expect_log("rm log; waiting run -o log true; waiting run -o log true", ["PROFILE", "PROFILE"])
+expect_log("waiting run -o log true", ["unfinished", "PROFILE"], before="unfinished")
 
 # A profile that can't be written leaves the exit code as it was, so that nothing retries the job.
 for option, redirection, code in itertools.product(
