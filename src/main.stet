@@ -16,6 +16,14 @@ import ./sampler
 import ./subjects
 import ./waits
 
+// No file that's opened by its name loses a byte. It's only read or added to, unless it's a stream
+// such as a pipe.
+claim before Disk.open(_, mode, _) { mode is :read | :to_stream }
+claim never uses files except [
+  files.read, FileControl.open_append, FileControl.append, Disk.open, Disk.write_at, Disk.sync,
+  Exec.spawn,
+]
+
 const last_chance = 5s
 
 // Shows where a slow command's time goes.
