@@ -14,7 +14,7 @@ None.
    program.
 6. My job runs once, as it would have without the profiler, and I get its exit code.
 7. The samples are a fair draw of the run: its start, its end and its rhythm aren't favored.
-8. Saving the profile never replaces a file that my job's output is redirected to.
+8. Writing the profile never removes or overwrites anything that was in a file.
 9. No wait is handed to a child on a guess, and looking neither disturbs my job nor needs root.
 10. A kind's targets add up to that kind's line, as printed, and naming them moves no time between
     programs or kinds.
@@ -95,6 +95,9 @@ None.
   command. SIGINT and SIGQUIT aren't, since a terminal sends them to both. If the profiler is killed,
   by SIGKILL, a fault or one of its own limits, the command runs on.
 - The job keeps the profiler's process group, so a signal that's sent to the group may reach it twice.
+- `-o` takes no lock, and if a disk fills up, the part of the profile that fitted stays in the file. A
+  file that can be written but not read gets a line break first, unless it's empty. The table's own
+  file is refused before the command starts.
 - While the profile is being written, SIGINT, SIGQUIT, SIGTERM or SIGHUP leaves it 5s to finish.
 - A command that a signal ends gives 128 plus that signal's number. A profile that couldn't be saved
   doesn't change the exit code, so that nothing retries a job that succeeded.

@@ -33,7 +33,7 @@ When the command ends, a profile like this one goes to standard error:
 
 | Option, before the command | What it does |
 |-|-|
-| `-o FILE` | Saves the profile there, or adds it if the command's output goes to that file. If that fails, it's printed. |
+| `-o FILE` | Adds the profile to the end of that file, on a new line, or creates it. A file is never replaced, so two runs leave two profiles. If saving fails, the profile is printed. |
 | `-t FILE` | Uses your table of waits in place of the built-in one. |
 | `--targets` | Shows which servers and files each kind of wait was on. |
 | `--min PERCENT` | Leaves out the lines that show less than this, such as `1`, `0.5` or `2.5%`. |
@@ -191,6 +191,8 @@ Proved of the rest:
 - Of the lines directly below another, or at the top level, `--min` keeps just those that aren't small,
   in order and with the same numbers. With `(N small lines)`, they add up as before. Where that line is
   wanted, and drawing the tree, are only tested.
+- The profiler never replaces, cuts or removes a file. It only opens one to read it or to add to its
+  end. What it writes through its own standard output and error is only tested.
 - The command is started at most once. It's only sent a signal that the profiler got, and never SIGINT
   or SIGQUIT.
 - Once the command has ended, the exit code is the command's, or 128 plus its signal's number, unless
@@ -213,8 +215,6 @@ Only tested:
   the names that the test machine's kernel uses are tried for real.
 - **The report:** grouping the times into a tree, which is compared with a plain model, that a
   kind's targets add up to its line and move no other, the notes on spare threads, and writing it out.
-  That `-o` spares the command's output is only tested where the command writes to the standard output
-  and error that it was given. It can destroy a log that the command opens itself (see REVIEWS.md).
   A profile with `--min` is compared with the same one without it, for its lines, sums and joints.
   Reading PERCENT is tested too.
 - **The command:** that it's started and waited for, that its streams and arguments pass through, that

@@ -4,9 +4,9 @@ import cli
 import exec
 import io
 import sockets
-import system
 import unix
 import ./job
+import ./output
 import ./percent { Percent }
 import ./proc
 import ./profile
@@ -19,8 +19,14 @@ import ./waits
 // No file that's opened by its name loses a byte. It's only read or added to, unless it's a stream
 // such as a pipe.
 claim before Disk.open(_, mode, _) { mode is :read | :to_stream }
+
 claim never uses files except [
-  files.read, FileControl.open_append, FileControl.append, Disk.open, Disk.write_at, Disk.sync,
+  files.read,
+  FileControl.open_append,
+  FileControl.append,
+  Disk.open,
+  Disk.write_at,
+  io.File.sync,
   Exec.spawn,
 ]
 
@@ -32,10 +38,10 @@ type Action =
   | table         // print the built-in table of waits, to edit
 
 data Options {
-  table: cli.File?,                        // use this table of waits in place of the built-in one
-  out: cli.File?,                          // save the profile here, and not on standard error
-  every: Period = 20ms,                    // the average time between samples
-  targets: Bool,                           // show which servers and files each kind of wait was on
+  table: cli.File?,  // use this table of waits in place of the built-in one
+  out: cli.File?,  // add the profile to the end of this file, which is never replaced
+  every: Period = 20ms,  // the average time between samples
+  targets: Bool,  // show which servers and files each kind of wait was on
   min: Percent = Percent { permille: 0 },  // leave out the lines that show less than this
   program: Text,
   arguments: cli.Rest,
@@ -69,8 +75,6 @@ fn start_refusal(program: Str, failure: job.StartFailure) -> Refusal {
   Refusal { exit_code, message: "{program}: {why}" }
 }
 
-fn warn(message: Str) { Log.line("waiting: {system.unquoted_line(message)}") }
-
 fn read_table(path: Path, out: Path?) -> waits.Table {
   text = {
     if out is some(saved) and io.is_same_file(path, saved) {
@@ -84,25 +88,6 @@ fn read_table(path: Path, out: Path?) -> waits.Table {
 
   waits.parse(text) catch e {
     fail bad_setup("{path}: line {e.line_number}: {e.problem.message}")
-  }
-}
-
-// The job's own output, or the terminal's ^C, may have left a line unfinished.
-fn print_profile(text: Str) { io.print_error("\n{text.trim_end()}") }
-
-// A save replaces its file, so one that holds the job's output is added to instead.
-fn save_profile(text: Str, path: Path) {
-  if io.is_same_file(path, "/dev/stdout") { return io.write_stdout(text) }
-  if io.is_same_file(path, "/dev/stderr") { return print_profile(text) }
-  io.save_or_print(path, add => add(text))
-}
-
-// The job may have taken an hour, and may not be safe to repeat, so its profile is never dropped.
-fn deliver(text: Str, out: Path?) {
-  path = out else return print_profile(text)
-  save_profile(text, path) catch e {
-    warn("couldn't save the profile: {e}")
-    print_profile(text)
   }
 }
 
@@ -125,7 +110,7 @@ fn run(options: Options) -> job.Ending {
       fail start_refusal(options.program, failure)
     }
 
-    if outcome.trouble is some(why) { warn("some time wasn't sampled: {why}") }
+    if outcome.trouble is some(why) { output.warn("some time wasn't sampled: {why}") }
 
     measured = profile.build(outcome.samples, names)
     sample_count = outcome.samples.count(interval => interval.processes.size > 0)
@@ -133,7 +118,7 @@ fn run(options: Options) -> job.Ending {
 
     // A pipe that nobody reads would block forever, so a signal now leaves only a little time.
     _ = sockets.until_signal([:int, :quit, :term, :hup], last_chance, () => {
-      as_cleanup(() => deliver(text, out))
+      as_cleanup(() => output.deliver(text, out))
     })
 
     outcome.ending
@@ -166,7 +151,7 @@ fn main() -> u8 {
   action = cli.read<Action>("waiting") catch e { return cli.report(e) }
   :run(options) = action else return print_table()
   ending = run(options) catch refusal {
-    warn(refusal.message)
+    output.warn(refusal.message)
     return refusal.exit_code
   }
 

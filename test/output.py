@@ -64,6 +64,16 @@ expect_log("waiting run -o log sh -c 'exec >>log 2>&1; sleep 0.2'", ["yesterday"
 expect_log("rm log; waiting run -o log true; waiting run -o log true", ["PROFILE", "PROFILE"])
 expect_log("waiting run -o log true", ["unfinished", "PROFILE"], before="unfinished")
 
+# The script's own lock on its log doesn't hold up the profile.
+expect_log('flock log timeout 20 "$PROGRAM" run -o log true', ["yesterday", "PROFILE"])
+
+# What isn't a file is just written to.
+expect_log("waiting run -o /dev/null true", ["yesterday"])
+expect_log("waiting run -o /dev/fd/3 true 3>&1 >/dev/null | cat >>log", ["yesterday", "PROFILE"])
+screen, terminal = os.openpty()
+expect_log(f"waiting run -o {os.ttyname(terminal)} true", ["yesterday"])
+assert os.read(screen, 9) == b"Elapsed: "
+
 # A profile that can't be written leaves the exit code as it was, so that nothing retries the job.
 for option, redirection, code in itertools.product(
     ["", "-o /dev/stdout", "-o /dev/stderr", "-o /dev/full", "-o missing/profile"],
