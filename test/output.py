@@ -64,6 +64,14 @@ expect_log("waiting run -o log sh -c 'exec >>log 2>&1; sleep 0.2'", ["yesterday"
 expect_log("rm log; waiting run -o log true; waiting run -o log true", ["PROFILE", "PROFILE"])
 expect_log("waiting run -o log true", ["unfinished", "PROFILE"], before="unfinished")
 
+# The job may write past the place that the profiler's own streams have reached.
+MEMBERS = [f"sent to member {number}" for number in range(1, 101)]
+Path("members").write_text("".join(f"{line}\n" for line in MEMBERS))
+expect_log("waiting run -o log cp members /dev/stdout > log", [*MEMBERS, "PROFILE"])
+expect_log("waiting run cp members /dev/stderr 2> log", [*MEMBERS, "PROFILE"])
+expect_log("waiting run -o log sh -c 'echo failed >&2' >log 2>>log", ["failed", "PROFILE"])
+expect_log("{ waiting run -o log echo sent; echo done; } > log", ["sent", "PROFILE", "done"])
+
 # The script's own lock on its log doesn't hold up the profile.
 expect_log('flock log timeout 20 "$PROGRAM" run -o log true', ["yesterday", "PROFILE"])
 
