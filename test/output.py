@@ -61,7 +61,7 @@ for job in [
 ]:
     expect_log(f"waiting run -o log {job}", ["yesterday", "sent", "PROFILE"])
 expect_log("waiting run -o log sh -c 'exec >>log 2>&1; sleep 0.2'", ["yesterday", "PROFILE"])
-expect_log("rm log; waiting run -o log true; waiting run -o log true", ["PROFILE", "PROFILE"])
+expect_log("rm log; waiting run -o log true; waiting run -o log true; ln -f log alias", ["PROFILE", "PROFILE"])
 expect_log("waiting run -o log true", ["unfinished", "PROFILE"], before="unfinished")
 
 # The job may write past the place that the profiler's own streams have reached.
@@ -71,6 +71,32 @@ expect_log("waiting run -o log cp members /dev/stdout > log", [*MEMBERS, "PROFIL
 expect_log("waiting run cp members /dev/stderr 2> log", [*MEMBERS, "PROFILE"])
 expect_log("waiting run -o log sh -c 'echo failed >&2' >log 2>>log", ["failed", "PROFILE"])
 expect_log("{ waiting run -o log echo sent; echo done; } > log", ["sent", "PROFILE", "done"])
+
+
+def check_order(job, redirection, option):
+    """The log has all that the job leaves there by itself, then the profile, then the script's last line."""
+    Path("log").write_text("yesterday\n")
+    subprocess.run(["sh", "-ec", f"{{ sh -c '{job}'; }} {redirection}"], check=True)
+    alone = Path("log").read_text().splitlines()
+    warning = ['waiting: couldn\'t save the profile: "missing/log": no such file or folder'] * ("missing" in option)
+    for stream in [1, 2]:
+        if re.search(f"{stream}<?>+(log|&)", redirection):
+            run = f"waiting run {option} sh -c '{job}'"
+            found = [line for line in log_after(f"{{ {run}; echo done >&{stream}; }} {redirection}") if line]
+            assert found == [*alone, *warning, "PROFILE", "done"], (job, redirection, option, stream, found)
+
+
+# However the job writes to its log, however that was opened, and however the profile gets there.
+JOBS = ["true", "cat members", "cat members >&2", "cp members log", "cat members >> log", "printf half > log"]
+TO_OUTPUT = ["1>log", "1>>log", "1<>log"]
+TO_ERROR = ["2>log", "2>>log", "2<>log"]
+TO_BOTH = [f"{output} {error}" for output in TO_OUTPUT for error in [*TO_ERROR, "2>&1"]]
+for redirections, options in [
+    ([f"{output} 2>other" for output in TO_OUTPUT] + TO_BOTH, ["-o log", "-o /dev/stdout"]),
+    ([f"1>other {error}" for error in TO_ERROR] + TO_BOTH, ["", "-o alias", "-o /dev/stderr", "-o missing/log"]),
+]:
+    for case in itertools.product(JOBS, redirections, options):
+        check_order(*case)
 
 # The script's own lock on its log doesn't hold up the profile.
 expect_log('flock log timeout 20 "$PROGRAM" run -o log true', ["yesterday", "PROFILE"])
