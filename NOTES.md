@@ -98,6 +98,8 @@ None.
 - `-o` takes no lock, and if a disk fills up, the part of the profile that fitted stays in the file. A
   file that can be written but not read gets a line break first, unless it's empty. The table's own
   file is refused before the command starts.
+- A standard stream that leads to a file is switched to append before the profiler writes to it, and
+  stays so for the script that shares it.
 - While the profile is being written, SIGINT, SIGQUIT, SIGTERM or SIGHUP leaves it 5s to finish.
 - A command that a signal ends gives 128 plus that signal's number. A profile that couldn't be saved
   doesn't change the exit code, so that nothing retries a job that succeeded.

@@ -41,6 +41,7 @@ When the command ends, a profile like this one goes to standard error:
 
 The command keeps its input, output and exit code. If it wasn't started, the code is 2 for a wrong
 option or table, 127 if it wasn't found, and otherwise 126. Ctrl-C still gives you the profile so far.
+In a log, the profile comes after the command's output, and before what your script writes next.
 
 ## Which server, or which file
 This job waits two seconds for a server that never answers, and then sleeps for one:
@@ -132,6 +133,9 @@ time, and a kind's targets to its line. It's only printed in those places, and n
   thousands of connections.
 - **`sigsuspend` is always `[child]`,** since shells wait there, even if a program wants an alarm.
 - **A process whose parent has ended isn't followed,** so `(job &) | cat` shows only `cat`'s wait.
+- **Another writer has to append, or it may write over the profile.** So use `3>>log` and `tee -a log`,
+  and not `3>log` or `tee log`. Standard output and error can be opened either way. A `tee` that's
+  behind may add the command's last lines after the profile.
 - **A signal that's sent to the whole process group, as by `kill %1`, may reach the command twice.**
   It shares the profiler's group, so that it keeps the terminal.
 
@@ -215,6 +219,7 @@ Only tested:
   the names that the test machine's kernel uses are tried for real.
 - **The report:** grouping the times into a tree, which is compared with a plain model, that a
   kind's targets add up to its line and move no other, the notes on spare threads, and writing it out.
+  That it follows the command's output is tried on real logs, for each way to open and write one.
   A profile with `--min` is compared with the same one without it, for its lines, sums and joints.
   Reading PERCENT is tested too.
 - **The command:** that it's started and waited for, that its streams and arguments pass through, that

@@ -2,10 +2,11 @@ stet 55 sha384:26ddffcae810c9e652173bd82c143449b901fbec22662ef3d37be99e9c436ea6b
 
 // All that this program may access. If its code needs more, stet check says what to add.
 limits src/main.stet
-  // Only the table, /proc and the standard streams are read. But the links in /proc/PID/fd may lead
-  // anywhere, and they're followed to ask which pipe, socket or file they lead to.
+  // Only the table, /proc and the last byte of the profile's file are read. But the links in
+  // /proc/PID/fd may lead anywhere, and they're followed to ask which pipe, socket or file that is.
   may read anything
-  may edit $--out
+  // A standard stream's file is opened only to make that stream append.
+  may edit $--out, /dev/stdout, /dev/stderr
   may run anything
   only src/job, src/calls may use programs
   only src/job may use exec.any_program

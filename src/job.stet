@@ -4,6 +4,7 @@ import sockets
 import system
 import tasks
 import unix
+import ./output
 
 pub type Job { child: exec.ChildId, pub readonly pid: Int }
 
@@ -62,7 +63,7 @@ pub fn Job.wait(self, limit: Duration, signals: sockets.SignalQueue) -> Event {
     kind = signal else return :time_is_up
     if kind == :cont { return :resumed }
     if passed_on.has(kind) and Exec.signal(@child, kind, false) is :failed(reason) {
-      Log.line("waiting: couldn't pass a signal on to the command: {reason}")
+      output.warn("couldn't pass a signal on to the command: {reason}")
     }
 
     if left == 0s { return :time_is_up }

@@ -4,11 +4,6 @@ import io
 import system
 import unix
 
-pub fn warn(message: Str) { Log.line("waiting: {system.unquoted_line(message)}") }
-
-// The job's own output, or the terminal's ^C, may have left a line unfinished.
-fn print_profile(text: Str) { io.print_error("\n{text.trim_end()}") }
-
 // This isn't `io.append_lines`, which waits for a lock that the job's script may hold, and cuts the
 // file back after a failure.
 fn open_at_end(path: Path) -> io.File {
@@ -19,10 +14,32 @@ fn open_at_end(path: Path) -> io.File {
 }
 
 // A file that can only be written may end anywhere.
-fn could_end_mid_line(path: Path, size: Int) -> Bool {
-  if size == 0 { return false }
-  last = io.open(path).read_exact(size - 1, 1) catch _ { return true }
+fn could_end_mid_line(path: Path) -> Bool {
+  found = (io.stat(path) catch _ { none }) else return false
+  if found.kind != :file or found.size == 0 { return false }
+  last = io.open(path).read_exact(found.size - 1, 1) catch _ { return true }
   last?.ends_with("\n") != true
+}
+
+// A standard stream keeps its own place in its file, which the job may have written past. Opening
+// it this way makes it append from then on, for the script that shares it too, and needs no
+// permission.
+fn move_to_end(stream: Path) {
+  {
+    if io.stat(stream)?.kind == :file { _ = open_at_end(stream) }
+  } catch _ {}
+}
+
+pub fn warn(message: Str) {
+  move_to_end("/dev/stderr")
+  if could_end_mid_line("/dev/stderr") { io.print_error("") }
+  Log.line("waiting: {system.unquoted_line(message)}")
+}
+
+// The job's own output, or the terminal's ^C, may have left a line unfinished.
+fn print_profile(text: Str) {
+  move_to_end("/dev/stderr")
+  io.print_error("\n{text.trim_end()}")
 }
 
 fn add_to(path: Path, text: Str) {
@@ -33,11 +50,14 @@ fn add_to(path: Path, text: Str) {
 
 fn save_profile(text: Str, path: Path) {
   found = io.stat(path) else return add_to(path, text)
-  is_file = found.kind == :file
-  lines = if is_file and could_end_mid_line(path, found.size) { "\n{text}" } else { copy text }
-  if io.is_same_file(path, "/dev/stdout") { return io.write_stdout(lines) }
+  lines = if could_end_mid_line(path) { "\n{text}" } else { copy text }
+  if io.is_same_file(path, "/dev/stdout") {
+    move_to_end("/dev/stdout")
+    return io.write_stdout(lines)
+  }
+
   if io.is_same_file(path, "/dev/stderr") { return print_profile(text) }
-  if is_file { return add_to(path, lines) }
+  if found.kind == :file { return add_to(path, lines) }
 
   // This opens a pipe or a terminal, but not a device such as /dev/null.
   match Disk.open(:path(path), :to_stream, :default) {

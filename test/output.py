@@ -6,6 +6,8 @@ import re
 import subprocess
 from pathlib import Path
 
+from profiling import WITHOUT_ROOT
+
 PROGRAM = os.environ["PROGRAM"]
 JOB = ["sh", "-c", "echo printed; echo warned >&2; exit 3"]
 
@@ -97,6 +99,11 @@ for redirections, options in [
 ]:
     for case in itertools.product(JOBS, redirections, options):
         check_order(*case)
+
+# The profiler needn't be allowed to open a log that it was given.
+for option, redirection in [("", "2>log"), ("-o log", ">log")]:
+    run = f"{' '.join(WITHOUT_ROOT)} \"$PROGRAM\" run {option} sh -c 'echo sent >>log; chmod 0 log'"
+    expect_log(f"{run} {redirection}; chmod 644 log", ["sent", "PROFILE"])
 
 # The script's own lock on its log doesn't hold up the profile.
 expect_log('flock log timeout 20 "$PROGRAM" run -o log true', ["yesterday", "PROFILE"])
