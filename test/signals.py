@@ -65,6 +65,21 @@ for number in SIGNALS - {SIGINT, SIGQUIT}:
     run.send_signal(number)
     expect_end(run, 128 + number)
 
+# `kill %1` signals the whole group, and a second copy would cut this job's cleanup short.
+SAVER = [sys.executable, "-S", "-c", """
+import os, signal, sys, time
+signal.signal(signal.SIGTERM, lambda *_: sys.exit(1))
+try:
+    os.write(1, b"ready\\n")
+    time.sleep(30)
+finally:
+    time.sleep(0.8)
+    os.write(1, b"saved\\n")"""]
+for run in [start(SAVER) for _ in range(5)]:
+    os.killpg(run.pid, SIGTERM)
+    assert run.stdout.readline() == b"saved\n"
+    expect_end(run, 1)
+
 # A terminal's keys signal the whole group, so the job mustn't get a second copy from the profiler.
 for number in [SIGINT, SIGQUIT]:
     run = start(LISTENER)
