@@ -26,6 +26,7 @@ None.
 14. The program is one static file, so it reads a job's memory by running `dd`.
 15. With `--min`, every line that isn't small is still there, in the same order, and with the same
     percentage and seconds as without it. A line is small if it would show less than PERCENT.
+16. My job gets a SIGTERM or SIGHUP once, as without the profiler.
 
 ## Other rules that a user would notice
 - A thread is at rest in `parking` routines, or in one unbroken sleep that fills over half of its
@@ -94,7 +95,10 @@ None.
 - Signals that would end the profiler, such as SIGTERM, SIGHUP and SIGUSR1, are passed on to the
   command. SIGINT and SIGQUIT aren't, since a terminal sends them to both. If the profiler is killed,
   by SIGKILL, a fault or one of its own limits, the command runs on.
-- The job keeps the profiler's process group, so a signal that's sent to the group may reach it twice.
+- A SIGTERM or SIGHUP is held for 250ms, and dropped if the group got one of its kind within 250ms
+  either way. It's passed on at once if the job has left the group, as `timeout` does, or if it came
+  before the job started. One that the group gets in the very instant of that start can be missed.
+- If the profiler was started with SIGTERM ignored, knowing the group's takes GNU's /usr/bin/env.
 - `-o` takes no lock, and if a disk fills up, the part of the profile that fitted stays in the file. A
   file that can be written but not read gets a line break first, unless it's empty. The table's own
   file is refused before the command starts.

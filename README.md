@@ -136,8 +136,14 @@ time, and a kind's targets to its line. It's only printed in those places, and n
 - **Another writer has to append, or it may write over the profile.** So use `3>>log` and `tee -a log`,
   and not `3>log` or `tee log`. Standard output and error can be opened either way. A `tee` that's
   behind may add the command's last lines after the profile.
-- **A signal that's sent to the whole process group, as by `kill %1`, may reach the command twice.**
-  It shares the profiler's group, so that it keeps the terminal.
+- **A SIGTERM or SIGHUP that's sent to the profiler alone may be passed on up to half a second late,**
+  and two of a kind within that time may count as one. That's how long it takes to rule out that it
+  went to the whole process group, as by `kill %1`, and so has reached the command already. A
+  `/bin/sh` waits in the group to tell, and ends with the profiler. If it can't run, or is killed, every
+  signal is passed on.
+- **Some signals can still reach the command twice:** any other that's sent to the group, such as
+  SIGUSR1, and one that's sent to both the profiler and the command by name, as `pkill -f` may do.
+  The command shares the profiler's group, so that it keeps the terminal.
 
 ## Editing the table
 Routines' names differ between kernels. If you know what an unknown one is, add a line for it:
@@ -223,7 +229,8 @@ Only tested:
   A profile with `--min` is compared with the same one without it, for its lines, sums and joints.
   Reading PERCENT is tested too.
 - **The command:** that it's started and waited for, that its streams and arguments pass through, that
-  each signal is caught or passed on, and that the profiler ends by SIGINT if the command did.
+  each signal is caught or passed on, and that the profiler ends by SIGINT if the command did. That a
+  SIGTERM or SIGHUP arrives once, and in time, is tried with drawn timings and with real groups.
 
 The scripts in test/ run real commands on the real kernel, with up to 2,000 threads, real signals,
 hidden names and a real disk. The disk's script is skipped unless it's on ext4, XFS or Btrfs.

@@ -12,7 +12,7 @@ Malformed is Shown {
   }
 }
 
-data Stat { identity: Identity, parent_pid: Int }
+data Stat { identity: Identity, parent_pid: Int, group: Int }
 
 // A program's name may have any bytes, including spaces and parentheses.
 fn parse_stat(contents: [u8]) -> Stat? {
@@ -25,7 +25,11 @@ fn parse_stat(contents: [u8]) -> Stat? {
     name: name.utf8_lossy(),
   }
 
-  Stat { identity, parent_pid: try (try fields.get(1)).to_int() }
+  Stat {
+    identity,
+    parent_pid: try (try fields.get(1)).to_int(),
+    group: try (try fields.get(2)).to_int(),
+  }
 }
 
 data Status { letter: u8, switches: Int }
@@ -117,6 +121,15 @@ pub fn is_in_same_sleep(pid: Int, thread: Thread) -> Bool {
 pub fn descriptor_room(pid: Int, thread_id: Int) -> Size? {
   status = io.read("/proc/{pid}/task/{thread_id}/status") catch _ { return none }
   Size.of(try (try field(status, "FDSize")).to_int())
+}
+
+fn group_of(pid: Int) -> Int? {
+  parse_stat(io.read("/proc/{pid}/stat") catch _ { return none })?.group
+}
+
+// Returns true if both processes are seen to be in the same process group.
+pub fn are_in_one_group(first: Int, second: Int) -> Bool {
+  group_of(first) is some(group) and group_of(second) == group
 }
 
 fn read_children(pid: Int, thread_id: Int) -> List<Int> {

@@ -3,7 +3,8 @@
 // The run is cut into slots. Each has one sample, which is taken at a random moment in it and
 // stands for all of it. So no part of a job is favored, be it the start or a beat in its rhythm.
 import sockets
-import ./job { Ending }
+import tasks
+import ./job { Ending, Job }
 import ./pipes
 import ./proc
 import ./recording { Recording }
@@ -23,15 +24,34 @@ pub fn watch(
   signals: sockets.SignalQueue,
   edit finder: subjects.Finder,
 ) -> Outcome {
-  began = Clock.monotonic()
-  started = job.start(program, arguments)
+  sockets.receive_signals([:cont], resumptions => {
+    started = job.start(program, arguments, signals)
+
+    // Signals have a task of their own, so that a slow sample doesn't hold one up.
+    outcome = tasks.cancel_when(
+      () => take_samples(started, period, resumptions, edit finder),
+      () => started.relay(signals),
+    )
+
+    started.finish()
+    outcome
+  })
+}
+
+fn take_samples(
+  started: Job,
+  period: Duration,
+  resumptions: sockets.SignalQueue,
+  edit finder: subjects.Finder,
+) -> Outcome {
+  began = started.began
   var recorded = Recording.new(period), trouble: Text? = none
   var latest: Tree? = none, next_slot = Clock.monotonic() - began, pipe_waits = pipes.Finder.new()
   loop {
     rest_of_slot = max(next_slot - (Clock.monotonic() - began), 0s)
     length = recorded.slot_length(next_slot)
     offset = 1us * Random.below(length.micros())
-    event = started.wait(rest_of_slot + offset, signals)
+    event = started.wait(rest_of_slot + offset, resumptions)
     now = Clock.monotonic() - began
 
     // The job has ended before its last slot's sample, so the one before stands for that too.

@@ -65,6 +65,26 @@ for number in SIGNALS - {SIGINT, SIGQUIT}:
     run.send_signal(number)
     expect_end(run, 128 + number)
 
+# It does so within half a second, even if a sample takes longer. Here each runs a dd that's stuck.
+os.mkdir("stuck")
+with open("stuck/dd", "w") as stuck:
+    stuck.write("#!/bin/sh\nsleep 5\n")
+os.chmod("stuck/dd", 0o755)
+run = start([*LISTENER[:-1], """
+import select, socket, threading
+server = socket.create_server(("127.0.0.1", 0))
+for _ in range(5): threading.Thread(target=select.select, args=([server], [], []), daemon=True).start()
+""" + LISTENER[-1]], wrapper=[f"PATH={os.path.abspath('stuck')}:{os.environ['PATH']}"])
+time.sleep(1)
+delays = []
+for number in [SIGTERM, SIGHUP, SIGTERM]:
+    sent = time.monotonic()
+    run.send_signal(number)
+    expect_heard(run, number)
+    delays.append(time.monotonic() - sent)
+assert sorted(delays)[1] < 0.5, delays  # A busy machine may hold up one of them.
+expect_end(run, 5)
+
 # `kill %1` signals the whole group, and a second copy would cut this job's cleanup short.
 SAVER = [sys.executable, "-S", "-c", """
 import os, signal, sys, time
