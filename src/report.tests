@@ -210,6 +210,20 @@ test "a target that got no time adds no lines" {
   expect printed(samples, shows_targets: true) == printed(samples)
 }
 
+test "an idle thread that counts for several names all of their servers" {
+  (ports, target): (List<Int>, Str) = each(
+    ([2526, 2525], "127.0.0.1:2525, 127.0.0.1:2526"),
+    ([2526, 2526, 2526, 2525], "127.0.0.1:2525, 127.0.0.1:2526"),
+    ([2525, 2526, 2527, 2528], "many peers"),
+  )
+  readers = List.filled_by(ports.size, at => {
+    asleep_on(2 + at, on_socket, :sockets("127.0.0.1:{ports[at]}"))
+  })
+
+  text = printed([span(3_000_000, [process("app", [asleep(1, on_futex)] + readers)])], true)
+  expect text.ends_with("100.0%      3.00s  [network]\n100.0%      3.00s  └─ {target}\n")
+}
+
 test "a file's name can't add a line or control the terminal" {
   text = printed([wait_in("app", 10, on_disk, :used_file("/a\nb\u{1b}[2J"))], shows_targets: true)
   expect text.ends_with("└─ /a\u{fffd}b\u{fffd}[2J\n")

@@ -32,6 +32,11 @@ block(mail(), 2); time.sleep(1)
 """, {("[network]", MAIL): 50, ("[timer]", None): 25})
 assert "(+ 28 spare threads: 20 lock, 8 network)" in text and WEB not in text, text
 
+# The main thread joins a worker, and nothing says whether its server or an idle line's is the slow one.
+IDLE, WORKER = "start(web().recv, 1)", "worker = start(block, mail(), 2)"
+for first, second in [(IDLE, WORKER), (WORKER, IDLE)]:
+    expect_targets(f"{first}; {second}; worker.join()", {("[network]", ", ".join(sorted([MAIL, WEB]))): 75})
+
 # A table that doesn't have the name leaves the wait unknown, and one that gives it a kind is obeyed.
 for line, shown in [("", ("[unknown]", None)), ("timer", ("[timer]", None)), ("network", ("[network]", MAIL))]:
     with open("table", "w") as table:
