@@ -1,3 +1,4 @@
+import ./peers
 import ./sample { Sample, State, Subject, Thread }
 import ./scenes {
   asleep, asleep_on, on_child, on_disk, on_file_lock, on_futex, on_pipe, on_socket, on_timer,
@@ -222,6 +223,64 @@ test "an idle thread that counts for several names all of their servers" {
 
   text = printed([span(3_000_000, [process("app", [asleep(1, on_futex)] + readers)])], true)
   expect text.ends_with("100.0%      3.00s  [network]\n100.0%      3.00s  └─ {target}\n")
+}
+
+// A thread that sleeps for the whole run, on these ports and perhaps on something else.
+data Sleeper { routine: SocketRoutine, ports: Ports, has_others: Bool }
+type Ports = List<u8> where it.size <= 4
+type Sleepers = List<Sleeper> where 1 <= it.size <= 6
+type SocketRoutine = wait_woken | do_select | on_the_wire
+
+fn Sleeper.peers(self) -> List<Text> { @ports.map(port => "port {port % 6}") }
+
+fn Sleeper.is_on_network(self) -> Bool {
+  @routine == :on_the_wire or (@ports.size > 0 and not @has_others)
+}
+
+fn Sleeper.thread(self, id: Int) -> Thread {
+  target = peers.joined(@peers())
+  subject: Subject = if @has_others { :sockets_or_else(target) } else { :sockets(target) }
+  asleep_on(id, @routine.name, if @ports.is_empty() { none } else { subject })
+}
+
+// This is the ticket's rule for the target of a thread that counts for all of these.
+fn joint_target(sleepers: [Sleeper]) -> Text? {
+  named =
+    sleepers.filter(one => one.ports.size > 0 and not (one.has_others and one.is_on_network()))
+  var names = named.flat_map(one => one.peers()).sorted()
+  names.dedup()
+  if names.is_empty() { return none }
+  target = if names.size > 3 { "many peers" } else { names.join(", ") }
+  if named.any(one => one.has_others) { "{target} or something else" } else { target }
+}
+
+fn targets_in(text: Str) -> Set<Text> {
+  by_kind = text.cut_text("By kind of wait:\n").1 else panic("there are two trees")
+  rows = by_kind.lines().map(row_on).filter(row => row.depth == 1)
+  Set.of(rows.map(row => copy row.label).filter(label => label != "(not identified)"))
+}
+
+test "idle threads' targets are joined by routine and kind, unless a thread is working" (
+  sleepers: Sleepers,
+) {
+  idle = List.filled_by(sleepers.size, at => sleepers[at].thread(2 + at))
+  expected = SocketRoutine.all.filter_map(routine => {
+    group = sleepers.filter(one => one.routine == routine)
+    is_network = (try group.first()).is_on_network()
+    joint_target(group.filter(one => one.is_on_network() == is_network))
+  })
+
+  samples = [span(1_000_000, [process("app", [asleep(1, on_futex)] + idle)])]
+  text = printed(samples, shows_targets: true)
+  expect targets_in(text) == Set.of(expected)
+  expect text.lines()
+      .filter(line => not targets_in(text).any(target => line.ends_with(target)))
+      .filter(line => not line.ends_with("(not identified)"))
+    == printed(samples).lines()
+
+  worker = asleep_on(1, on_socket, :sockets("192.0.2.7:25"))
+  busy = [span(1_000_000, [process("app", [worker] + idle)])]
+  expect targets_in(printed(busy, shows_targets: true)).keys() == ["192.0.2.7:25"]
 }
 
 test "a file's name can't add a line or control the terminal" {
