@@ -55,6 +55,11 @@ pub fn Directory.target(edit self, pid: Int, thread_id: Int, inode: Int) -> Text
   none
 }
 
+// Returns as few of these as it takes to word their target, even if it's joined with others later.
+pub fn condensed(targets: [Text]) -> List<Text> {
+  copy Set.of(targets).keys().sorted().first_items(most_named + 1)
+}
+
 // Returns the one target of a wait on sockets with these.
 pub fn joined(targets: [Text]) -> Text {
   different = Set.of(targets).keys()

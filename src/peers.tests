@@ -62,3 +62,9 @@ expect joined(["9.0.0.1:25", "10.0.0.1:25", "10.0.0.1:110"])
   == "10.0.0.1:110, 10.0.0.1:25, 9.0.0.1:25"
 
 expect joined(["port 1", "port 2", "port 3", "port 4"]) == "many peers"
+
+test "condensing the parts of a target doesn't change it" (first: List<u8>, second: List<u8>) {
+  ones = first.map(port => "port {port % 6}")
+  others = second.map(port => "port {port % 6}")
+  expect joined(condensed(ones) + condensed(others)) == joined(ones + others)
+}

@@ -208,21 +208,21 @@ const mail: Text = "192.0.2.7:25"
 
 test "a sleep's kind and target follow from its line in the table, and what it was seen to be on" {
   (routine, subject, kind, is_shown): (Str?, Subject?, Kind, Bool) = each(
-    (on_socket, :sockets(mail), :network, true),
+    (on_socket, :sockets([mail]), :network, true),
     (on_socket, none, :unknown, false),
     (on_socket, :used_file("/list"), :unknown, false),
-    ("do_select", :sockets_or_else(mail), :unknown, true),
-    ("on_the_wire", :sockets(mail), :network, true),
-    ("on_the_wire", :sockets_or_else(mail), :network, false),
+    ("do_select", :sockets_or_else([mail]), :unknown, true),
+    ("on_the_wire", :sockets([mail]), :network, true),
+    ("on_the_wire", :sockets_or_else([mail]), :network, false),
     ("on_the_wire", none, :network, false),
-    (on_timer, :sockets(mail), :timer, false),
+    (on_timer, :sockets([mail]), :timer, false),
     (on_file_lock, :locked_file("/list"), :lock, true),
     ("rwsem_down_write_slowpath", :used_file("/list"), :lock, false),
     (on_disk, :used_file("/list"), :disk, true),
     (on_disk, :locked_file("/list"), :disk, false),
-    ("brand_new_wait", :sockets(mail), :unknown, false),
-    ("brand_new_wait", :sockets_or_else(mail), :unknown, false),
-    (none, :sockets(mail), :unknown, false),
+    ("brand_new_wait", :sockets([mail]), :unknown, false),
+    ("brand_new_wait", :sockets_or_else([mail]), :unknown, false),
+    (none, :sockets([mail]), :unknown, false),
   )
   target = if is_shown { subject } else { none }
   names = waits.parse(waits.built_in_text + "network on_the_wire")
@@ -232,7 +232,7 @@ test "a sleep's kind and target follow from its line in the table, and what it w
 }
 
 test "a spare thread on a socket is noted as the network, and has no time" {
-  samples = [span(100, [process("app", [running(1), asleep_on(2, on_socket, :sockets(mail))])])]
+  samples = [span(100, [process("app", [running(1), asleep_on(2, on_socket, :sockets([mail]))])])]
   expect lines(samples) == ["app running 100"]
   expect build(samples, waits.built_in()).spare_threads().values() == [[Kind.network]]
 }

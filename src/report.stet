@@ -1,5 +1,6 @@
 // Prints a profile as a tree.
 import printf
+import ./peers
 import ./profile { Place, Profile }
 import ./sample { Subject }
 import ./shares
@@ -9,7 +10,7 @@ type Label =
   | program(name: Text, spare: List<Kind>)
   | kind(Kind)
   | routine(Text?)
-  | target(Subject?)
+  | target(Text?)
   | not_sampled
 
 // Spare threads take no time, but their kinds are named in case one of them was the real wait.
@@ -30,8 +31,7 @@ fn Label.text(self, names: Table) -> Text {
       if remark.is_empty() { copy name } else { "{name} ({remark})" }
     }
     :target(none) => "(not identified)"
-    :target(some(:sockets(name) | :locked_file(name) | :used_file(name))) => copy name
-    :target(some(:sockets_or_else(name))) => "{name} or something else"
+    :target(some(name)) => copy name
     :not_sampled => "(not sampled)"
   }
 
@@ -53,13 +53,21 @@ fn path_to(place: Place, spare: Map<List<Text>, List<Kind>>) -> List<Label> {
   path
 }
 
+fn name_of(target: Subject) -> Text {
+  match target {
+    :sockets(names) => peers.joined(names)
+    :sockets_or_else(names) => "{peers.joined(names)} or something else"
+    :locked_file(path) | :used_file(path) => copy path
+  }
+}
+
 // A kind with no target at all has no lines below it.
 fn leaves_by_target(times: Map<Place, Size>) -> List<Leaf> {
   named = times.filter((place, micros) => place.wait.target is not none and micros > 0)
   kinds = Set.of(named.map((place, _) => place.wait.kind))
   times.map((place, micros) => {
     var path: List<Label> = [:kind(place.wait.kind)]
-    if kinds.has(place.wait.kind) { path.push(:target(place.wait.target)) }
+    if kinds.has(place.wait.kind) { path.push(:target(place.wait.target.map(name_of))) }
     Leaf { path, micros }
   })
 }

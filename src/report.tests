@@ -178,9 +178,9 @@ test "each kind branches into its targets, summed over all programs" {
   samples = [
     wait_in("send", 150_000, on_timer, none),
     wait_in("send", 30_000, "on_the_wire", none),
-    wait_in("fetch", 690_000, "do_sys_poll", :sockets("[2001:db8::5]:443")),
-    wait_in("fetch", 600_000, "do_sys_poll", :sockets("192.0.2.7:25")),
-    wait_in("send", 1_200_000, on_socket, :sockets("192.0.2.7:25")),
+    wait_in("fetch", 690_000, "do_sys_poll", :sockets(["[2001:db8::5]:443"])),
+    wait_in("fetch", 600_000, "do_sys_poll", :sockets(["192.0.2.7:25"])),
+    wait_in("send", 1_200_000, on_socket, :sockets(["192.0.2.7:25"])),
     wait_in("send", 330_000, on_file_lock, :locked_file("/srv/club/list.lock")),
   ]
 
@@ -197,7 +197,7 @@ test "each kind branches into its targets, summed over all programs" {
 }
 
 test "time that wasn't sampled isn't identified" {
-  samples = [span(750_000, []), wait_in("app", 250_000, "do_select", :sockets_or_else("port 80"))]
+  samples = [span(750_000, []), wait_in("app", 250_000, "do_select", :sockets_or_else(["port 80"]))]
   expect printed(samples, shows_targets: true).ends_with("""
     100.0%      1.00s  [unknown]
      75.0%      0.75s  ├─ (not identified)
@@ -218,7 +218,7 @@ test "an idle thread that counts for several names all of their servers" {
     ([2525, 2526, 2527, 2528], "many peers"),
   )
   readers = List.filled_by(ports.size, at => {
-    asleep_on(2 + at, on_socket, :sockets("127.0.0.1:{ports[at]}"))
+    asleep_on(2 + at, on_socket, :sockets(["127.0.0.1:{ports[at]}"]))
   })
 
   text = printed([span(3_000_000, [process("app", [asleep(1, on_futex)] + readers)])], true)
@@ -238,8 +238,8 @@ fn Sleeper.is_on_network(self) -> Bool {
 }
 
 fn Sleeper.thread(self, id: Int) -> Thread {
-  target = peers.joined(@peers())
-  subject: Subject = if @has_others { :sockets_or_else(target) } else { :sockets(target) }
+  names = peers.condensed(@peers())
+  subject: Subject = if @has_others { :sockets_or_else(names) } else { :sockets(names) }
   asleep_on(id, @routine.name, if @ports.is_empty() { none } else { subject })
 }
 
@@ -278,7 +278,7 @@ test "idle threads' targets are joined by routine and kind, unless a thread is w
       .filter(line => not line.ends_with("(not identified)"))
     == printed(samples).lines()
 
-  worker = asleep_on(1, on_socket, :sockets("192.0.2.7:25"))
+  worker = asleep_on(1, on_socket, :sockets(["192.0.2.7:25"]))
   busy = [span(1_000_000, [process("app", [worker] + idle)])]
   expect targets_in(printed(busy, shows_targets: true)).keys() == ["192.0.2.7:25"]
 }
@@ -363,8 +363,9 @@ test "small lines are left out, and the line above still counts their time" {
 }
 
 test "200 small targets take one line, so that their kind still adds up" {
-  var samples = List.filled_by(200, at => wait_in("send", 30_000, on_socket, :sockets("port {at}")))
-  samples.push(wait_in("send", 4_000_000, on_socket, :sockets("192.0.2.7:25")))
+  var samples =
+    List.filled_by(200, at => wait_in("send", 30_000, on_socket, :sockets(["port {at}"])))
+  samples.push(wait_in("send", 4_000_000, on_socket, :sockets(["192.0.2.7:25"])))
   expect printed(samples, shows_targets: true, min_permille: 10).ends_with("""
     By kind of wait:
     100.0%     10.00s  [network]

@@ -3,12 +3,12 @@
 // A thread that's `blocked` is in a sleep that signals can't interrupt.
 pub type State = running | sleeping | blocked | stopped
 
-// What a sleeping thread's call was seen to be waiting on. Each case holds the target's name.
+// What a sleeping thread's call was seen to be waiting on. Each case holds what names its target.
 pub type Subject =
-  | sockets(Text)          // network sockets, and nothing else
-  | sockets_or_else(Text)  // network sockets in an epoll, or polled along with something else
-  | locked_file(Text)      // a file that it's asking to lock
-  | used_file(Text)        // a file that it's reading, writing or syncing
+  | sockets(List<Text>)          // network sockets, and nothing else
+  | sockets_or_else(List<Text>)  // network sockets in an epoll, or polled along with something else
+  | locked_file(Text)            // a file that it's asking to lock
+  | used_file(Text)              // a file that it's reading, writing or syncing
 
 pub data Thread {
   id: Int,

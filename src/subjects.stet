@@ -175,8 +175,8 @@ fn name_sockets(
   // A socket that isn't listed is of another sort, unless it has been closed since the sleep.
   has_unlisted = targets.size < inodes.size
   if has_unlisted and not proc.is_in_same_sleep(pid, thread) { return none }
-  target = peers.joined(targets)
-  if has_others or has_unlisted { :sockets_or_else(target) } else { :sockets(target) }
+  kept = peers.condensed(targets)
+  if has_others or has_unlisted { :sockets_or_else(kept) } else { :sockets(kept) }
 }
 
 // Looks at a thread that has just been read, since its sleep may not last until `mark`. A poll

@@ -90,7 +90,7 @@ fn found(tree: Tree) -> Subject? {
 }
 
 const receive: Str = "45 0x3"
-const on_mail = Subject.sockets("192.0.2.7:25")
+const on_mail = Subject.sockets(["192.0.2.7:25"])
 
 test "a call is on the network if, and only if, its own descriptor is" (
   own: Opened,
@@ -98,7 +98,7 @@ test "a call is on the network if, and only if, its own descriptor is" (
 ) {
   open(3, own)
   open(4, other)
-  expect found(sleeping(on_socket, receive)) == own.peer.map(peer => Subject.sockets(peer))
+  expect found(sleeping(on_socket, receive)) == own.peer.map(peer => Subject.sockets([peer]))
 }
 
 test "a splice is on its socket at either end, unless it sleeps at its pipe" {
@@ -161,7 +161,7 @@ test "a target is what the descriptor leads to at each sample" (turns: List<Open
   for opened in turns.first_items(8) {
     open(3, opened)
     subject = found_by(edit finder, sleeping(on_socket, receive))
-    expect subject == opened.peer.map(peer => Subject.sockets(peer))
+    expect subject == opened.peer.map(peer => Subject.sockets([peer]))
     _ = tasks.sleep(1h)
   }
 }
@@ -170,9 +170,9 @@ test "a socket that's connected again has its new peer" {
   open(3, :names)
   tree = sleeping(on_socket, receive)
   var finder = new_finder()
-  expect found_by(edit finder, tree) == :sockets("10.0.0.1:53")
+  expect found_by(edit finder, tree) == :sockets(["10.0.0.1:53"])
   list_sockets("udp", [(:names, "0200000A:0035")])
-  expect found_by(edit finder, tree) == :sockets("10.0.0.2:53")
+  expect found_by(edit finder, tree) == :sockets(["10.0.0.2:53"])
 }
 
 test "a process with only a local socket has neither its call nor the network's lists read" {
@@ -211,24 +211,19 @@ fn watching(count: Int, is_select: Bool, switches: Int = 0) -> Tree {
 
 type Watched = List<Opened> where it.size <= 6
 
-// This is the ticket's rule for the target of a wait on several descriptors.
-fn target_of(watched: [Opened]) -> Text? {
+// Four different peers are enough to make "many peers".
+fn peers_of(watched: [Opened]) -> List<Text>? {
   var targets = watched.filter_map(opened => opened.peer).sorted()
   targets.dedup()
-  if targets.is_empty() {
-    none
-  } else if targets.size > 3 {
-    "many peers"
-  } else {
-    targets.join(", ")
-  }
+  targets.truncate(4)
+  if targets.is_empty() { none } else { targets }
 }
 
 test "a poll or a select is on the network if it has only network sockets" (watched: Watched) {
   open(9, :mail)
   for at, opened in watched { open(at + 1, opened) }
   is_pure = watched.all(opened => opened.peer is not none)
-  expect found(watching(watched.size, each(false, true))) == target_of(watched).map(target => {
+  expect found(watching(watched.size, each(false, true))) == peers_of(watched).map(target => {
     if is_pure { Subject.sockets(target) } else { Subject.sockets_or_else(target) }
   })
 }
@@ -283,13 +278,13 @@ test "a poll's descriptors are read once for each sleep, and followed for each s
   for opened in [Opened.mail, Opened.web] {
     open(1, opened)
     expect found_by(edit finder, watching(1, is_select))
-      == opened.peer.map(peer => Subject.sockets(peer))
+      == opened.peer.map(peer => Subject.sockets([peer]))
   }
 
   expect Exec.calls.size == 1
   open(2, :local)
   expect found_by(edit finder, watching(2, is_select, switches: 1))
-    == :sockets_or_else("[2001:db8::5]:443")
+    == :sockets_or_else(["[2001:db8::5]:443"])
 }
 
 test "dd isn't run for a process with no network socket" {
@@ -313,13 +308,13 @@ fn in_epoll(watched: [Opened]) -> Tree {
 
 test "an epoll may always be waiting for something but its sockets" (watched: Watched) {
   expect found(in_epoll(watched))
-    == target_of(watched).map(target => Subject.sockets_or_else(target))
+    == peers_of(watched).map(target => Subject.sockets_or_else(target))
 }
 
 test "an epoll's sockets aren't read unless targets are wanted" {
   var finder = Finder.new(waits.built_in(), :x86_64, wants_targets: false)
   expect found_by(edit finder, in_epoll([:mail])) is none
-  expect found_by(edit finder, sleeping(on_socket, "45 0x9")) == :sockets("10.0.0.1:53")
+  expect found_by(edit finder, sleeping(on_socket, "45 0x9")) == :sockets(["10.0.0.1:53"])
 }
 
 const flock: Str = "73 0x3 0x2"
