@@ -57,8 +57,11 @@ None.
   locked, or that's read, written or synced during a wait for a disk.
 - Several sockets are one target: their different ones in byte order, or `many peers` above three. An
   `epoll`, `poll` or `select` that stays unknown adds ` or something else` to its sockets' target.
-- The rest of a kind's time is `(not identified)`, unless it has no target at all. A spare thread, a
-  wait that went to a child, and a name that's hidden or isn't in the table add to no target.
+- Where one idle thread counts for several in its routine, the one with the lowest ID gives the kind.
+  Its target joins the targets of all of them that have that kind, as for several sockets. One that
+  has no target adds nothing.
+- The rest of a kind's time is `(not identified)`, unless it has no target at all. Any other spare
+  thread, a wait that went to a child, and a name that's hidden or isn't in the table add to no target.
 - A socket is only a target under `[network]` or `[unknown]`, and a file under `[lock]` or `[disk]`. So
   a wait on a socket that the table calls a timer has none. `(not identified)` is sorted as a target is,
   and under `[unknown]` it includes the time that wasn't sampled.

@@ -64,7 +64,7 @@ This job waits two seconds for a server that never answers, and then sleeps for 
 |-|-|
 | `192.0.2.7:25`, `[2001:db8::5]:443` | A socket with that peer, or one that's connecting to it. Names are never looked up. |
 | `port 8080` | A socket with no peer, such as a listening one. |
-| `192.0.2.7:25, port 8080`, `many peers` | Several sockets at once. Up to three different targets are listed. |
+| `192.0.2.7:25, port 8080`, `many peers` | Several sockets at once, or idle threads on several, when nothing says which one matters. Up to three different targets are listed. |
 | `192.0.2.7:25 or something else` | An `epoll` that watches that socket, or a `poll` or `select` that has other things too. These stay `[unknown]`. |
 | `/srv/club/list.lock` | A lock on that file, or a disk while that file was read, written or synced. |
 | `(not identified)` | The rest of that kind's time. A kind with no target at all has no lines below it. |
@@ -167,8 +167,10 @@ Proved of the profile, for any samples and any table, unless the profiler crashe
   was found to be on only descendants' pipes, if the table has its name.
 - A sleep whose name is hidden, or isn't in the table, is unknown and has no target. Any other has the
   table's kind, except that an unknown one is the network if it was found to be on only network sockets.
-- A wait has no target but the one that was found for its thread. A target's name changes neither the
-  wait's kind nor whether it goes to a child.
+- A wait has no target but the one that was found for its thread, unless that's an idle thread that
+  counts for others in its routine. Then it has the peers of just those that have its kind, and leaves
+  none out. Wording them as one target is only tested.
+- A target's name changes neither the wait's kind nor whether it goes to a child.
 - Every process in a sample gets a share, unless one of its threads waits for a child that's seen.
 
 Proved of spare threads, where *parked* means asleep in one of the table's `parking` routines:

@@ -65,6 +65,30 @@ fn wait_of(thread: Thread, names: Table) -> Wait {
   }
 }
 
+fn Wait.peers(self) -> [Text] {
+  if @target is some(:sockets(peers) | :sockets_or_else(peers)) { peers } else { [] }
+}
+
+// Nothing says which of the idle threads that one counts for matters, so its wait names the peers
+// of all that have its kind.
+fn counted_wait(process: Process, thread: Thread, history: History, names: Table) -> Wait {
+  claim result == wait_shown(process, thread, history, names)
+
+  own = wait_of(thread, names)
+  group = history.represented_by(process, thread, names)
+  waits = group.map(other => wait_of(other, names))
+  prove waits == history.stands_for(process, thread, names).map(other => wait_seen(other, names))
+
+  peers = waits.filter(wait => wait.kind == own.kind).flat_map(wait => copy wait.peers())
+  prove peers == all_peers(history.stands_for(process, thread, names), own.kind, names)
+
+  if peers.is_empty() { return own }
+  Wait {
+    ..own,
+    target: if own.kind == :network { :sockets(peers) } else { :sockets_or_else(peers) },
+  }
+}
+
 // A subshell, or a worker that was forked, has its parent's name, and counts as the same program.
 fn programs_down_to(processes: Tree, position: Size) -> List<Text> {
   claim result == lineage(processes, position)
@@ -97,17 +121,23 @@ fn waits_for_child(thread: Thread, names: Table) -> Bool {
 }
 
 // Returns the waits of these threads for which the process at `position` answers itself.
-fn own_waits(processes: [Process], position: Size, threads: [Thread], names: Table) -> List<Wait> {
+fn own_waits(
+  processes: [Process],
+  position: Size,
+  threads: [Thread],
+  history: History,
+  names: Table,
+) -> List<Wait> {
+  require position < processes.size
+
   // A wait for a child is left to the children if any is observed, and every other wait is kept.
-  claim result == waits_kept(threads, has_child(processes, position), names)
+  claim result
+    == waits_kept(processes[position], threads, has_child(processes, position), history, names)
 
-  if threads.any(thread => waits_for_child(thread, names))
-      and processes.any(process => process.parent == position) {
-    own = threads.filter(thread => not waits_for_child(thread, names))
-    return own.map(thread => wait_of(thread, names))
-  }
-
-  threads.map(thread => wait_of(thread, names))
+  leaves_some = threads.any(thread => waits_for_child(thread, names))
+    and processes.any(process => process.parent == position)
+  own = threads.filter(thread => not (leaves_some and waits_for_child(thread, names)))
+  own.map(thread => counted_wait(processes[position], thread, history, names))
 }
 
 // A process that takes a part of a sample's time.
@@ -136,7 +166,7 @@ fn call_roll(processes: Tree, history: History, names: Table) -> Roll {
       spare_groups.push(SpareGroup { programs: programs_down_to(processes, at), kinds })
     }
 
-    waits = own_waits(processes, at, threads.counted, names)
+    waits = own_waits(processes, at, threads.counted, history, names)
     if waits.size > 0 {
       takers.push(Taker { programs: programs_down_to(processes, at), waits })
     }

@@ -193,6 +193,23 @@ fn History.choose(self, process: Process, names: Table) -> List<Bool> {
   })
 }
 
+// Returns the idle threads that a counted thread counts for, which include itself. There are none
+// unless it was picked to stand for its routine.
+pub fn History.represented_by(
+  self,
+  process: Process,
+  thread: Thread,
+  names: Table,
+) -> List<Thread> {
+  claim result == @stands_for(process, thread, names)
+
+  rank = @activity(process.identity, thread, names).rank
+  if rank != Activity.dormant.rank { return [] }
+  process.threads.filter(other => {
+    other.routine == thread.routine and @activity(process.identity, other, names).rank == rank
+  })
+}
+
 pub data Sorted { counted: List<Thread>, spare: List<Thread> }
 
 pub fn History.sort_threads(self, process: Process, names: Table) -> Sorted {

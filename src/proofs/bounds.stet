@@ -66,6 +66,12 @@ proof fn due_is_at_least(scene: Scene, history: History, place: Place) {
       spare.real_threads_count(history, process, thread, names)
     }
 
+    prove every thread in process.threads {
+      if spare.is_real(process, thread, names) {
+        wait_shown(process, thread, history, names) == wait_seen(thread, names)
+      }
+    }
+
     answer_gets_its_share(scene, history, at, place)
   }
 }
@@ -91,7 +97,7 @@ proof fn answers_are_candidates(scene: Scene, history: History, at: Int) {
   claim answers_for(scene.interval.processes, at, history, scene.names).size
     <= scene.candidates(at).size
   claim every wait in answers_for(scene.interval.processes, at, history, scene.names) {
-    any thread in scene.candidates(at) { wait_seen(thread, scene.names) == wait }
+    any thread in scene.candidates(at) { scene.could_show(at, thread, wait) }
   }
 
   Scene { interval, samples, names } = scene
@@ -118,6 +124,21 @@ proof fn answers_are_candidates(scene: Scene, history: History, at: Int) {
   prove every thread in counted {
     scene.waits_for_seen_child(at, thread) or scene.candidates(at).has(thread)
   }
+
+  prove every thread in counted {
+    scene.could_show(at, thread, wait_shown(process, thread, history, names))
+  } by {
+    shown_wait_was_seen(scene, history, at, thread)
+  }
+}
+
+proof fn shown_wait_was_seen(scene: Scene, history: History, at: Int, thread: Thread) {
+  require 0 <= at < scene.interval.processes.size
+  claim scene.could_show(
+    at,
+    thread,
+    wait_shown(scene.interval.processes[at], thread, history, scene.names),
+  )
 }
 
 proof fn kept_waits_are_answered(scene: Scene, history: History, at: Int, thread: Thread) {
@@ -126,7 +147,7 @@ proof fn kept_waits_are_answered(scene: Scene, history: History, at: Int, thread
   require history.counts(scene.interval.processes[at], thread, scene.names)
   claim scene.waits_for_seen_child(at, thread)
     or answers_for(scene.interval.processes, at, history, scene.names)
-      .has(wait_seen(thread, scene.names))
+      .has(wait_shown(scene.interval.processes[at], thread, history, scene.names))
 }
 
 proof fn answer_gets_its_share(scene: Scene, history: History, at: Int, place: Place) {

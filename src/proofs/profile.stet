@@ -75,12 +75,43 @@ spec fn has_child(processes: [Process], at: Int) -> Bool {
 spec fn answers_for(processes: [Process], at: Int, history: History, names: Table) -> [Wait] {
   process = processes.get(at) else return []
   counted = process.threads.filter(thread => history.counts(process, thread, names))
-  waits_kept(counted, has_child(processes, at), names)
+  waits_kept(process, counted, has_child(processes, at), history, names)
 }
 
-spec fn waits_kept(threads: [Thread], is_parent: Bool, names: Table) -> [Wait] {
+spec fn waits_kept(
+  process: Process,
+  threads: [Thread],
+  is_parent: Bool,
+  history: History,
+  names: Table,
+) -> [Wait] {
   kept = threads.filter(thread => not (is_parent and is_for_child(thread, names)))
-  kept.map(thread => wait_seen(thread, names))
+  kept.map(thread => wait_shown(process, thread, history, names))
+}
+
+spec fn wait_shown(process: Process, thread: Thread, history: History, names: Table) -> Wait {
+  seen = wait_seen(thread, names)
+  peers = all_peers(history.stands_for(process, thread, names), seen.kind, names)
+  if not (0 < peers.size <= Size.max_items()) { return seen }
+  Wait {
+    ..seen,
+    target: if seen.kind == :network { :sockets(peers) } else { :sockets_or_else(peers) },
+  }
+}
+
+// No server that one of these threads waits for goes unnamed, and no other is blamed.
+spec fn all_peers(threads: [Thread], kind: Kind, names: Table) -> [Text] {
+  claim every peer: Text {
+    result.has(peer) == any thread in threads { is_on_peer(thread, kind, peer, names) }
+  }
+
+  alike = threads.map(thread => wait_seen(thread, names)).filter(wait => wait.kind == kind)
+  alike.flat_map(wait => copy wait.peers())
+}
+
+spec fn is_on_peer(thread: Thread, kind: Kind, peer: Text, names: Table) -> Bool {
+  seen = wait_seen(thread, names)
+  seen.kind == kind and seen.peers().has(peer)
 }
 
 // The positions, below `end`, of the processes that have a wait to answer for.

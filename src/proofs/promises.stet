@@ -25,10 +25,28 @@ spec fn Scene.most_due(self, place: Place) -> Int {
   count = @interval.processes.size
   if count == 0 { return @due_from_gap(place) }
   is_seen = any at in 0..count {
-    any thread in @candidates(at) { @is_at(at, thread, place) }
+    place.programs == lineage(@interval.processes, at)
+      and any thread in @candidates(at) { @could_show(at, thread, place.wait) }
   }
 
   if is_seen { @interval.micros } else { 0 }
+}
+
+// A thread shows the wait that it was seen in. Only its target may differ, if it isn't a real
+// thread, and then only by naming peers of its process's waits of the same routine and kind.
+spec fn Scene.could_show(self, at: Int, thread: Thread, wait: Wait) -> Bool {
+  process = @interval.processes.get(at) else return false
+  seen = wait_seen(thread, @names)
+  wait == seen
+    or (not spare.is_real(process, thread, @names)
+      and wait.kind == seen.kind
+      and wait.routine == seen.routine
+      and wait.peers().size > 0
+      and every peer in wait.peers() {
+        any other in process.threads {
+          other.routine == thread.routine and is_on_peer(other, wait.kind, peer, @names)
+        }
+      })
 }
 
 spec fn Scene.due_from_gap(self, place: Place) -> Int {
@@ -87,19 +105,24 @@ pub proof fn every_process_shows(
   require history.is_of(samples, names), at < interval.processes.size
   claim any thread in interval.processes[at].threads {
     scene = Scene { interval, samples, names }
-    scene.waits_for_seen_child(at, thread) or every place: Place {
-      if scene.is_at(at, thread, place) {
-        due(interval, history, names, place) >= scene.candidates_share(at)
-      }
-    }
+    wait = wait_shown(interval.processes[at], thread, history, names)
+    scene.waits_for_seen_child(at, thread)
+      or (scene.could_show(at, thread, wait) and every place: Place {
+        if place.programs == lineage(interval.processes, at) and place.wait == wait {
+          due(interval, history, names, place) >= scene.candidates_share(at)
+        }
+      })
   }
 
   scene = Scene { interval, samples, names }
   process = interval.processes[at]
   spare.some_thread_counts(history, process, names)
   if process.threads.first_where(thread => history.counts(process, thread, names)) is some(thread) {
+    shown_wait_was_seen(scene, history, at, thread)
     prove every place: Place {
-      if scene.is_at(at, thread, place) and not scene.waits_for_seen_child(at, thread) {
+      if place.programs == lineage(interval.processes, at)
+          and place.wait == wait_shown(process, thread, history, names)
+          and not scene.waits_for_seen_child(at, thread) {
         due(interval, history, names, place) >= scene.candidates_share(at)
       }
     } by {

@@ -44,6 +44,19 @@ spec fn History.repeats_another(self, process: Process, thread: Thread, names: T
   }
 }
 
+pub spec fn History.stands_for(self, process: Process, thread: Thread, names: Table) -> [Thread] {
+  claim if is_real(process, thread, names) { result.size == 0 }
+  claim every other in result {
+    process.threads.has(other) and other.routine == thread.routine
+  }
+
+  rank = @rank(process.identity, thread, names)
+  if rank != Activity.dormant.rank { return [] }
+  process.threads.filter(other => {
+    other.routine == thread.routine and @rank(process.identity, other, names) == rank
+  })
+}
+
 spec fn are_lowest_ids(lowest: Map<Text?, Int>, threads: [Thread]) -> Bool {
   (every thread in threads { lowest.get(thread.routine) is some(id) and id <= thread.id })
     and every routine: Text? {
