@@ -6,7 +6,7 @@ import server/scenarios {
 import sim
 import tasks
 import ./fake_proc { add_process, add_thread }
-import ./scenes { on_disk, on_futex, on_pipe, on_timer }
+import ./scenes { on_child, on_disk, on_futex, on_pipe, on_timer }
 
 with scenarios
 
@@ -228,6 +228,10 @@ fn share_of(kind: waits.Kind, period: Str, phases: [Phase]) -> Int {
     text = tool.stderr()
   })
 
+  share_in(text, kind)
+}
+
+fn share_in(text: Str, kind: waits.Kind) -> Int {
   line = text.lines().last_where(line => line.ends_with("s  [{kind.name}]")) else return 0
   line.cut('%').0.trim().replace(".", "").to_int() else panic("a line begins with its share")
 }
@@ -255,6 +259,63 @@ test "on average, neither the earlier nor the later of two waits is favored" {
   phases = [Phase { routine: on_disk, length: 500ms }, Phase { routine: on_timer, length: 500ms }]
   shares = List.filled_by(100, _ => share_of(:disk, "1s", phases))
   expect 490 <= shares.sum() / shares.size <= 510
+}
+
+// What makes the samples of a wait slow: many files or threads in its process, or in a child that
+// only lives during it.
+table Slow     | routine: Str  | call: Str          | crowded: Int {
+  childs_pipe  | on_pipe       | "0 0x3 0x0 0x80"   | job_pid + 1
+  childs_poll  | "do_sys_poll" | "7 0x1000 0x1 0x0" | job_pid + 1
+  parents_poll | "do_sys_poll" | "7 0x1000 0x1 0x0" | job_pid
+  threads      | on_child      | "61 0x0 0x0 0x0"   | job_pid + 1
+}
+
+// Each read takes 2ms, which stands for a job with some hundred times as many files. Over
+// the 250 samples or more of a run, chance moves a share by about 30 permille.
+test "a wait that's slow to identify neither takes time from another nor gives it any" {
+  set_time_limit(120s)
+  slow = each(Slow.all)
+  (count, slow_length, lock_length) =
+    each((120, 100ms, 300ms), (120, 240ms, 160ms), (40, 60ms, 60ms))
+  with_tool(() => {
+    child = job_pid + 1
+    main_host().edit_disk(disk => {
+      add_process(edit disk, child, "sleep", parent: job_pid)
+      add_thread(edit disk, child, child, "S", on_timer)
+      disk.write_file(
+        "/proc/{job_pid}/task/{job_pid}/syscall",
+        "{slow.call} 0x0 0x0 0x0 0x7ffc00001000",
+      )
+      for at in 0..count {
+        if slow == :threads {
+          add_thread(edit disk, child, child + at / 3, "S", on_timer)
+        } else {
+          path = "/proc/{slow.crowded}/task/{slow.crowded}/fdinfo/{at}"
+          disk.write_file(path, "pos:\t0\nflags:\t0100000\nino:\t5\n")
+        }
+      }
+    })
+
+    // A poll that's unknown would be searched for sockets too, and here that seems to cost nothing.
+    write_file("sorted", waits.built_in_text.replace("unknown  do_sys_poll", "pipe do_sys_poll"))
+    Exec.register("mail", Script { steps: [:sleep(100s)] })
+    sim.set_max_delay(1ms)
+    tool = start_command("run --table sorted --every 40ms mail")
+    began = Clock.monotonic()
+    var locked = 0s
+    while Clock.monotonic() - began < 100s {
+      main_host()
+        .edit_disk(disk => add_thread(edit disk, job_pid, job_pid, "S", slow.routine, "{child}"))
+      _ = tasks.sleep(slow_length)
+      main_host().edit_disk(disk => add_thread(edit disk, job_pid, job_pid, "S", on_futex))
+      since = Clock.monotonic()
+      _ = tasks.sleep(lock_length)
+      locked += Clock.monotonic() - since
+    }
+
+    expect tool.wait_for_exit(1s) == 0
+    expect (share_in(tool.stderr(), :lock) - locked.ms() / 100).abs() < 100
+  })
 }
 
 // Ctrl-Z stops the profiler along with the job, and `kill -STOP` may stop the job alone.
