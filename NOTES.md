@@ -27,6 +27,7 @@ None.
 15. With `--min`, every line that isn't small is still there, in the same order, and with the same
     percentage and seconds as without it. A line is small if it would show less than PERCENT.
 16. My job gets a SIGTERM or SIGHUP once, as without the profiler.
+17. A wait that's slow to identify takes no time from the others.
 
 ## Other rules that a user would notice
 - A thread is at rest in `parking` routines, or in one unbroken sleep that fills over half of its
@@ -75,9 +76,11 @@ None.
 - The profile ends when the command's own process does. A process whose parent has ended is no longer
   followed, and is left running. One that lives between two samples is missed.
 - The run is cut into slots, and each is sampled once, at a random moment. A slot is a tenth of the
-  time so far, but at least 1ms and at most `--every`, plus the time to read its sample. If the job
-  ends before a slot's sample, the one before stands for that time, or else it's `(not sampled)`.
-  Running `dd` or reading the kernel's lists to name a wait's sockets doesn't lengthen its slot.
+  time so far, but at least 1ms and at most `--every`. If the job ends before a slot's sample, the one
+  before stands for that time, or else it's `(not sampled)`.
+- A slot's end is fixed before its sample is read. It leaves as much time after the sample as the
+  second slowest of the last 50 took, up to 1s, not counting searches for network sockets. A sample
+  that takes longer leaves the extra time to the next.
 - Once 200,000 sightings of threads and 200 samples are held, one of every two, chosen at random,
   stands for both, and samples are taken half as often. The heading counts those that were kept.
 - A pause of the profiler, as by Ctrl-Z, is `(not sampled)`, and so is the slot before it. Any SIGCONT

@@ -271,12 +271,11 @@ table Slow     | routine: Str  | call: Str          | crowded: Int {
 }
 
 // Each read takes 2ms, which stands for a job with some hundred times as many files. Over
-// the 250 samples or more of a run, chance moves a share by about 30 permille.
+// the 600 samples or more of a run, chance moves a share by about 25 permille.
 test "a wait that's slow to identify neither takes time from another nor gives it any" {
   set_time_limit(120s)
   slow = each(Slow.all)
-  (count, slow_length, lock_length) =
-    each((120, 100ms, 300ms), (120, 240ms, 160ms), (40, 60ms, 60ms))
+  (count, slow_length, lock_length) = each((40, 35ms, 100ms), (40, 80ms, 55ms), (15, 20ms, 20ms))
   with_tool(() => {
     child = job_pid + 1
     main_host().edit_disk(disk => {
@@ -300,7 +299,7 @@ test "a wait that's slow to identify neither takes time from another nor gives i
     write_file("sorted", waits.built_in_text.replace("unknown  do_sys_poll", "pipe do_sys_poll"))
     Exec.register("mail", Script { steps: [:sleep(100s)] })
     sim.set_max_delay(1ms)
-    tool = start_command("run --table sorted --every 40ms mail")
+    tool = start_command("run --table sorted --every 10ms mail")
     began = Clock.monotonic()
     var locked = 0s
     while Clock.monotonic() - began < 100s {

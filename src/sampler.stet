@@ -5,11 +5,16 @@
 import sockets
 import tasks
 import ./job { Ending, Job }
+import ./pace { Pace }
 import ./pipes
 import ./proc
 import ./recording { Recording }
 import ./sample { Sample, Tree }
 import ./subjects
+
+// Slow samples are spread out at random by as much as they take, up to this, so that they don't
+// fall into step with the job.
+const widest_spread = 250ms
 
 pub data Outcome {
   ending: Ending,
@@ -45,11 +50,12 @@ fn take_samples(
   edit finder: subjects.Finder,
 ) -> Outcome {
   began = started.began
-  var recorded = Recording.new(period), trouble: Text? = none
+  var recorded = Recording.new(period), trouble: Text? = none, pace = Pace.new()
   var latest: Tree? = none, next_slot = Clock.monotonic() - began, pipe_waits = pipes.Finder.new()
   loop {
     rest_of_slot = max(next_slot - (Clock.monotonic() - began), 0s)
-    length = recorded.slot_length(next_slot)
+    allowance = pace.allowance()
+    length = max(recorded.slot_length(next_slot), min(allowance, widest_spread))
     offset = 1us * Random.below(length.micros())
     event = started.wait(rest_of_slot + offset, resumptions)
     now = Clock.monotonic() - began
@@ -71,16 +77,18 @@ fn take_samples(
     // The first slot also has the time that the job took to start.
     if latest.take() is some(seen) { recorded.add(seen, until: min(next_slot, now).micros()) }
 
+    // The slot's end is fixed before its sample is read, so that what's found can't change it.
+    next_slot = now + max(length - offset, allowance)
+
     // A sample that fails is no reason to abandon the job. Its time is shown as not sampled.
     tree = proc.read_tree(started.pid, (owner, thread) => finder.glance(owner, thread)) catch e {
       trouble = "{e}"
       []
     }
 
-    // The slot's end is fixed before its sleeps are looked at. Otherwise a wait that's slow to look
-    // at would stand for more time than others, and looking would make samples fewer.
-    marked = pipe_waits.mark(tree)
-    next_slot = Clock.monotonic() - began + length - offset
-    latest = finder.mark(marked)
+    latest = finder.mark(pipe_waits.mark(tree))
+
+    // Searching for network sockets mustn't make the samples of a job that has none fewer.
+    pace.add(Clock.monotonic() - began - now - finder.search_time)
   }
 }

@@ -26,6 +26,7 @@ pub type Finder {
   processor: Processor?,
   wants_targets: Bool,  // if not, only what makes a wait the network is looked for
   searches: Map<Identity, Search> = Map(),
+  pub readonly search_time: Duration = 0s,  // how long the latest sample's searches took
   clues: Map<Int, Clue?> = Map(),  // for each thread that has been looked at for this sample
 
   // A poll's descriptors are slow to read, so they're kept for as long as its sleep lasts.
@@ -192,8 +193,11 @@ pub fn Finder.glance(edit self, process: Identity, thread: Thread) {
 pub fn Finder.mark(edit self, take tree: Tree) -> Tree {
   var directory = Directory.new()
   sleepers = tree.filter(process => process.threads.any(thread => @could_be_on_network(thread)))
+  @search_time = 0s
   for process in sleepers {
+    began = Clock.monotonic()
     @search(process, sleepers.size, edit directory)
+    @search_time += Clock.monotonic() - began
     reader = process.live_thread_id()
     for thread in process.threads { @look(process.identity, thread, reader) }
   }
