@@ -43,10 +43,13 @@ pub fn numbers(pid: Int, thread_id: Int) -> List<Int> {
   names.filter_map(name => name.to_int())
 }
 
-pub fn read_all(process: Process) -> List<Descriptor> {
-  pid = process.identity.pid
+pub fn read_each(process: Process, wanted: [Int]) -> List<Descriptor> {
   thread_id = process.live_thread_id()
-  numbers(pid, thread_id).filter_map(number => read(pid, thread_id, number))
+  wanted.filter_map(number => read(process.identity.pid, thread_id, number))
+}
+
+pub fn read_all(process: Process) -> List<Descriptor> {
+  read_each(process, numbers(process.identity.pid, process.live_thread_id()))
 }
 
 // Returns the pipe's identity, or none if this is something else. Unlike `read`, it asks the file's

@@ -1,7 +1,18 @@
 // Finds the threads that sleep on pipes whose other ends their process's descendants hold.
 import ./calls { Awaited, Call, PollArray, Way }
 import ./descriptors { Descriptor }
+import ./proc
 import ./sample { Identity, Process, Thread, Tree }
+
+// Reading this many descriptors takes about as long as running dd.
+const few_descriptors = 256
+
+const standard_streams: List<Int> = [0, 1, 2]
+
+fn has_more_descriptors_than(count: Int, process: Process) -> Bool {
+  proc.descriptor_room(process.identity.pid, process.live_thread_id()) is some(room)
+    and room > count
+}
 
 data Sleeper { thread: Thread, call: Call }
 
@@ -31,20 +42,28 @@ fn is_descendant(tree: Tree, position: Size, ancestor: Size) -> Bool {
 data Holder { position: Size, descriptor: Descriptor }
 
 // What the descendants of the sleepers' processes have open.
-data Holders { tree: read Tree, by_inode: Map<Int, List<Holder>> }
+data Holders { tree: read Tree, by_inode: Map<Int, List<Holder>>, is_partial: Bool }
 
-fn Holders.below(tree: Tree, sleepers: Map<Size, List<Sleeper>>) -> Holders {
-  var by_inode = Map<Int, List<Holder>>(), below = Set<Size>()
+// With `skims`, only the standard streams are read of a process that has many descriptors.
+fn Holders.below(tree: Tree, sleepers: Map<Size, List<Sleeper>>, skims: Bool) -> Holders {
+  var by_inode = Map<Int, List<Holder>>(), below = Set<Size>(), is_partial = false
   for position, process in tree {
     if process.parent is some(above) and (sleepers.has(above) or below.has(above)) {
       below.add(position)
-      for descriptor in descriptors.read_all(process) {
+      held = if skims and has_more_descriptors_than(few_descriptors, process) {
+        is_partial = true
+        descriptors.read_each(process, standard_streams)
+      } else {
+        descriptors.read_all(process)
+      }
+
+      for descriptor in held {
         by_inode.get_or_insert(descriptor.inode, []).push(Holder { position, descriptor })
       }
     }
   }
 
-  Holders { tree, by_inode }
+  Holders { tree, by_inode, is_partial }
 }
 
 // Returns true if `own` is a pipe, and a descendant of the process at `position` has it open for
@@ -89,6 +108,7 @@ fn Finder.awaited_by(edit self, process: Process, sleeper: Sleeper) -> List<Awai
     :transfer(descriptor, way) => [Awaited { descriptor, ways: [way] }]
     :poll(array) => {
       sleep = Sleep { process: process.identity, sleeper }
+      if @latest.get(sleep) is some(known) { return known }
       polled = @earlier.swap_remove(sleep) else try sleeper.read_poll(process, array)
       @latest[sleep] = polled
       polled
@@ -100,8 +120,12 @@ fn Finder.awaited_by(edit self, process: Process, sleeper: Sleeper) -> List<Awai
 fn Finder.find(edit self, holders: Holders, position: Size, sleepers: [Sleeper]) -> List<Int> {
   process = holders.tree[position]
 
-  // This spares reading the polls of a process that has no pipe to a descendant.
-  if sleepers.any(sleeper => sleeper.call is :poll(_)) and not holders.share_a_pipe_with(position) {
+  // This spares reading the polls of a process that has no pipe to a descendant, unless it would
+  // take longer than they do.
+  polls = sleepers.count(sleeper => sleeper.call is :poll(_))
+  if polls > 0
+      and not has_more_descriptors_than(few_descriptors * polls, process)
+      and not holders.share_a_pipe_with(position) {
     return []
   }
 
@@ -128,9 +152,19 @@ pub fn Finder.mark(edit self, take tree: Tree) -> Tree {
     if found.size > 0 { sleepers[position] = found }
   }
 
-  holders = Holders.below(tree, sleepers)
+  // A short wait would be over before thousands of descriptors were read, and its pipe is most
+  // likely a standard stream.
   var marked = Set<Int>()
-  for position, found in sleepers { marked.extend(@find(holders, position, found)) }
+  for skims in [true, false] {
+    holders = Holders.below(tree, sleepers, skims)
+    for position, found in sleepers { marked.extend(@find(holders, position, found)) }
+    if not holders.is_partial { break }
+    for position, edit found in sleepers {
+      found.retain(one => not marked.has(one.thread.id) and one.is_still_in_call(tree[position]))
+    }
+
+    sleepers.retain((_, found) => found.size > 0)
+  }
 
   var processes: List<Process> = tree
   for edit process in processes {

@@ -43,6 +43,11 @@ fn set_call(pid: Int, call: Str) {
   Fs.write_file("/proc/{pid}/task/{pid}/syscall", "{call} 0x0 0x0 0x0 0x7ffc10 0x7f0020\n")
 }
 
+// Makes the process look as if it had thousands of files open.
+fn make_room(pid: Int) {
+  Fs.write_file("/proc/{pid}/task/{pid}/status", "Name:\tapp\nFDSize:\t4096\n")
+}
+
 fn marked(tree: Tree) -> List<Int> {
   var finder = Finder.new()
   marked_by(edit finder, tree)
@@ -54,7 +59,15 @@ fn marked_by(edit finder: Finder, tree: Tree) -> List<Int> {
 }
 
 // A process reads or writes its descriptor 3, and also holds descriptor 4.
-data Drawn { parent: u8, is_reading: Bool, awaited: Target, is_two_way: Bool, held: (Target, Mode) }
+data Drawn {
+  parent: u8,
+  is_reading: Bool,
+  awaited: Target,
+  is_two_way: Bool,
+  held: (Target, Mode),
+  has_many_files: Bool,
+}
+
 type Family = List<Drawn> where it.size <= 6
 
 fn Drawn.ends(self) -> List<(Target, Mode)> {
@@ -70,6 +83,7 @@ test "a wait is marked if, and only if, a descendant holds its pipe's other end"
     routine = if drawn.is_reading { "fifo_pipe_read" } else { "fifo_pipe_write" }
     processes.push(process("app", [asleep(10 + at, routine)], parent))
     set_call(10 + at, if drawn.is_reading { "0 0x3 0x4 0x4" } else { "1 0x3 0x4 0x4" })
+    if drawn.has_many_files { make_room(10 + at) }
     for index, (target, mode) in drawn.ends() { open(10 + at, 3 + index, target, mode) }
   }
 
@@ -167,6 +181,10 @@ data Extra { target: Target, mode: Mode, asks_to_read: Bool, childs: Mode? }
 test "a poll is marked only if all of its descriptors are a descendant's pipes" (extra: Extra) {
   entries = [entry(3, poll_in), entry(4, if extra.asks_to_read { poll_in } else { poll_out })]
   tree = polling(if each(true, false) { entries.reversed() } else { copy entries })
+  for pid in [10, 20] {
+    if each(false, true) { make_room(pid) }
+  }
+
   open(10, 4, extra.target, extra.mode)
   if extra.childs is some(mode) { open(20, 4, extra.target, mode) }
 
@@ -175,6 +193,17 @@ test "a poll is marked only if all of its descriptors are a descendant's pipes" 
   child_writes = extra.target == :pipe or extra.childs?.writes == true
   is_linked = (is_reading and child_writes) or (is_writing and extra.childs?.reads == true)
   expect marked(tree) == if is_linked and extra.target.is_pipe { [10] } else { List<Int>() }
+}
+
+test "a wait on a child's output is found without listing anyone's thousands of files" {
+  tree = if each(false, true) {
+    polling([entry(3, poll_in)])
+  } else {
+    parent_and_child(on_pipe, read_call)
+  }
+
+  for pid in [10, 20] { make_room(pid) }
+  expect marked(tree) == [10] and Fs.list.calls.is_empty()
 }
 
 test "a poll of nothing, or of a descriptor that isn't open, isn't marked" {

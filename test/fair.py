@@ -26,4 +26,8 @@ for count, holder in [(900, "parent"), (4000, "parent"), (4000, "child")]:
     text, _ = profile("--every", "10ms", sys.executable, "-S", "-c", JOB, str(min(count, most - 99)), holder)
     with open("own") as own:
         paused = float(own.read())
-    assert abs(by_kind(text)["[lock]", None] - paused) < 12, (count, holder, paused, text)
+    shares = by_kind(text)
+    assert abs(shares["[lock]", None] - paused) < 12, (count, holder, paused, text)
+
+    # A wait that stayed with the parent would get as much as the child's timer does.
+    assert shares.get(("[unknown]", None), 0) < 0.75 * shares["[timer]", None], (count, holder, text)
