@@ -11,12 +11,18 @@ import ./waits { Entry, Table }
 // Searches that find no network socket get one part in this many of the time.
 const rest_per_search = 25
 
+// Nothing is seen during a search, so one sample's part of it takes only a millisecond or two.
+const descriptors_per_turn = 256
+
 // What a thread's descriptors led to while it slept. Which sockets are the network's is left until
 // later, since a short sleep would be over by the time that's known.
 type Clue = sockets(inodes: List<Int>, has_others: Bool) | file(Subject)
 
 // Whether a process has been seen to hold a network socket. All sockets are on one device.
-type Search = found(socket_device: Int) | not_before(MonotonicTime)
+type Search =
+  | found(socket_device: Int)
+  | under_way(unread: List<Int>, spent: Duration)
+  | not_before(MonotonicTime)
 
 // One sleep of one thread, since its count of switches grows each time that it wakes.
 data Sleep { process: Identity, thread: Thread }
@@ -128,16 +134,22 @@ fn Finder.look(edit self, process: Identity, thread: Thread, reader: Int) {
   @clues[thread.id] = if is_sure { clue } else { none }
 }
 
-fn find_network_socket(process: Process, edit directory: Directory) -> io.Stat? {
+fn find_network_socket(process: Process, numbers: [Int], edit directory: Directory) -> io.Stat? {
   pid = process.identity.pid
   thread_id = process.live_thread_id()
-  for number in descriptors.numbers(pid, thread_id) {
+  for number in numbers {
     some(:socket(socket)) = descriptors.follow(pid, thread_id, number) else continue
     target = directory.target(pid, thread_id, socket.inode) catch _ { return none }
     if target is not none { return socket }
   }
 
   none
+}
+
+// A socket is most likely among the first few descriptors that were opened, or among the newest.
+fn likeliest_last(process: Process) -> List<Int> {
+  numbers = descriptors.numbers(process.identity.pid, process.live_thread_id())
+  numbers.sorted_by(number => (number < 64, number))
 }
 
 // Time spent waiting for a processor is left out, or a busy machine would put off the next search.
@@ -153,10 +165,20 @@ fn Finder.search(edit self, process: Process, sharers: Size, edit directory: Dir
   }
 
   began = processor_time()
-  @searches[process.identity] = if find_network_socket(process, edit directory) is some(socket) {
-    :found(socket.device)
+  (unread, spent) = match take @searches.swap_remove(process.identity) {
+    some(:under_way(left, so_far)) => (left, so_far)
+    else => (likeliest_last(process), 0s)
+  }
+
+  next = unread.last_items(descriptors_per_turn)
+  socket = find_network_socket(process, next, edit directory)
+  took = spent + (processor_time() - began)
+  @searches[process.identity] = if socket is some(found) {
+    :found(found.device)
+  } else if next.size < unread.size {
+    :under_way(copy unread[..unread.size - next.size], took)
   } else {
-    :not_before(Clock.monotonic() + (processor_time() - began) * rest_per_search * sharers)
+    :not_before(Clock.monotonic() + took * rest_per_search * sharers)
   }
 }
 

@@ -195,6 +195,22 @@ test "a search that finds nothing isn't repeated for 25 times as long as it took
   expect found_by(edit finder, tree) == on_mail
 }
 
+test "a search of many files is spread over several samples, and misses none of them" {
+  (socket, samples) = each((0, 1), (599, 1), (408, 1), (407, 2), (152, 2), (151, 3), (64, 3))
+  for number in 0..600 {
+    Fs.write_file("{folder}/fdinfo/{number}", "pos:\t0\nflags:\t0100002\n")
+  }
+
+  open(socket, :mail)
+  tree = sleeping(on_socket, "45 0x{socket.hex(1)}")
+  var finder = new_finder()
+  for turn in 1..samples {
+    expect found_by(edit finder, tree) is none and Fs.read.calls.size == 256 * turn
+  }
+
+  expect found_by(edit finder, tree) == on_mail
+}
+
 // Process 10 is in a poll or a select on its descriptors from 1 to `count`, which is at most 6.
 fn watching(count: Int, is_select: Bool, switches: Int = 0) -> Tree {
   var memory = List<u8>()
