@@ -70,7 +70,8 @@ None.
   have no target. Nor has a file that's been removed, or a lock that's inside the kernel.
 - A look only counts if the thread hasn't woken since it was sampled. A process's sleeps aren't looked
   at for the network until it's seen to hold a network socket. Searches that find none take at most a
-  twenty-fifth of the time, apart from each process's first.
+  twenty-fifth of the time, apart from each process's first. Each sample searches up to 256 of a
+  process's descriptors.
 - A child with its parent's name shares the parent's line. Names are the kernel's, cut to 15 bytes,
   and a process that renames itself gets a line for each name.
 - The profile ends when the command's own process does. A process whose parent has ended is no longer
@@ -79,8 +80,8 @@ None.
   time so far, but at least 1ms and at most `--every`. If the job ends before a slot's sample, the one
   before stands for that time, or else it's `(not sampled)`.
 - A slot's end is fixed before its sample is read. It leaves as much time after the sample as the
-  second slowest of the last 50 took, up to 1s, not counting searches for network sockets. A sample
-  that takes longer leaves the extra time to the next.
+  second slowest of the last 50 took, as far as fits in a slot of 2s. That doesn't count searches for
+  network sockets. A sample that takes longer leaves the extra time to the next.
 - Once 200,000 sightings of threads and 200 samples are held, one of every two, chosen at random,
   stands for both, and samples are taken half as often. The heading counts those that were kept.
 - A pause of the profiler, as by Ctrl-Z, is `(not sampled)`, and so is the slot before it. Any SIGCONT

@@ -317,6 +317,19 @@ test "a wait that's slow to identify neither takes time from another nor gives i
   })
 }
 
+test "allowing for samples that take over a second leaves no time unsampled" {
+  with_tool(() => {
+    main_host().edit_disk(disk => {
+      for id in 1..each(170, 270) { add_thread(edit disk, job_pid, job_pid + id, "S", on_futex) }
+    })
+
+    Exec.register("mail", Script { steps: [:sleep(30s)] })
+    sim.set_max_delay(1ms)
+    text = run_command("run mail").stderr
+    expect sample_count(text) < 30 and not text.contains("not sampled")
+  })
+}
+
 // Ctrl-Z stops the profiler along with the job, and `kill -STOP` may stop the job alone.
 data Pause { after_seconds: FewSeconds, seconds: FewSeconds, stops_profiler: Bool }
 type FewSeconds = Int where 1 <= it <= 4

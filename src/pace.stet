@@ -5,7 +5,6 @@
 // as the slow ones have been taking.
 
 const remembered = 50
-const most_allowed = 1s  // A sample that stands for much over 2s isn't counted.
 
 pub type Pace { recent: Deque<Duration> = Deque() }
 
@@ -19,5 +18,5 @@ pub fn Pace.add(edit self, took: Duration) {
 // The very slowest is left out, since it may only have been held up by the machine.
 pub fn Pace.allowance(self) -> Duration {
   [.., second_slowest, _] = @recent.map(took => took).sorted() else return 0s
-  min(second_slowest, most_allowed)
+  second_slowest
 }

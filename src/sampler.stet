@@ -16,6 +16,9 @@ import ./subjects
 // fall into step with the job.
 const widest_spread = 250ms
 
+// A sample that stands for much more than this isn't counted, so no allowance takes a slot past it.
+const longest_allowed = 2s
+
 pub data Outcome {
   ending: Ending,
   samples: List<Sample>,
@@ -78,7 +81,7 @@ fn take_samples(
     if latest.take() is some(seen) { recorded.add(seen, until: min(next_slot, now).micros()) }
 
     // The slot's end is fixed before its sample is read, so that what's found can't change it.
-    next_slot = now + max(length - offset, allowance)
+    next_slot = max(now + length - offset, min(now + allowance, next_slot + longest_allowed))
 
     // A sample that fails is no reason to abandon the job. Its time is shown as not sampled.
     tree = proc.read_tree(started.pid, (owner, thread) => finder.glance(owner, thread)) catch e {
