@@ -120,17 +120,19 @@ time, and a kind's targets to its line. It's only printed in those places, and n
   is longer than many of a fast disk's waits. For a `poll` or a `select` it takes about two, and more
   if many threads poll, so a fifth of a job's 10ms polls may stay `[unknown]`. A socket that's closed
   within a few milliseconds of the sample is missed too.
-- **A process's first network socket may be noticed late,** by about a third of a second for each
-  thousand files that it has open, and by more if many processes are waiting. That's what keeps a job
+- **A process's first network socket may be noticed late,** by about a third of a second and four
+  samples for each thousand files that it has open, and by more if many processes are waiting. That's what keeps a job
   with no network socket sampled as often as ever.
 - **Not every wait for a disk has a file.** Opening a file, a mapped page, a copy between two files
   and a file that's been removed have none. A mapped page that's fetched in the middle of a read or a
   write is put down to that call's file.
 - **A `poll` or a `select` is identified by running `dd`,** which has to be on your PATH. It copies the
-  list of descriptors from the command's memory, without stopping it, in a millisecond or two. Samples
-  are slower, and so fewer, if a parent has many polling threads or its children have thousands of open
-  files. They are for a job that uses the network too, if it has many polling threads or the machine has
-  thousands of connections.
+  list of descriptors from the command's memory, without stopping it, in a millisecond or two.
+- **Slow samples are fewer, so their shares are rougher.** They're slow if a parent has many polling
+  threads, or waits on something other than the standard streams of children that have thousands of
+  open files. They are for a job that uses the network too, if it has many polling threads or the machine
+  has thousands of connections. Every sample is then given as long, so no wait gains by being slow. If
+  fewer than one sample in 25 is slow, the extra time may go to the sample after it.
 - **`sigsuspend` is always `[child]`,** since shells wait there, even if a program wants an alarm.
 - **A process whose parent has ended isn't followed,** so `(job &) | cat` shows only `cat`'s wait.
 - **Another writer has to append, or it may write over the profile.** So use `3>>log` and `tee -a log`,
@@ -213,7 +215,8 @@ Proved of the rest:
 Only tested:
 - **Taking the samples:** reading the clock and /proc, finding the children, noticing a pause, and
   handing the samples on to the profile. That they're a fair draw is tested on simulated jobs, for a
-  job's start, its rhythm, the average of 100 runs, and thinning. The end of a run, after its last
+  job's start, its rhythm, the average of 100 runs, thinning, and waits that are slow to look at. Real
+  jobs with thousands of files are compared with their own clocks. The end of a run, after its last
   sample, is the exception: that sample stands for it too.
 - **Finding the waits on descendants' pipes:** on drawn families of processes, and on the real kernel
   without root's capabilities, for each kind of call, pipe and holder of the other end. ARM64's numbers
