@@ -206,7 +206,8 @@ Proved of the rest:
   in order and with the same numbers. With `(N small lines)`, they add up as before. Where that line is
   wanted, and drawing the tree, are only tested.
 - The profiler never replaces, cuts or removes a file. It only opens one to read it or to add to its
-  end. What it writes through its own standard output and error is only tested.
+  end. What it writes through its own standard output and error is only tested, and so is that the
+  `dd` and `sh` that it runs change no file.
 - The command is started at most once. It's only sent a signal that the profiler got, and never SIGINT
   or SIGQUIT.
 - Once the command has ended, the exit code is the command's, or 128 plus its signal's number, unless

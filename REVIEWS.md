@@ -1,4 +1,6 @@
 # Reviews
+Mended since: the first review's bugs 1 and 2 and its case of the wrong server, and the second's bug 2
+and its case of `kill %1`. The rest are open.
 
 ## 2027-01-09, of 6fa4648
 Tried the built program on x86-64, as root: the edges of `--min` and `--every`; odd arguments,
