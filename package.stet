@@ -8,6 +8,6 @@ limits src/main.stet
   // A standard stream's file is opened only to make that stream append.
   may edit $--out, /dev/stdout, /dev/stderr
   may run anything
-  only src/job, src/witness, src/calls may use programs
+  only src/job, src/witness, src/memory may use programs
   only src/job may use exec.any_program
   only src/descriptors may use Path.any_links

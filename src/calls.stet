@@ -1,20 +1,11 @@
 // Reads which descriptors a sleeping thread is waiting on, from the system call that it's in.
-import exec
 import io
-import tasks
+import ./descriptors { Way }
+import ./memory { PollArray }
 import ./sample { Thread }
 
 // A busy reader sleeps again within microseconds, so a thread that has woken gets more looks.
 const looks_at_a_call = 10
-
-pub type Way = reading | writing
-
-pub fn Way.opposite(self) -> Way {
-  if self == :reading { :writing } else { :reading }
-}
-
-// Where a poll's descriptors are listed, in its process's memory.
-pub data PollArray { address: Int, count: u32 }
 
 pub type Call = transfer(descriptor: Int, way: Way) | poll(PollArray)
 
@@ -88,54 +79,4 @@ pub fn read(pid: Int, thread: Thread) -> Call? {
   }
 
   none
-}
-
-// A descriptor that a thread waits on, with the ways in which it's asked to become ready.
-pub data Awaited { descriptor: Int, ways: List<Way> }
-
-const entry_size = 8  // A struct pollfd has a descriptor in 4 bytes, and its events in the next 2.
-
-// POLLIN and POLLRDNORM, or POLLOUT and POLLWRNORM.
-fn Way.events(self) -> u16 {
-  if self == :reading { 0x41 } else { 0x104 }
-}
-
-// The kernel skips an entry whose descriptor is negative.
-fn parse_polled(entries: [u8]) -> List<Awaited> {
-  entries.chunks(entry_size).filter_map(entry => {
-    descriptor = i32.wrap(try entry.le32(0))
-    events = try entry.le16(4)
-    if descriptor < 0 { return none }
-    Awaited { descriptor, ways: Way.all.filter(way => events & way.events() != 0) }
-  })
-}
-
-// Stet reads a private file in /proc only from its start, so dd reads this part of it, which takes
-// a millisecond or two. The file is opened here and not by dd, since many systems let only a
-// process's ancestors open it.
-pub fn read_memory(pid: Int, thread_id: Int, address: Int, size: Int) -> List<u8>? {
-  options = exec.Start {
-    input: :file("/proc/{pid}/task/{thread_id}/mem", :read),
-    input_permit: exec.any_input(),
-    output: :pipe,
-    group: :new_group,  // This keeps it from signals that are meant for the job.
-  }
-
-  // This isn't `exec.run`, whose signals main's claim couldn't tell from ones that go to the job.
-  command: Command = "dd iflag=skip_bytes,count_bytes skip={address} count={size}"
-  :started(child) = exec.start(command, options) else return none
-  output = try Exec.stream(child, :output)
-  var contents = List<u8>()
-  tasks.limit_waits(1s, () => {
-    while output.next() is some(piece) { contents.extend(piece) }
-  }) catch _ {
-    return none
-  }
-
-  _ = take child
-  if contents.size == size { contents } else { none }
-}
-
-pub fn PollArray.read(self, pid: Int, thread_id: Int) -> List<Awaited>? {
-  parse_polled(try read_memory(pid, thread_id, @address, entry_size * Int(@count)))
 }

@@ -3,9 +3,14 @@
 // One that can't be read, for whatever reason, is one that can't be identified.
 import io
 import system
-import ./calls { Way }
 import ./proc
 import ./sample { Process }
+
+pub type Way = reading | writing
+
+pub fn Way.opposite(self) -> Way {
+  if self == :reading { :writing } else { :reading }
+}
 
 pub data Descriptor { pid: Int, thread_id: Int, number: Int, inode: Int, ways: List<Way> }
 

@@ -1,6 +1,7 @@
 // Finds the threads that sleep on pipes whose other ends their process's descendants hold.
-import ./calls { Awaited, Call, PollArray, Way }
-import ./descriptors { Descriptor }
+import ./calls { Call }
+import ./descriptors { Descriptor, Way }
+import ./memory { Awaited, PollArray }
 import ./proc
 import ./sample { Identity, Process, Thread, Tree }
 

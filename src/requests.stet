@@ -1,7 +1,7 @@
 // Reads what a sleeping thread's system call is asking for, and of which descriptors.
 import unix
-import ./calls { PollArray }
-import ./proc
+import ./calls
+import ./memory { PollArray, SelectSets }
 import ./sample { Thread }
 
 const waiting_locks: List<u32> = [7, 38]  // F_SETLKW and F_OFD_SETLKW
@@ -64,9 +64,6 @@ fn Syscall.number(self, on: Processor) -> Int? {
   }
 }
 
-// Where a select's sets are, in its process's memory. Each has a bit for `count` descriptors.
-pub data SelectSets { addresses: List<Int>, count: u32 }
-
 pub type Request =
   | transfer(descriptors: List<Int>)  // to read, write, sync, connect or accept
   | poll(PollArray)
@@ -117,21 +114,4 @@ fn parse(line: [u8], routine: Str, on: Processor) -> Request? {
 // Returns none if the thread has woken, or its call is hidden or isn't one of those above.
 pub fn read(pid: Int, thread: Thread, on: Processor) -> Request? {
   parse(try calls.read_line(pid, thread.id), try thread.routine, on)
-}
-
-// Returns the descriptors below `count` that are in this set.
-fn members(set: [u8], count: Int) -> List<Int> {
-  var numbers = List<Int>()
-  for number in 0..count {
-    if (set[number / 8] >> (number % 8)) & 1 == 1 { numbers.push(number) }
-  }
-
-  numbers
-}
-
-// Returns the descriptors in the set at `address`. The kernel reads no further than its table of
-// the process's descriptors reaches, so a set may be shorter than the count that's given for it.
-pub fn SelectSets.read(self, pid: Int, thread_id: Int, address: Int) -> List<Int>? {
-  count = min(Int(@count), try proc.descriptor_room(pid, thread_id))
-  members(try calls.read_memory(pid, thread_id, address, count.ceil_div(8)), count)
 }

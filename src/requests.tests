@@ -43,8 +43,6 @@ test "a call that was restarted is a poll only in a poll's routine" {
   expect parse(line, "do_nanosleep", :x86_64) is none
 }
 
-expect members([0b1000_1001, 0b110], 10) == [0, 3, 7, 9]
-
 test "fcntl asks for a lock only by the commands that wait for one" {
   (command, request): (Str, Request?) = each(("7", :lock(3)), ("26", :lock(3)), ("4", none))
   expect parse(line_of("72 0x3 0x{command} 0x0 0x0 0x0 0x0"), "fcntl_setlk", :x86_64) == request
