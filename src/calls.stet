@@ -2,24 +2,13 @@
 import io
 import ./descriptors { Way }
 import ./memory { PollArray }
+import ./routines
 import ./sample { Thread }
 
 // A busy reader sleeps again within microseconds, so a thread that has woken gets more looks.
 const looks_at_a_call = 10
 
 pub type Call = transfer(descriptor: Int, way: Way) | poll(PollArray)
-
-// Which end of a pipe a routine waits at, as in anon_pipe_read or pipe_wait_writable.
-fn way_of(routine: Str) -> Way? {
-  if not routine.contains("pipe") { return none }
-  if routine.contains("read") {
-    :reading
-  } else if routine.contains("writ") {
-    :writing
-  } else {
-    none
-  }
-}
 
 // Which of a call's arguments is the pipe. Each call has its number on x86-64 and on ARM64, and
 // neither number is that of another call that sleeps on a pipe.
@@ -46,7 +35,7 @@ fn is_poll(number: Int) -> Bool { number is 7 | 271 | 219 | 73 | 128 }
 // The line has the call's number, and then its arguments in hexadecimal.
 fn parse_call(line: [u8], routine: Str) -> Call? {
   number = try (try line.words().first()).to_int()
-  if routine.contains("poll") and is_poll(number) {
+  if routines.could_poll(routine) and is_poll(number) {
     return :poll(PollArray {
       address: try argument(line, 0),
       count: u32.wrap(try argument(line, 1)),
@@ -54,7 +43,7 @@ fn parse_call(line: [u8], routine: Str) -> Call? {
   }
 
   // The kernel ignores the high half of a register that holds an int.
-  way = try way_of(routine)
+  way = try routines.pipe_way(routine)
   descriptor = u32.wrap(try argument(line, try pipe_argument(number, way)))
   :transfer(descriptor, way)
 }
@@ -71,7 +60,7 @@ pub fn read_line(pid: Int, thread_id: Int) -> List<u8>? {
 // Returns none unless the thread is seen to be waiting on a pipe, or in a poll.
 pub fn read(pid: Int, thread: Thread) -> Call? {
   routine = try thread.routine
-  could_be_on_pipe = routine.contains("pipe") or routine.contains("poll")
+  could_be_on_pipe = routines.is_on_pipe(routine) or routines.could_poll(routine)
   if thread.state != :sleeping or not could_be_on_pipe { return none }
   for _ in 0..looks_at_a_call {
     line = try read_line(pid, thread.id)

@@ -2,6 +2,7 @@
 import unix
 import ./calls
 import ./memory { PollArray, SelectSets }
+import ./routines
 import ./sample { Thread }
 
 const waiting_locks: List<u32> = [7, 38]  // F_SETLKW and F_OFD_SETLKW
@@ -97,7 +98,7 @@ fn parse(line: [u8], routine: Str, on: Processor) -> Request? {
   if u32.of(try calls.argument(line, 6)) is not none { return none }
 
   // A poll that was stopped goes on as restart_syscall, but so do other calls.
-  if call == :restart_syscall and not routine.contains("poll") { return none }
+  if call == :restart_syscall and not routines.could_poll(routine) { return none }
   match call.form {
     :first => transfer(line, [0])
     :first_two => transfer(line, [0, 1])

@@ -5,6 +5,7 @@ import ./descriptors
 import ./peers { Directory }
 import ./proc
 import ./requests { Processor, Request }
+import ./routines
 import ./sample { Identity, Process, Subject, Thread, Tree }
 import ./waits { Entry, Table }
 
@@ -53,7 +54,8 @@ fn Finder.entry_for(self, thread: Thread) -> Entry? {
 // A splice between a pipe and a socket may be waiting for the pipe.
 fn Finder.could_be_on_network(self, thread: Thread) -> Bool {
   @entry_for(thread)?.kind is some(:unknown | :network)
-    and thread.routine?.contains("pipe") == false
+    and thread.routine is some(routine)
+    and not routines.is_on_pipe(routine)
     and not thread.is_on_descendants_pipes
 }
 
@@ -206,7 +208,7 @@ fn name_sockets(
 // or a select is left until then, so that running dd doesn't hold up the rest of the sample.
 pub fn Finder.glance(edit self, process: Identity, thread: Thread) {
   routine = thread.routine else return
-  if routine.contains("poll") or routine.contains("select") { return }
+  if routines.could_poll_or_select(routine) { return }
   @look(process, thread, thread.id)
 }
 
