@@ -5,13 +5,13 @@ import exec
 import io
 import sockets
 import unix
+import ./calls
 import ./job
 import ./output
 import ./percent { Percent }
 import ./proc
 import ./profile
 import ./report
-import ./requests
 import ./sampler
 import ./subjects
 import ./waits
@@ -98,7 +98,7 @@ fn run(options: Options) -> job.Ending {
     fail bad_setup("this system's threads can't be sampled: {e}")
   }
 
-  var finder = subjects.Finder.new(names, requests.processor(), options.targets)
+  var finder = subjects.Finder.new(names, calls.processor(), options.targets)
   sockets.receive_signals(job.caught_signals, signals => {
     outcome = sampler.watch(
       options.program,

@@ -1,5 +1,5 @@
 // Finds the threads that sleep on pipes whose other ends their process's descendants hold.
-import ./calls { Call }
+import ./calls { PipeCall }
 import ./descriptors { Descriptor, Way }
 import ./memory { Awaited, PollArray }
 import ./proc
@@ -15,10 +15,10 @@ fn has_more_descriptors_than(count: Int, process: Process) -> Bool {
     and room > count
 }
 
-data Sleeper { thread: Thread, call: Call }
+data Sleeper { thread: Thread, call: PipeCall }
 
 fn Sleeper.is_still_in_call(self, process: Process) -> Bool {
-  calls.read(process.identity.pid, @thread) == @call
+  calls.read_for_pipes(process.identity.pid, @thread) == @call
 }
 
 // Reading other threads' polls may have taken a while, and the runtime prints a complaint if it's
@@ -30,7 +30,7 @@ fn Sleeper.read_poll(self, process: Process, array: PollArray) -> List<Awaited>?
 
 fn sleepers_in(process: Process) -> List<Sleeper> {
   process.threads.filter_map(thread => {
-    Sleeper { thread, call: try calls.read(process.identity.pid, thread) }
+    Sleeper { thread, call: try calls.read_for_pipes(process.identity.pid, thread) }
   })
 }
 

@@ -1,10 +1,10 @@
 // Finds what sleeping threads are waiting on.
 import io
 import unix
+import ./calls { Processor, TargetCall }
 import ./descriptors
 import ./peers { Directory }
 import ./proc
-import ./requests { Processor, Request }
 import ./routines
 import ./sample { Identity, Process, Subject, Thread, Tree }
 import ./waits { Entry, Table }
@@ -65,7 +65,7 @@ fn Finder.could_be_on_file(self, thread: Thread) -> Bool {
 }
 
 fn Finder.read_file_clue(self, pid: Int, thread: Thread) -> Clue? {
-  match try requests.read(pid, thread, try @processor) {
+  match try calls.read_for_targets(pid, thread, try @processor) {
     :lock(number) => :file(:locked_file(try descriptors.only_path(pid, thread.id, [number])))
     :transfer(numbers) => :file(:used_file(try descriptors.only_path(pid, thread.id, numbers)))
     :poll(_) | :select(_) | :epoll(_) => none
@@ -83,11 +83,11 @@ fn sockets_among(pid: Int, thread_id: Int, numbers: [Int]) -> List<Int>? {
   inodes
 }
 
-// Returns the descriptors that a request is on. Memory is read through the thread `reader`, and not
+// Returns the descriptors that a call is on. Memory is read through the thread `reader`, and not
 // once the sleep is over, since the runtime prints a complaint if the process has gone.
-fn Sleep.read_descriptors(self, request: Request, reader: Int) -> List<Int>? {
+fn Sleep.read_descriptors(self, call: TargetCall, reader: Int) -> List<Int>? {
   pid = @process.pid
-  match request {
+  match call {
     :transfer(numbers) => numbers
     :epoll(_) | :lock(_) => none
     :poll(array) => {
@@ -108,17 +108,17 @@ fn Sleep.read_descriptors(self, request: Request, reader: Int) -> List<Int>? {
 
 fn Finder.read_socket_clue(edit self, sleep: Sleep, reader: Int, device: Int) -> Clue? {
   pid = sleep.process.pid
-  request = try requests.read(pid, sleep.thread, try @processor)
-  if request is :epoll(number) and @wants_targets {
+  call = try calls.read_for_targets(pid, sleep.thread, try @processor)
+  if call is :epoll(number) and @wants_targets {
     return :sockets(try descriptors.watched_on(device, pid, sleep.thread.id, number), true)
   }
 
-  numbers = @earlier.swap_remove(sleep) else try sleep.read_descriptors(request, reader)
+  numbers = @earlier.swap_remove(sleep) else try sleep.read_descriptors(call, reader)
   @latest[sleep] = numbers
   inodes = try sockets_among(pid, sleep.thread.id, numbers)
 
   // A transfer's other descriptor is a pipe or a file, which has routines of its own to sleep in.
-  :sockets(inodes, request is not :transfer(_) and inodes.size < numbers.size)
+  :sockets(inodes, call is not :transfer(_) and inodes.size < numbers.size)
 }
 
 // A clue only counts if the thread is still in the sleep that was sampled, once it has been read.
