@@ -3,7 +3,8 @@ import ./calls { PipeCall }
 import ./descriptors { Descriptor, Way }
 import ./memory { Awaited, PollArray }
 import ./proc
-import ./sample { Identity, Process, Thread, Tree }
+import ./sample { Process, Thread, Tree }
+import ./sleeps { Cache, Sleep }
 
 // Reading this many descriptors takes about as long as running dd.
 const few_descriptors = 256
@@ -93,14 +94,8 @@ fn Holders.hold_awaited_end(self, position: Size, thread: Thread, awaited: Await
   ways.any(way => @hold_other_end(position, own, way))
 }
 
-// One sleep of one thread, since its count of switches grows each time that it wakes.
-data Sleep { process: Identity, sleeper: Sleeper }
-
-// A poll's descriptors are slow to read, so they're kept for as long as its sleep lasts.
-pub type Finder {
-  earlier: Map<Sleep, List<Awaited>> = Map(),
-  latest: Map<Sleep, List<Awaited>> = Map(),
-}
+// A thread's call is read after its state, so it may be a later sleep's, and is part of the key.
+pub type Finder { polls: Cache<(Sleep, PollArray), List<Awaited>> = Cache.new() }
 
 pub fn Finder.new() -> Finder { Finder {} }
 
@@ -108,11 +103,8 @@ fn Finder.awaited_by(edit self, process: Process, sleeper: Sleeper) -> List<Awai
   match sleeper.call {
     :transfer(descriptor, way) => [Awaited { descriptor, ways: [way] }]
     :poll(array) => {
-      sleep = Sleep { process: process.identity, sleeper }
-      if @latest.get(sleep) is some(known) { return known }
-      polled = @earlier.swap_remove(sleep) else try sleeper.read_poll(process, array)
-      @latest[sleep] = polled
-      polled
+      sleep = Sleep { process: process.identity, thread: sleeper.thread }
+      @polls.get_or_read((sleep, array), () => sleeper.read_poll(process, array))
     }
   }
 }
@@ -146,7 +138,6 @@ fn Finder.find(edit self, holders: Holders, position: Size, sleepers: [Sleeper])
 
 // Sets `is_on_descendants_pipes` for each thread that's seen to be.
 pub fn Finder.mark(edit self, take tree: Tree) -> Tree {
-  @earlier = replace(edit @latest, Map())
   var sleepers = Map<Size, List<Sleeper>>()
   for position in Set.of(tree.filter_map(process => process.parent)) {
     found = sleepers_in(tree[position])
@@ -167,6 +158,7 @@ pub fn Finder.mark(edit self, take tree: Tree) -> Tree {
     sleepers.retain((_, found) => found.size > 0)
   }
 
+  @polls.end_sample()
   var processes: List<Process> = tree
   for edit process in processes {
     for edit thread in process.threads { thread.is_on_descendants_pipes = marked.has(thread.id) }

@@ -17,14 +17,14 @@ fn is_parked(thread: Thread, names: Table) -> Bool {
 }
 
 // A sleep from which the thread didn't wake, even between samples.
-data Sleep { routine: Text? = none, switches: Int? = none, micros: Size = 0 }
+data UnbrokenSleep { routine: Text? = none, switches: Int? = none, micros: Size = 0 }
 
 data ThreadHistory {
   born: Size,  // how long its process had been seen for
   pauses: Size = 0,
-  latest: Sleep = Sleep {},
-  longest: Sleep = Sleep {},             // since the last pause
-  earlier_micros: Size = 0,              // the longest sleep before each pause, added up
+  latest: UnbrokenSleep = UnbrokenSleep {},
+  longest: UnbrokenSleep = UnbrokenSleep {},  // since the last pause
+  earlier_micros: Size = 0,  // the longest sleep before each pause, added up
   earlier_routines: Set<Text?> = Set(),  // where those were, since a sleep may resume elsewhere
   stopped_micros: Size = 0,
   seen_micros: Size = 0,  // apart from when it was stopped
@@ -35,8 +35,8 @@ data ThreadHistory {
 fn ThreadHistory.pause(edit self) {
   @earlier_micros += @longest.micros
   if @longest.micros > 0 { @earlier_routines.add(@longest.routine) }
-  @latest = Sleep {}
-  @longest = Sleep {}
+  @latest = UnbrokenSleep {}
+  @longest = UnbrokenSleep {}
 }
 
 fn ThreadHistory.add(edit self, thread: Thread, micros: Size, pauses: Size, names: Table) {
@@ -51,7 +51,7 @@ fn ThreadHistory.add(edit self, thread: Thread, micros: Size, pauses: Size, name
   if not could_be_idle(thread, names) { return }
   if is_parked(thread, names) { @parked_micros += micros }
   if @latest.switches != thread.switches or @latest.routine != thread.routine {
-    @latest = Sleep { routine: thread.routine, switches: thread.switches }
+    @latest = UnbrokenSleep { routine: thread.routine, switches: thread.switches }
   }
 
   @latest.micros += micros

@@ -7,6 +7,7 @@ import ./peers { Directory }
 import ./proc
 import ./routines
 import ./sample { Identity, Process, Subject, Thread, Tree }
+import ./sleeps { Cache, Sleep }
 import ./waits { Entry, Table }
 
 // Searches that find no network socket get one part in this many of the time.
@@ -25,9 +26,6 @@ type Search =
   | under_way(unread: List<Int>, spent: Duration)
   | not_before(MonotonicTime)
 
-// One sleep of one thread, since its count of switches grows each time that it wakes.
-data Sleep { process: Identity, thread: Thread }
-
 pub type Finder {
   names: Table,
   processor: Processor?,
@@ -35,10 +33,7 @@ pub type Finder {
   searches: Map<Identity, Search> = Map(),
   pub readonly search_time: Duration = 0s,  // how long the latest sample's searches took
   clues: Map<Int, Clue?> = Map(),  // for each thread that has been looked at for this sample
-
-  // A poll's descriptors are slow to read, so they're kept for as long as its sleep lasts.
-  earlier: Map<Sleep, List<Int>> = Map(),
-  latest: Map<Sleep, List<Int>> = Map(),
+  awaited: Cache<Sleep, List<Int>> = Cache.new(),  // the descriptors that each sleep is on
 }
 
 pub fn Finder.new(take names: Table, processor: Processor?, wants_targets: Bool) -> Finder {
@@ -85,19 +80,19 @@ fn sockets_among(pid: Int, thread_id: Int, numbers: [Int]) -> List<Int>? {
 
 // Returns the descriptors that a call is on. Memory is read through the thread `reader`, and not
 // once the sleep is over, since the runtime prints a complaint if the process has gone.
-fn Sleep.read_descriptors(self, call: TargetCall, reader: Int) -> List<Int>? {
-  pid = @process.pid
+fn read_awaited(sleep: Sleep, call: TargetCall, reader: Int) -> List<Int>? {
+  pid = sleep.process.pid
   match call {
     :transfer(numbers) => numbers
     :epoll(_) | :lock(_) => none
     :poll(array) => {
-      if array.count == 0 or not proc.is_in_same_sleep(pid, @thread) { return none }
+      if array.count == 0 or not proc.is_in_same_sleep(pid, sleep.thread) { return none }
       (try array.read(pid, reader)).map(awaited => awaited.descriptor)
     }
     :select(sets) => {
       var numbers = List<Int>()
       for address in sets.addresses {
-        if not proc.is_in_same_sleep(pid, @thread) { return none }
+        if not proc.is_in_same_sleep(pid, sleep.thread) { return none }
         numbers.append(try sets.read(pid, reader, address))
       }
 
@@ -113,8 +108,7 @@ fn Finder.read_socket_clue(edit self, sleep: Sleep, reader: Int, device: Int) ->
     return :sockets(try descriptors.watched_on(device, pid, sleep.thread.id, number), true)
   }
 
-  numbers = @earlier.swap_remove(sleep) else try sleep.read_descriptors(call, reader)
-  @latest[sleep] = numbers
+  numbers = try @awaited.get_or_read(sleep, () => read_awaited(sleep, call, reader))
   inodes = try sockets_among(pid, sleep.thread.id, numbers)
 
   // A transfer's other descriptor is a pipe or a file, which has routines of its own to sleep in.
@@ -226,7 +220,7 @@ pub fn Finder.mark(edit self, take tree: Tree) -> Tree {
     for thread in process.threads { @look(process.identity, thread, reader) }
   }
 
-  @earlier = replace(edit @latest, Map())
+  @awaited.end_sample()
   clues = replace(edit @clues, Map())
   var processes: List<Process> = tree
   for edit process in processes {
