@@ -1,6 +1,4 @@
 // Finds what sleeping threads are waiting on.
-import io
-import unix
 import ./calls { Processor, TargetCall }
 import ./descriptors
 import ./peers { Directory }
@@ -8,29 +6,18 @@ import ./proc
 import ./routines
 import ./sample { Identity, Process, Subject, Thread, Tree }
 import ./sleeps { Cache, Sleep }
+import ./socket_search { Searches }
 import ./waits { Entry, Table }
-
-// Searches that find no network socket get one part in this many of the time.
-const rest_per_search = 25
-
-// Nothing is seen during a search, so one sample's part of it takes only a millisecond or two.
-const descriptors_per_turn = 256
 
 // What a thread's descriptors led to while it slept. Which sockets are the network's is left until
 // later, since a short sleep would be over by the time that's known.
 type Clue = sockets(inodes: List<Int>, has_others: Bool) | file(Subject)
 
-// Whether a process has been seen to hold a network socket. All sockets are on one device.
-type Search =
-  | found(socket_device: Int)
-  | under_way(unread: List<Int>, spent: Duration)
-  | not_before(MonotonicTime)
-
 pub type Finder {
   names: Table,
   processor: Processor?,
   wants_targets: Bool,  // if not, only what makes a wait the network is looked for
-  searches: Map<Identity, Search> = Map(),
+  searches: Searches = Searches.new(),
   pub readonly search_time: Duration = 0s,  // how long the latest sample's searches took
   clues: Map<Int, Clue?> = Map(),  // for each thread that has been looked at for this sample
   awaited: Cache<Sleep, List<Int>> = Cache.new(),  // the descriptors that each sleep is on
@@ -120,7 +107,7 @@ fn Finder.look(edit self, process: Identity, thread: Thread, reader: Int) {
   if @clues.has(thread.id) { return }
   clue = if @wants_targets and @could_be_on_file(thread) {
     @read_file_clue(process.pid, thread)
-  } else if @could_be_on_network(thread) and @searches.get(process) is some(:found(device)) {
+  } else if @could_be_on_network(thread) and @searches.socket_device(process) is some(device) {
     @read_socket_clue(Sleep { process, thread }, reader, device)
   } else {
     return
@@ -128,54 +115,6 @@ fn Finder.look(edit self, process: Identity, thread: Thread, reader: Int) {
 
   is_sure = clue is not none and proc.is_in_same_sleep(process.pid, thread)
   @clues[thread.id] = if is_sure { clue } else { none }
-}
-
-fn find_network_socket(process: Process, numbers: [Int], edit directory: Directory) -> io.Stat? {
-  pid = process.identity.pid
-  thread_id = process.live_thread_id()
-  for number in numbers {
-    some(:socket(socket)) = descriptors.follow(pid, thread_id, number) else continue
-    target = directory.target(pid, thread_id, socket.inode) catch _ { return none }
-    if target is not none { return socket }
-  }
-
-  none
-}
-
-// A socket is most likely among the first few descriptors that were opened, or among the newest.
-fn likeliest_last(process: Process) -> List<Int> {
-  numbers = descriptors.numbers(process.identity.pid, process.live_thread_id())
-  numbers.sorted_by(number => (number < 64, number))
-}
-
-// Time spent waiting for a processor is left out, or a busy machine would put off the next search.
-fn processor_time() -> Duration { 1us * (unix.Process.read_clock(:thread) / 1000) }
-
-// A process's sleeps are only looked at once it has had a network socket, so that other jobs are
-// sampled as often as if the network were never looked for. `sharers` may all need searching.
-fn Finder.search(edit self, process: Process, sharers: Size, edit directory: Directory) {
-  match @searches.get(process.identity) {
-    some(:found(_)) => return
-    some(:not_before(time)) if Clock.monotonic() < time => return
-    else => {}
-  }
-
-  began = processor_time()
-  (unread, spent) = match take @searches.swap_remove(process.identity) {
-    some(:under_way(left, so_far)) => (left, so_far)
-    else => (likeliest_last(process), 0s)
-  }
-
-  next = unread.last_items(descriptors_per_turn)
-  socket = find_network_socket(process, next, edit directory)
-  took = spent + (processor_time() - began)
-  @searches[process.identity] = if socket is some(found) {
-    :found(found.device)
-  } else if next.size < unread.size {
-    :under_way(copy unread[..unread.size - next.size], took)
-  } else {
-    :not_before(Clock.monotonic() + took * rest_per_search * sharers)
-  }
 }
 
 fn name_sockets(
@@ -214,7 +153,7 @@ pub fn Finder.mark(edit self, take tree: Tree) -> Tree {
   @search_time = 0s
   for process in sleepers {
     began = Clock.monotonic()
-    @search(process, sleepers.size, edit directory)
+    @searches.advance(process, sleepers.size, edit directory)
     @search_time += Clock.monotonic() - began
     reader = process.live_thread_id()
     for thread in process.threads { @look(process.identity, thread, reader) }
@@ -235,7 +174,6 @@ pub fn Finder.mark(edit self, take tree: Tree) -> Tree {
     }
   }
 
-  alive = Set.of(processes.map(process => copy process.identity))
-  @searches.retain((identity, _) => alive.has(identity))
+  @searches.forget_all_but(processes)
   processes
 }
