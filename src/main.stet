@@ -13,7 +13,7 @@ import ./proc
 import ./profile
 import ./report
 import ./sampler
-import ./subjects
+import ./target_finder
 import ./waits
 
 // No file that's opened by its name loses a byte. It's only read or added to, unless it's a stream
@@ -98,7 +98,7 @@ fn run(options: Options) -> job.Ending {
     fail bad_setup("this system's threads can't be sampled: {e}")
   }
 
-  var finder = subjects.Finder.new(names, calls.processor(), options.targets)
+  var finder = target_finder.Finder.new(names, calls.processor(), options.targets)
   sockets.receive_signals(job.caught_signals, signals => {
     outcome = sampler.watch(
       options.program,

@@ -1,12 +1,12 @@
 // Divides each sample's time among the threads that were seen in it, and adds up the parts.
 part proofs/profile, proofs/promises, proofs/bounds
 
-import ./sample { Process, Sample, Subject, Thread, Tree }
+import ./sample { Process, Sample, Target, Thread, Tree }
 import ./shares
 import ./spare { History }
 import ./waits { Kind, Table }
 
-pub data Wait { kind: Kind, routine: Text? = none, target: Subject? = none }
+pub data Wait { kind: Kind, routine: Text? = none, target: Target? = none }
 
 // What some time was spent on. `programs` leads from the command down to the program that waited,
 // and is empty for time when nothing could be seen.
@@ -23,9 +23,9 @@ pub type Profile {
 pub spec fn Profile.total(self) -> Int { @micros_by_place.values().sum() }
 pub spec fn Profile.time_at(self, place: Place) -> Int { @micros_by_place.get(place) else 0 }
 
-// The kind of a sleep that's on this subject, if the table lists its name as `listed`. It's none
-// if the subject has no place there.
-table kind_with(listed: Kind, subject: Subject) -> Kind? {
+// The kind of a sleep that's on this target, if the table lists its name as `listed`. It's none
+// if the target has no place there.
+table kind_with(listed: Kind, target: Target) -> Kind? {
   :unknown or :network | :sockets(_)         => :network
   :unknown             | :sockets_or_else(_) => :unknown
   :lock                | :locked_file(_)     => :lock
@@ -43,11 +43,11 @@ fn wait_of(thread: Thread, names: Table) -> Wait {
       and (result.kind == names.look_up(name).kind
         or (names.look_up(name).kind == :unknown
           and result.kind == :network
-          and thread.subject is some(:sockets(_))))
+          and thread.target is some(:sockets(_))))
   }
 
   // A wait has no target but the one that was seen.
-  claim result.target is none or result.target == thread.subject
+  claim result.target is none or result.target == thread.target
   claim result == wait_seen(thread, names)
 
   match thread.state {
@@ -56,7 +56,7 @@ fn wait_of(thread: Thread, names: Table) -> Wait {
     :sleeping | :blocked => {
       is_listed = thread.routine is some(name) and names.lists(name)
       listed = names.look_up(thread.routine).kind
-      if is_listed and thread.subject is some(target) and kind_with(listed, target) is some(kind) {
+      if is_listed and thread.target is some(target) and kind_with(listed, target) is some(kind) {
         return Wait { kind, routine: thread.routine, target }
       }
 

@@ -207,7 +207,7 @@ test "in any tree, the time goes equally to all but the parents that wait" (draw
 const mail: Text = "192.0.2.7:25"
 
 test "a sleep's kind and target follow from its line in the table, and what it was seen to be on" {
-  (routine, subject, kind, is_shown): (Str?, Subject?, Kind, Bool) = each(
+  (routine, seen, kind, is_shown): (Str?, Target?, Kind, Bool) = each(
     (on_socket, :sockets([mail]), :network, true),
     (on_socket, none, :unknown, false),
     (on_socket, :used_file("/list"), :unknown, false),
@@ -224,9 +224,9 @@ test "a sleep's kind and target follow from its line in the table, and what it w
     ("brand_new_wait", :sockets_or_else([mail]), :unknown, false),
     (none, :sockets([mail]), :unknown, false),
   )
-  target = if is_shown { subject } else { none }
+  target = if is_shown { seen } else { none }
   names = waits.parse(waits.built_in_text + "network on_the_wire")
-  measured = build([span(100, [process("app", [asleep_on(1, routine, subject)])])], names)
+  measured = build([span(100, [process("app", [asleep_on(1, routine, seen)])])], names)
   expect measured.micros_by_place.keys()
     == [Place { programs: ["app"], wait: Wait { kind, routine, target } }]
 }
@@ -238,7 +238,7 @@ test "a spare thread on a socket is noted as the network, and has no time" {
 }
 
 // One of a thread's sightings, in a parent that has a child.
-data Sighting { routine: u8, subject: Subject?, wakes: Bool, is_on_descendants_pipes: Bool }
+data Sighting { routine: u8, target: Target?, wakes: Bool, is_on_descendants_pipes: Bool }
 type Sightings = List<[Sighting; 3]> where it.size <= 12
 
 fn times_by_routine(samples: [Sample]) -> Map<(List<Text>, Text?), Int> {
@@ -258,7 +258,7 @@ test "what threads are on changes neither which are spare nor what goes to a chi
     threads = List.filled_by(3, id => {
       seen = run[at][id]
       Thread {
-        ..asleep_on(id, routines[seen.routine % 6], seen.subject),
+        ..asleep_on(id, routines[seen.routine % 6], seen.target),
         switches: if seen.wakes { at } else { 0 },
         is_on_descendants_pipes: seen.is_on_descendants_pipes,
       }
@@ -269,7 +269,7 @@ test "what threads are on changes neither which are spare nor what goes to a chi
 
   var unseen = copy samples
   for edit interval in unseen {
-    for edit thread in interval.processes[0].threads { thread.subject = none }
+    for edit thread in interval.processes[0].threads { thread.target = none }
   }
 
   expect times_by_routine(samples) == times_by_routine(unseen)

@@ -2,7 +2,7 @@
 import printf
 import ./peers
 import ./profile { Place, Profile }
-import ./sample { Subject }
+import ./sample { Target }
 import ./shares
 import ./waits { Kind, Table }
 
@@ -53,7 +53,7 @@ fn path_to(place: Place, spare: Map<List<Text>, List<Kind>>) -> List<Label> {
   path
 }
 
-fn name_of(target: Subject) -> Text {
+fn name_of(target: Target) -> Text {
   match target {
     :sockets(names) => peers.joined(names)
     :sockets_or_else(names) => "{peers.joined(names)} or something else"

@@ -1,5 +1,5 @@
 import ./peers
-import ./sample { Sample, State, Subject, Thread }
+import ./sample { Sample, State, Target, Thread }
 import ./scenes {
   asleep, asleep_on, on_child, on_disk, on_file_lock, on_futex, on_pipe, on_socket, on_timer,
   process, running, span,
@@ -170,8 +170,8 @@ test "every line of the tree is in its place, with its own time" (chains: List<C
   }
 }
 
-fn wait_in(name: Str, micros: Size, routine: Str, subject: Subject?) -> Sample {
-  span(micros, [process(name, [asleep_on(1, routine, subject)])])
+fn wait_in(name: Str, micros: Size, routine: Str, target: Target?) -> Sample {
+  span(micros, [process(name, [asleep_on(1, routine, target)])])
 }
 
 test "each kind branches into its targets, summed over all programs" {
@@ -239,8 +239,8 @@ fn Sleeper.is_on_network(self) -> Bool {
 
 fn Sleeper.thread(self, id: Int) -> Thread {
   names = peers.condensed(@peers())
-  subject: Subject = if @has_others { :sockets_or_else(names) } else { :sockets(names) }
-  asleep_on(id, @routine.name, if @ports.is_empty() { none } else { subject })
+  target: Target = if @has_others { :sockets_or_else(names) } else { :sockets(names) }
+  asleep_on(id, @routine.name, if @ports.is_empty() { none } else { target })
 }
 
 // This is the ticket's rule for the target of a thread that counts for all of these.
@@ -296,11 +296,11 @@ test "a kind's targets add up to its line, and move no other" (drawn: List<Targe
   for next in drawn {
     micros = Int(next.units % 4) * Int(unit)
     (kind, routine) = if next.is_on_disk { ("disk", on_disk) } else { ("lock", on_file_lock) }
-    subject = next.file.map(file => {
-      if next.is_on_disk { Subject.used_file(file.name) } else { Subject.locked_file(file.name) }
+    target = next.file.map(file => {
+      if next.is_on_disk { Target.used_file(file.name) } else { Target.locked_file(file.name) }
     })
 
-    samples.push(wait_in(next.name.name, micros, routine, subject))
+    samples.push(wait_in(next.name.name, micros, routine, target))
     unnamed.push(wait_in(next.name.name, micros, routine, none))
     if micros > 0 and next.file is some(file) {
       expected.get_or_insert("[{kind}]/{file.name}", 0) += micros
@@ -442,7 +442,7 @@ fn Stretch.sample(self, unit: u32) -> Sample {
   micros = Int(@units % 4) * Int(unit) / if @is_brief { 500 } else { 1 }
   routines: List<Str?> = [on_disk, "io_schedule", on_timer, "nap", none]
   if @wait % 6 == 5 { return span(micros, []) }
-  last = asleep_on(9, routines[@wait % 6], @file.map(file => Subject.used_file(file.name)))
+  last = asleep_on(9, routines[@wait % 6], @file.map(file => Target.used_file(file.name)))
   span(micros, List.filled_by(@names.size, at => {
     thread = if at < @names.size - 1 { asleep(at, on_child) } else { copy last }
     process(@names[at].name, [thread], parent: Size.of(at - 1))

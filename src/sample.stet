@@ -4,7 +4,7 @@
 pub type State = running | sleeping | blocked | stopped
 
 // What a sleeping thread's call was seen to be waiting on. Each case holds what names its target.
-pub type Subject =
+pub type Target =
   | sockets(List<Text>)          // network sockets, and nothing else
   | sockets_or_else(List<Text>)  // network sockets in an epoll, or polled along with something else
   | locked_file(Text)            // a file that it's asking to lock
@@ -18,7 +18,7 @@ pub data Thread {
 
   // It's reading, writing or polling only pipes whose other ends its process's descendants hold.
   is_on_descendants_pipes: Bool = false,
-  subject: Subject? = none,
+  target: Target? = none,
 }
 
 // Process IDs are reused, and a process that executes another program starts a new story.

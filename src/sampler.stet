@@ -10,7 +10,7 @@ import ./pipes
 import ./proc
 import ./recording { Recording }
 import ./sample { Sample, Tree }
-import ./subjects
+import ./target_finder
 
 // Slow samples are spread out at random by as much as they take, up to this, so that they don't
 // fall into step with the job.
@@ -30,7 +30,7 @@ pub fn watch(
   arguments: [Text],
   period: Duration,
   signals: sockets.SignalQueue,
-  edit finder: subjects.Finder,
+  edit finder: target_finder.Finder,
 ) -> Outcome {
   sockets.receive_signals([:cont], resumptions => {
     started = job.start(program, arguments, signals)
@@ -50,7 +50,7 @@ fn take_samples(
   started: Job,
   period: Duration,
   resumptions: sockets.SignalQueue,
-  edit finder: subjects.Finder,
+  edit finder: target_finder.Finder,
 ) -> Outcome {
   began = started.began
   var recorded = Recording.new(period), trouble: Text? = none, pace = Pace.new()

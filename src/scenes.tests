@@ -1,5 +1,5 @@
 // Short ways to write samples in tests.
-import ./sample { Identity, Process, Sample, Subject, Thread }
+import ./sample { Identity, Process, Sample, Target, Thread }
 
 pub const on_disk: Str = "submit_bio_wait"
 pub const on_pipe: Str = "anon_pipe_read"
@@ -22,6 +22,6 @@ pub fn process(name: Str, threads: [Thread], parent: Size? = none) -> Process {
 
 pub fn span(micros: Size, processes: [Process]) -> Sample { Sample { micros, processes } }
 
-pub fn asleep_on(id: Int, routine: Str?, subject: Subject?) -> Thread {
-  Thread { ..asleep(id, routine), subject }
+pub fn asleep_on(id: Int, routine: Str?, target: Target?) -> Thread {
+  Thread { ..asleep(id, routine), target }
 }

@@ -14,7 +14,7 @@ spec fn wait_seen(thread: Thread, names: Table) -> Wait {
   Wait {
     kind: kind_seen(thread, names),
     routine: thread.routine,
-    target: if shows_target(thread, names) { thread.subject } else { none },
+    target: if shows_target(thread, names) { thread.target } else { none },
   }
 }
 
@@ -25,14 +25,14 @@ spec fn is_named(thread: Thread, names: Table) -> Bool {
 // A sleep that the table lists as unknown is the network if it's on only network sockets.
 spec fn kind_seen(thread: Thread, names: Table) -> Kind {
   listed = names.kind_of(thread.routine)
-  is_on_sockets = thread.subject is some(:sockets(_))
+  is_on_sockets = thread.target is some(:sockets(_))
   if is_named(thread, names) and listed == :unknown and is_on_sockets { :network } else { listed }
 }
 
 // Each sort of target belongs under one kind of wait.
 spec fn shows_target(thread: Thread, names: Table) -> Bool {
   kind = kind_seen(thread, names)
-  is_named(thread, names) and match thread.subject {
+  is_named(thread, names) and match thread.target {
     some(:sockets(_)) => kind == :network
     some(:sockets_or_else(_)) => kind == :unknown
     some(:locked_file(_)) => kind == :lock

@@ -136,11 +136,11 @@ pub proof fn every_process_shows(
 // Whatever a thread is seen to be on, it keeps its routine, and its wait goes to a child or
 // doesn't. Its kind depends only on whether that's network sockets alone, and never on a target's
 // name.
-pub proof fn targets_move_no_time(thread: Thread, other: Subject?, names: Table) {
-  spec renamed = Thread { ..thread, subject: other }
+pub proof fn targets_move_no_time(thread: Thread, other: Target?, names: Table) {
+  spec renamed = Thread { ..thread, target: other }
   claim wait_seen(renamed, names).routine == wait_seen(thread, names).routine
   claim is_for_child(renamed, names) == is_for_child(thread, names)
-  claim if (other is some(:sockets(_))) == (thread.subject is some(:sockets(_))) {
+  claim if (other is some(:sockets(_))) == (thread.target is some(:sockets(_))) {
     wait_seen(renamed, names).kind == wait_seen(thread, names).kind
   }
 }

@@ -79,18 +79,18 @@ fn sleeping(routine: Str?, call: Str, switches: Int = 0) -> Tree {
 
 fn new_finder() -> Finder { Finder.new(waits.built_in(), :x86_64, wants_targets: true) }
 
-fn found_by(edit finder: Finder, tree: Tree) -> Subject? {
+fn found_by(edit finder: Finder, tree: Tree) -> Target? {
   finder.glance(tree[0].identity, tree[0].threads[0])
-  finder.mark(tree)[0].threads[0].subject
+  finder.mark(tree)[0].threads[0].target
 }
 
-fn found(tree: Tree) -> Subject? {
+fn found(tree: Tree) -> Target? {
   var finder = new_finder()
   found_by(edit finder, tree)
 }
 
 const receive: Str = "45 0x3"
-const on_mail = Subject.sockets(["192.0.2.7:25"])
+const on_mail = Target.sockets(["192.0.2.7:25"])
 
 test "a call is on the network if, and only if, its own descriptor is" (
   own: Opened,
@@ -98,7 +98,7 @@ test "a call is on the network if, and only if, its own descriptor is" (
 ) {
   open(3, own)
   open(4, other)
-  expect found(sleeping(on_socket, receive)) == own.peer.map(peer => Subject.sockets([peer]))
+  expect found(sleeping(on_socket, receive)) == own.peer.map(peer => Target.sockets([peer]))
 }
 
 test "a splice is on its socket at either end, unless it sleeps at its pipe" {
@@ -153,15 +153,15 @@ test "a sleep that's over by the end of the sample is known from the glance at i
   _ = found_by(edit finder, tree)
   finder.glance(tree[0].identity, tree[0].threads[0])
   _ = sleeping(on_socket, "45 0x4", switches: 1)
-  expect finder.mark(tree)[0].threads[0].subject == on_mail
+  expect finder.mark(tree)[0].threads[0].target == on_mail
 }
 
 test "a target is what the descriptor leads to at each sample" (turns: List<Opened>) {
   var finder = new_finder()
   for opened in turns.first_items(8) {
     open(3, opened)
-    subject = found_by(edit finder, sleeping(on_socket, receive))
-    expect subject == opened.peer.map(peer => Subject.sockets([peer]))
+    target = found_by(edit finder, sleeping(on_socket, receive))
+    expect target == opened.peer.map(peer => Target.sockets([peer]))
     _ = tasks.sleep(1h)
   }
 }
@@ -240,7 +240,7 @@ test "a poll or a select is on the network if it has only network sockets" (watc
   for at, opened in watched { open(at + 1, opened) }
   is_pure = watched.all(opened => opened.peer is not none)
   expect found(watching(watched.size, each(false, true))) == peers_of(watched).map(target => {
-    if is_pure { Subject.sockets(target) } else { Subject.sockets_or_else(target) }
+    if is_pure { Target.sockets(target) } else { Target.sockets_or_else(target) }
   })
 }
 
@@ -268,7 +268,7 @@ test "nor if the thread wakes while dd is running" {
   Exec.register("dd", Script { steps: [:sleep(2ms), :stdout("\u{2}")] })
   expect found(tree) == on_mail
 
-  (subject, _) = tasks.all(
+  (target, _) = tasks.all(
     () => found(tree),
     () => {
       _ = tasks.sleep(1ms)
@@ -276,7 +276,7 @@ test "nor if the thread wakes while dd is running" {
     },
   )
 
-  expect subject is none
+  expect target is none
 }
 
 test "a socket that's closed after its poll isn't taken for something else" {
@@ -294,7 +294,7 @@ test "a poll's descriptors are read once for each sleep, and followed for each s
   for opened in [Opened.mail, Opened.web] {
     open(1, opened)
     expect found_by(edit finder, watching(1, is_select))
-      == opened.peer.map(peer => Subject.sockets([peer]))
+      == opened.peer.map(peer => Target.sockets([peer]))
   }
 
   expect Exec.calls.size == 1
@@ -323,8 +323,7 @@ fn in_epoll(watched: [Opened]) -> Tree {
 }
 
 test "an epoll may always be waiting for something but its sockets" (watched: Watched) {
-  expect found(in_epoll(watched))
-    == peers_of(watched).map(target => Subject.sockets_or_else(target))
+  expect found(in_epoll(watched)) == peers_of(watched).map(target => Target.sockets_or_else(target))
 }
 
 test "an epoll's sockets aren't read unless targets are wanted" {
@@ -347,7 +346,7 @@ test "a wait for a lock or a disk is on the file that its descriptor leads to at
 }
 
 test "a call on two descriptors is on a file only if it has just that one" {
-  (other, subject): (Opened, Subject?) = each(
+  (other, target): (Opened, Target?) = each(
     (:mail, :used_file("/opened/file")),
     (:pipe, :used_file("/opened/file")),
     (:file, :used_file("/opened/file")),
@@ -355,7 +354,7 @@ test "a call on two descriptors is on a file only if it has just that one" {
   )
   open(3, :file)
   open(4, other)
-  expect found(sleeping(on_disk, each("40 0x3 0x4", "326 0x4 0x0 0x3"))) == subject
+  expect found(sleeping(on_disk, each("40 0x3 0x4", "326 0x4 0x0 0x3"))) == target
 }
 
 test "a file isn't guessed at if the call isn't on one, or it has no path" {

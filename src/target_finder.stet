@@ -4,14 +4,14 @@ import ./descriptors
 import ./peers { Directory }
 import ./proc
 import ./routines
-import ./sample { Identity, Process, Subject, Thread, Tree }
+import ./sample { Identity, Process, Target, Thread, Tree }
 import ./sleeps { Cache, Sleep }
 import ./socket_search { Searches }
 import ./waits { Entry, Table }
 
 // What a thread's descriptors led to while it slept. Which sockets are the network's is left until
 // later, since a short sleep would be over by the time that's known.
-type Clue = sockets(inodes: List<Int>, has_others: Bool) | file(Subject)
+type Clue = sockets(inodes: List<Int>, has_others: Bool) | file(Target)
 
 pub type Finder {
   names: Table,
@@ -123,7 +123,7 @@ fn name_sockets(
   pid: Int,
   thread: Thread,
   edit directory: Directory,
-) -> Subject? {
+) -> Target? {
   targets = inodes.filter_map(inode => directory.target(pid, thread.id, inode)) catch _ {
     return none
   }
@@ -145,7 +145,7 @@ pub fn Finder.glance(edit self, process: Identity, thread: Thread) {
   @look(process, thread, thread.id)
 }
 
-// Sets the subject of each thread that's seen to have one. Call it once after each sample's
+// Sets the target of each thread that's seen to have one. Call it once after each sample's
 // glances.
 pub fn Finder.mark(edit self, take tree: Tree) -> Tree {
   var directory = Directory.new()
@@ -166,10 +166,10 @@ pub fn Finder.mark(edit self, take tree: Tree) -> Tree {
     pid = process.identity.pid
     for edit thread in process.threads {
       some(some(clue)) = clues.get(thread.id) else continue
-      thread.subject = match clue {
+      thread.target = match clue {
         :sockets(inodes, has_others) =>
           name_sockets(inodes, has_others, pid, thread, edit directory)
-        :file(subject) => subject
+        :file(target) => target
       }
     }
   }
