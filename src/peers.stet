@@ -3,11 +3,11 @@ import addr { Endpoint }
 import io
 
 const list_names: List<Text> = ["tcp", "tcp6", "udp", "udp6"]
-const most_named = 3
 
 data Socket { local: Endpoint, peer: Endpoint }
 
-fn Socket.target(self) -> Text {
+// A socket with no peer goes by its own port.
+fn Socket.peer_text(self) -> Text {
   if @peer.port == 0 { "port {@local.port}" } else { "{@peer}" }
 }
 
@@ -37,10 +37,10 @@ pub type Directory {
 
 pub fn Directory.new() -> Directory { Directory {} }
 
-// Returns the target of this thread's socket, or none if it isn't listed as a network socket. The
+// Returns the peer of this thread's socket, or none if it isn't listed as a network socket. The
 // lists are slow to read, so they're read only as far as is needed.
-pub fn Directory.target(edit self, pid: Int, thread_id: Int, inode: Int) -> Text? {
-  if @by_inode.get(inode) is some(socket) { return socket.target() }
+pub fn Directory.peer(edit self, pid: Int, thread_id: Int, inode: Int) -> Text? {
+  if @by_inode.get(inode) is some(socket) { return socket.peer_text() }
 
   for name in list_names {
     path: Path = "/proc/{pid}/task/{thread_id}/net/{name}"
@@ -49,19 +49,8 @@ pub fn Directory.target(edit self, pid: Int, thread_id: Int, inode: Int) -> Text
     rows = io.read(path)
     @lists_read.add(list.inode)
     for (listed, socket) in rows.split('\n').filter_map(parse_row) { @by_inode[listed] = socket }
-    if @by_inode.get(inode) is some(socket) { return socket.target() }
+    if @by_inode.get(inode) is some(socket) { return socket.peer_text() }
   }
 
   none
-}
-
-// Returns as few of these as it takes to word their target, even if it's joined with others later.
-pub fn condensed(targets: [Text]) -> List<Text> {
-  copy Set.of(targets).keys().sorted().first_items(most_named + 1)
-}
-
-// Returns the one target of a wait on sockets with these.
-pub fn joined(targets: [Text]) -> Text {
-  different = Set.of(targets).keys()
-  if different.size > most_named { "many peers" } else { different.sorted().join(", ") }
 }

@@ -8,13 +8,13 @@ fn list_sockets(pid: Int, name: Str, rows: [Text]) {
   Fs.write_file("/proc/{pid}/task/{pid}/net/{name}", socket_list(rows))
 }
 
-fn target_of(inode: Int) -> Text? {
+fn peer_of(inode: Int) -> Text? {
   var directory = Directory.new()
-  directory.target(10, 10, inode)
+  directory.peer(10, 10, inode)
 }
 
 test "a socket is named by its peer, or else by its own port" {
-  (version, peer, target) = each(
+  (version, peer, text) = each(
     ("", "070200C0:0019", "192.0.2.7:25"),
     ("", "00000000:0000", "port 8080"),
     ("6", "B80D0120000000000000000005000000:01BB", "[2001:db8::5]:443"),
@@ -25,19 +25,19 @@ test "a socket is named by its peer, or else by its own port" {
   )
   rows = [socket_row(7, "0100007F:0001"), socket_row(77, peer), socket_row(777, "0100007F:0002")]
   list_sockets(10, each("tcp", "udp") + version, rows)
-  expect target_of(77) == target
+  expect peer_of(77) == text
 }
 
-test "a socket that's in another list, or in none, has no target" {
+test "a socket that's in another list, or in none, has no peer" {
   list_sockets(10, "tcp", [socket_row(7, "0100007F:0001")])
   list_sockets(10, each("raw", "icmp", "udplite"), [socket_row(77, "0100007F:0001")])
-  expect target_of(77) is none
+  expect peer_of(77) is none
 }
 
 test "a list that can't be read isn't taken for an empty one" {
   list_sockets(10, "tcp", [socket_row(77, "0100007F:0001")])
   Fs.denied.push("/proc/10/task/10/net/tcp")
-  expect target_of(77) fails io.Error { reason: :denied, .. }
+  expect peer_of(77) fails io.Error { reason: :denied, .. }
 }
 
 test "each namespace's lists are read once" {
@@ -48,23 +48,9 @@ test "each namespace's lists are read once" {
   file_details.make_hard_link("/proc/10/task/10/net/tcp", "/proc/20/task/20/net/tcp")
 
   var directory = Directory.new()
-  expect directory.target(10, 10, 1) == "127.0.0.1:1" and Fs.read.calls.size == 1
-  expect directory.target(10, 10, 9) is none and directory.target(20, 20, 9) is none
-  expect directory.target(30, 30, 2) == "127.0.0.1:2" and Fs.read.calls.size == 3
+  expect directory.peer(10, 10, 1) == "127.0.0.1:1" and Fs.read.calls.size == 1
+  expect directory.peer(10, 10, 9) is none and directory.peer(20, 20, 9) is none
+  expect directory.peer(30, 30, 2) == "127.0.0.1:2" and Fs.read.calls.size == 3
 }
 
 test "any bytes are a row, or are skipped" (row: List<u8>) { _ = parse_row(row) }
-
-expect joined(["port 80", "port 80"]) == "port 80"
-expect joined(["port 1", "[::1]:2", "9.0.0.1:3", "port 1"]) == "9.0.0.1:3, [::1]:2, port 1"
-
-expect joined(["9.0.0.1:25", "10.0.0.1:25", "10.0.0.1:110"])
-  == "10.0.0.1:110, 10.0.0.1:25, 9.0.0.1:25"
-
-expect joined(["port 1", "port 2", "port 3", "port 4"]) == "many peers"
-
-test "condensing the parts of a target doesn't change it" (first: List<u8>, second: List<u8>) {
-  ones = first.map(port => "port {port % 6}")
-  others = second.map(port => "port {port % 6}")
-  expect joined(condensed(ones) + condensed(others)) == joined(ones + others)
-}

@@ -1,9 +1,10 @@
 // Divides each sample's time among the threads that were seen in it, and adds up the parts.
 part proofs/profile, proofs/promises, proofs/bounds
 
-import ./sample { Process, Sample, Target, Thread, Tree }
+import ./sample { Process, Sample, Thread, Tree }
 import ./shares
 import ./spare { History }
+import ./targets { Target }
 import ./waits { Kind, Table }
 
 pub data Wait { kind: Kind, routine: Text? = none, target: Target? = none }
@@ -97,7 +98,7 @@ fn programs_down_to(processes: Tree, position: Size) -> List<Text> {
   while next is some(at) {
     invariant lineage(processes, position)
       == if next is some(above) {
-        joined(lineage(processes, above), programs.reversed())
+        extended_lineage(lineage(processes, above), programs.reversed())
       } else {
         programs.reversed()
       }

@@ -1,8 +1,6 @@
 // Prints a profile as a tree.
 import printf
-import ./peers
 import ./profile { Place, Profile }
-import ./sample { Target }
 import ./shares
 import ./waits { Kind, Table }
 
@@ -53,21 +51,16 @@ fn path_to(place: Place, spare: Map<List<Text>, List<Kind>>) -> List<Label> {
   path
 }
 
-fn name_of(target: Target) -> Text {
-  match target {
-    :sockets(names) => peers.joined(names)
-    :sockets_or_else(names) => "{peers.joined(names)} or something else"
-    :locked_file(path) | :used_file(path) => copy path
-  }
-}
-
 // A kind with no target at all has no lines below it.
 fn leaves_by_target(times: Map<Place, Size>) -> List<Leaf> {
   named = times.filter((place, micros) => place.wait.target is not none and micros > 0)
   kinds = Set.of(named.map((place, _) => place.wait.kind))
   times.map((place, micros) => {
     var path: List<Label> = [:kind(place.wait.kind)]
-    if kinds.has(place.wait.kind) { path.push(:target(place.wait.target.map(name_of))) }
+    if kinds.has(place.wait.kind) {
+      path.push(:target(place.wait.target.map(target => target.wording())))
+    }
+
     Leaf { path, micros }
   })
 }

@@ -1,9 +1,9 @@
-import ./peers
-import ./sample { Sample, State, Target, Thread }
+import ./sample { Sample, State, Thread }
 import ./scenes {
   asleep, asleep_on, on_child, on_disk, on_file_lock, on_futex, on_pipe, on_socket, on_timer,
   process, running, span,
 }
+import ./targets { Target }
 
 fn printed(samples: [Sample], shows_targets: Bool = false, min_permille: Size = 0) -> Text {
   names = waits.parse(waits.built_in_text + "network on_the_wire")
@@ -238,7 +238,7 @@ fn Sleeper.is_on_network(self) -> Bool {
 }
 
 fn Sleeper.thread(self, id: Int) -> Thread {
-  names = peers.condensed(@peers())
+  names = targets.condensed(@peers())
   target: Target = if @has_others { :sockets_or_else(names) } else { :sockets(names) }
   asleep_on(id, @routine.name, if @ports.is_empty() { none } else { target })
 }

@@ -1,14 +1,8 @@
 // What was seen of the command at one moment.
+import ./targets { Target }
 
 // A thread that's `blocked` is in a sleep that signals can't interrupt.
 pub type State = running | sleeping | blocked | stopped
-
-// What a sleeping thread's call was seen to be waiting on. Each case holds what names its target.
-pub type Target =
-  | sockets(List<Text>)          // network sockets, and nothing else
-  | sockets_or_else(List<Text>)  // network sockets in an epoll, or polled along with something else
-  | locked_file(Text)            // a file that it's asking to lock
-  | used_file(Text)              // a file that it's reading, writing or syncing
 
 pub data Thread {
   id: Int,

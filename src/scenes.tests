@@ -1,5 +1,6 @@
 // Short ways to write samples in tests.
-import ./sample { Identity, Process, Sample, Target, Thread }
+import ./sample { Identity, Process, Sample, Thread }
+import ./targets { Target }
 
 pub const on_disk: Str = "submit_bio_wait"
 pub const on_pipe: Str = "anon_pipe_read"

@@ -37,8 +37,8 @@ fn find_network_socket(process: Process, numbers: [Int], edit directory: Directo
   thread_id = process.live_thread_id()
   for number in numbers {
     some(:socket(socket)) = descriptors.follow(pid, thread_id, number) else continue
-    target = directory.target(pid, thread_id, socket.inode) catch _ { return none }
-    if target is not none { return socket }
+    peer = directory.peer(pid, thread_id, socket.inode) catch _ { return none }
+    if peer is not none { return socket }
   }
 
   none

@@ -4,9 +4,10 @@ import ./descriptors
 import ./peers { Directory }
 import ./proc
 import ./routines
-import ./sample { Identity, Process, Target, Thread, Tree }
+import ./sample { Identity, Process, Thread, Tree }
 import ./sleeps { Cache, Sleep }
 import ./socket_search { Searches }
+import ./targets { Target }
 import ./waits { Entry, Table }
 
 // What a thread's descriptors led to while it slept. Which sockets are the network's is left until
@@ -117,23 +118,21 @@ fn Finder.look(edit self, process: Identity, thread: Thread, reader: Int) {
   @clues[thread.id] = if is_sure { clue } else { none }
 }
 
-fn name_sockets(
+fn target_of_sockets(
   inodes: [Int],
   has_others: Bool,
   pid: Int,
   thread: Thread,
   edit directory: Directory,
 ) -> Target? {
-  targets = inodes.filter_map(inode => directory.target(pid, thread.id, inode)) catch _ {
-    return none
-  }
+  listed = inodes.filter_map(inode => directory.peer(pid, thread.id, inode)) catch _ { return none }
 
-  if targets.is_empty() { return none }
+  if listed.is_empty() { return none }
 
   // A socket that isn't listed is of another sort, unless it has been closed since the sleep.
-  has_unlisted = targets.size < inodes.size
+  has_unlisted = listed.size < inodes.size
   if has_unlisted and not proc.is_in_same_sleep(pid, thread) { return none }
-  kept = peers.condensed(targets)
+  kept = targets.condensed(listed)
   if has_others or has_unlisted { :sockets_or_else(kept) } else { :sockets(kept) }
 }
 
@@ -168,7 +167,7 @@ pub fn Finder.mark(edit self, take tree: Tree) -> Tree {
       some(some(clue)) = clues.get(thread.id) else continue
       thread.target = match clue {
         :sockets(inodes, has_others) =>
-          name_sockets(inodes, has_others, pid, thread, edit directory)
+          target_of_sockets(inodes, has_others, pid, thread, edit directory)
         :file(target) => target
       }
     }

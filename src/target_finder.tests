@@ -229,18 +229,18 @@ type Watched = List<Opened> where it.size <= 6
 
 // Four different peers are enough to make "many peers".
 fn peers_of(watched: [Opened]) -> List<Text>? {
-  var targets = watched.filter_map(opened => opened.peer).sorted()
-  targets.dedup()
-  targets.truncate(4)
-  if targets.is_empty() { none } else { targets }
+  var different = watched.filter_map(opened => opened.peer).sorted()
+  different.dedup()
+  different.truncate(4)
+  if different.is_empty() { none } else { different }
 }
 
 test "a poll or a select is on the network if it has only network sockets" (watched: Watched) {
   open(9, :mail)
   for at, opened in watched { open(at + 1, opened) }
   is_pure = watched.all(opened => opened.peer is not none)
-  expect found(watching(watched.size, each(false, true))) == peers_of(watched).map(target => {
-    if is_pure { Target.sockets(target) } else { Target.sockets_or_else(target) }
+  expect found(watching(watched.size, each(false, true))) == peers_of(watched).map(named => {
+    if is_pure { Target.sockets(named) } else { Target.sockets_or_else(named) }
   })
 }
 
@@ -285,7 +285,7 @@ test "a socket that's closed after its poll isn't taken for something else" {
   set_status("do_sys_poll", 1)
   var directory = Directory.new()
   inodes = [Opened.mail.stat().inode, 12_345]
-  expect name_sockets(inodes, false, 10, tree[0].threads[0], edit directory) is none
+  expect target_of_sockets(inodes, false, 10, tree[0].threads[0], edit directory) is none
 }
 
 test "a poll's descriptors are read once for each sleep, and followed for each sample" {
@@ -323,7 +323,7 @@ fn in_epoll(watched: [Opened]) -> Tree {
 }
 
 test "an epoll may always be waiting for something but its sockets" (watched: Watched) {
-  expect found(in_epoll(watched)) == peers_of(watched).map(target => Target.sockets_or_else(target))
+  expect found(in_epoll(watched)) == peers_of(watched).map(named => Target.sockets_or_else(named))
 }
 
 test "an epoll's sockets aren't read unless targets are wanted" {

@@ -56,14 +56,14 @@ spec fn lineage(processes: [Process], at: Int) -> [Text] {
   process = processes.get(at) else return []
   name = process.identity.name
   if process.parent is some(above) and above < at {
-    joined(lineage(processes, above), [name])
+    extended_lineage(lineage(processes, above), [name])
   } else {
     [name]
   }
 }
 
 // A process with its parent's name adds nothing to the path.
-spec fn joined(above: [Text], below: [Text]) -> [Text] {
+spec fn extended_lineage(above: [Text], below: [Text]) -> [Text] {
   if below.size > 0 and above.last() == below[0] { above + below[1..] } else { above + below }
 }
 
