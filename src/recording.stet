@@ -3,10 +3,10 @@
 // Spare threads are only known at the end, so samples are kept until then. To fit a run of any
 // length in memory, a full recording drops one of every two samples, and asks for half as many.
 import ./sample { Process, Sample, Tree }
+import ./slots
 
 const usual_capacity = 200_000  // This many sightings of threads take some tens of megabytes.
 const fewest_to_thin = 200      // Below this, the shares would be too rough.
-const shortest_slot = 1ms
 
 pub type Recording {
   samples: List<Sample> = [],
@@ -14,7 +14,7 @@ pub type Recording {
   sightings: Size = 0,
   pauses: Size = 0,
   capacity: Size,
-  period: Duration,                // how often samples are wanted
+  pub readonly period: Duration,   // how often samples are wanted
   pub readonly elapsed: Size = 0,  // in microseconds
 }
   claim @samples.sum(interval => interval.micros) + @unseen == @elapsed
@@ -24,12 +24,6 @@ pub fn Recording.new(period: Duration, capacity: Size = usual_capacity) -> Recor
   claim result.elapsed == 0
 
   Recording { period, capacity }
-}
-
-// Returns how much time the next sample should stand for, from `start`. Slots begin short, so that
-// a job that ends within a period or two still gets many samples.
-pub fn Recording.slot_length(self, start: Duration) -> Duration {
-  min(@period, max(shortest_slot, start / 10))
 }
 
 fn thread_count(processes: [Process]) -> Size { processes.sum(process => process.threads.size) }
@@ -75,10 +69,8 @@ pub fn Recording.add(edit self, take processes: Tree, until: Size) {
     @unseen == old @unseen + until - old @elapsed
   }
 
-  // If the next sample is far overdue, nobody knows what happened meanwhile.
   length = until - @elapsed
-  is_overdue = 1us * length > @period * 2 + 2s
-  if processes.is_empty() or is_overdue {
+  if processes.is_empty() or slots.is_overdue(1us * length, @period) {
     @unseen += length
   } else {
     @sightings += thread_count(processes)

@@ -26,7 +26,7 @@ test "a week's run stays within its capacity, and keeps its proportions" {
   day = 24h.micros()
   while recorded.elapsed < 7 * day {
     routine = if recorded.elapsed < day { on_disk } else { on_timer }
-    slot = recorded.slot_length(1us * recorded.elapsed)
+    slot = slots.usual_length(1us * recorded.elapsed, recorded.period)
     recorded.add(waiting_on(routine), until: recorded.elapsed + slot.micros())
     taken += 1
     expect recorded.samples.size <= 1000

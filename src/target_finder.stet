@@ -19,7 +19,6 @@ pub type Finder {
   processor: Processor?,
   wants_targets: Bool,  // if not, only what makes a wait the network is looked for
   searches: Searches = Searches.new(),
-  pub readonly search_time: Duration = 0s,  // how long the latest sample's searches took
   clues: Map<Int, Clue?> = Map(),  // for each thread that has been looked at for this sample
   awaited: Cache<Sleep, List<Int>> = Cache.new(),  // the descriptors that each sleep is on
 }
@@ -126,7 +125,6 @@ fn target_of_sockets(
   edit directory: Directory,
 ) -> Target? {
   listed = inodes.filter_map(inode => directory.peer(pid, thread.id, inode)) catch _ { return none }
-
   if listed.is_empty() { return none }
 
   // A socket that isn't listed is of another sort, unless it has been closed since the sleep.
@@ -144,16 +142,21 @@ pub fn Finder.glance(edit self, process: Identity, thread: Thread) {
   @look(process, thread, thread.id)
 }
 
+pub data Marked {
+  tree: Tree,
+  search_time: Duration,  // how much of the marking went on searches for network sockets
+}
+
 // Sets the target of each thread that's seen to have one. Call it once after each sample's
 // glances.
-pub fn Finder.mark(edit self, take tree: Tree) -> Tree {
+pub fn Finder.mark(edit self, take tree: Tree) -> Marked {
   var directory = Directory.new()
   sleepers = tree.filter(process => process.threads.any(thread => @could_be_on_network(thread)))
-  @search_time = 0s
+  var search_time = 0s
   for process in sleepers {
     began = Clock.monotonic()
     @searches.advance(process, sleepers.size, edit directory)
-    @search_time += Clock.monotonic() - began
+    search_time += Clock.monotonic() - began
     reader = process.live_thread_id()
     for thread in process.threads { @look(process.identity, thread, reader) }
   }
@@ -174,5 +177,5 @@ pub fn Finder.mark(edit self, take tree: Tree) -> Tree {
   }
 
   @searches.forget_all_but(processes)
-  processes
+  Marked { tree: processes, search_time }
 }

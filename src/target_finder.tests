@@ -81,7 +81,7 @@ fn new_finder() -> Finder { Finder.new(waits.built_in(), :x86_64, wants_targets:
 
 fn found_by(edit finder: Finder, tree: Tree) -> Target? {
   finder.glance(tree[0].identity, tree[0].threads[0])
-  finder.mark(tree)[0].threads[0].target
+  finder.mark(tree).tree[0].threads[0].target
 }
 
 fn found(tree: Tree) -> Target? {
@@ -153,7 +153,7 @@ test "a sleep that's over by the end of the sample is known from the glance at i
   _ = found_by(edit finder, tree)
   finder.glance(tree[0].identity, tree[0].threads[0])
   _ = sleeping(on_socket, "45 0x4", switches: 1)
-  expect finder.mark(tree)[0].threads[0].target == on_mail
+  expect finder.mark(tree).tree[0].threads[0].target == on_mail
 }
 
 test "a target is what the descriptor leads to at each sample" (turns: List<Opened>) {
