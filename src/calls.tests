@@ -1,4 +1,4 @@
-fn line_of(call: Str, stack: Str = "0x7ffc00001000") -> Text { "{call} {stack} 0x7f0020\n" }
+import ./fake_proc { call_line }
 
 // These numbers are from the kernel's unistd.h for each processor.
 test "a call has its own number on each processor" {
@@ -15,8 +15,8 @@ test "a call has its own number on each processor" {
     (271, 73, :poll(PollArray { address: 3, count: 4 })),
     (270, 72, :select(SelectSets { addresses: [4, 5], count: 3 })),
   )
-  expect parse_for_targets(line_of("{x86_64} 0x3 0x4 0x5 0x0 0x0 0x0"), "nap", :x86_64) == call
-  expect parse_for_targets(line_of("{aarch64} 0x3 0x4 0x5 0x0 0x0 0x0"), "nap", :aarch64) == call
+  expect parse_for_targets(call_line("{x86_64} 0x3 0x4 0x5"), "nap", :x86_64) == call
+  expect parse_for_targets(call_line("{aarch64} 0x3 0x4 0x5"), "nap", :aarch64) == call
 }
 
 test "no two calls share a number" {
@@ -26,15 +26,13 @@ test "no two calls share a number" {
 }
 
 // On x86-64, 202 is futex. On ARM64 it's accept.
-expect parse_for_targets(line_of("202 0x3 0x0 0x0 0x0 0x0 0x0"), "nap", :x86_64) is none
+expect parse_for_targets(call_line("202 0x3"), "nap", :x86_64) is none
 
-expect parse_for_targets(line_of("0 0x100000003 0x0 0x0 0x0 0x0 0x0"), "nap", :x86_64)
-  == :transfer([3])
+expect parse_for_targets(call_line("0 0x100000003"), "nap", :x86_64) == :transfer([3])
 
-expect parse_for_targets(line_of("0 0x3 0x0 0x0 0x0 0x0 0x0", stack: "0xffc01000"), "nap", :x86_64)
-  is none
+expect parse_for_targets(call_line("0 0x3", stack: "0xffc01000"), "nap", :x86_64) is none
 
-expect parse_for_targets(line_of("-1"), "nap", :x86_64) is none
+expect parse_for_targets(call_line("-1"), "nap", :x86_64) is none
 expect parse_for_targets("running\n", "nap", :x86_64) is none
 
 test "any bytes are a call, or are skipped" (line: List<u8>, on: Processor) {
@@ -42,7 +40,7 @@ test "any bytes are a call, or are skipped" (line: List<u8>, on: Processor) {
 }
 
 test "a call that was restarted is a poll only in a poll's routine" {
-  line = line_of("219 0x1000 0x2 0x0 0x0 0x0 0x0")
+  line = call_line("219 0x1000 0x2")
   expect parse_for_targets(line, "do_sys_poll", :x86_64)
     == :poll(PollArray { address: 0x1000, count: 2 })
   expect parse_for_targets(line, "do_nanosleep", :x86_64) is none
@@ -52,8 +50,7 @@ test "a call that was restarted is a poll only in a poll's routine" {
 
 test "fcntl asks for a lock only by the commands that wait for one" {
   (command, call): (Str, TargetCall?) = each(("7", :lock(3)), ("26", :lock(3)), ("4", none))
-  expect parse_for_targets(line_of("72 0x3 0x{command} 0x0 0x0 0x0 0x0"), "fcntl_setlk", :x86_64)
-    == call
+  expect parse_for_targets(call_line("72 0x3 0x{command}"), "fcntl_setlk", :x86_64) == call
 }
 
 test "a call on a pipe is known by either processor's number, at the end that its routine names" {
@@ -69,7 +66,7 @@ test "a call on a pipe is known by either processor's number, at the end that it
     (276, 77, 3, 4),      // tee
     (278, 75, 3, 3),      // vmsplice
   )
-  line = line_of("{each(x86_64, aarch64)} 0x3 0x4 0x5 0x0 0x0 0x0")
+  line = call_line("{each(x86_64, aarch64)} 0x3 0x4 0x5")
   expect parse_for_pipes(line, "pipe_read") == read_at.map(at => PipeCall.transfer(at, :reading))
   expect parse_for_pipes(line, "pipe_write")
     == written_at.map(at => PipeCall.transfer(at, :writing))
@@ -85,5 +82,9 @@ test "no two calls on a pipe or in a poll share a number, even on different proc
 test "tee and vmsplice have no target" {
   (number, on): (Int, Processor) =
     each((276, :x86_64), (278, :x86_64), (77, :aarch64), (75, :aarch64))
-  expect parse_for_targets(line_of("{number} 0x3 0x4 0x5 0x0 0x0 0x0"), "nap", on) is none
+  expect parse_for_targets(call_line("{number} 0x3 0x4 0x5"), "nap", on) is none
 }
+
+// A 32-bit program isn't told apart here, as it is for a target.
+expect parse_for_pipes(call_line("0 0x3", stack: "0xffc01000"), "pipe_read")
+  == :transfer(3, :reading)

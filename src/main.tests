@@ -5,7 +5,7 @@ import server/scenarios {
 }
 import sim
 import tasks
-import ./fake_proc { add_process, add_thread }
+import ./fake_proc { add_process, add_thread, call_line, info_text }
 import ./scenes { on_child, on_disk, on_futex, on_pipe, on_timer }
 
 with scenarios
@@ -281,16 +281,13 @@ test "a wait that's slow to identify neither takes time from another nor gives i
     main_host().edit_disk(disk => {
       add_process(edit disk, child, "sleep", parent: job_pid)
       add_thread(edit disk, child, child, "S", on_timer)
-      disk.write_file(
-        "/proc/{job_pid}/task/{job_pid}/syscall",
-        "{slow.call} 0x0 0x0 0x0 0x7ffc00001000",
-      )
+      disk.write_file("/proc/{job_pid}/task/{job_pid}/syscall", call_line(slow.call))
       for at in 0..count {
         if slow == :threads {
           add_thread(edit disk, child, child + at / 3, "S", on_timer)
         } else {
           path = "/proc/{slow.crowded}/task/{slow.crowded}/fdinfo/{at}"
-          disk.write_file(path, "pos:\t0\nflags:\t0100000\nino:\t5\n")
+          disk.write_file(path, info_text("0100000", inode: 5))
         }
       }
     })

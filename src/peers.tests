@@ -1,12 +1,8 @@
 import file_details
 import system { FakeDisk }
-import ./fake_proc { socket_list, socket_row }
+import ./fake_proc { list_sockets, socket_row }
 
 with Fs, Disk, FileInfo, FileControl = FakeDisk.new()
-
-fn list_sockets(pid: Int, name: Str, rows: [Text]) {
-  Fs.write_file("/proc/{pid}/task/{pid}/net/{name}", socket_list(rows))
-}
 
 fn peer_of(inode: Int) -> Text? {
   var directory = Directory.new()

@@ -1,10 +1,10 @@
 import exec { FakeExec, FakeStreams, Script, Scripts }
-import file_details
 import io
-import system { FakeDisk }
+import system { Disks, FakeDisk }
+import ./fake_proc { FileKind, info_text, poll_entry, poll_in, poll_of, poll_out, set_call }
 import ./scenes { asleep, on_pipe, on_timer, process }
 
-with Fs, Disk, FileInfo, FileControl = FakeDisk.new()
+with Fs, Disk, Disks, FileInfo, FileControl = FakeDisk.new()
 with Exec, Scripts = FakeExec.new(), Net = FakeStreams.new()
 
 table Mode   | flags: Str  | reads: Bool | writes: Bool {
@@ -15,38 +15,19 @@ table Mode   | flags: Str  | reads: Bool | writes: Bool {
 }
 
 // Each of these has the same inode number in /proc, as files on different disks may.
-table Target | is_pipe: Bool {
-  pipe       | true
-  other_pipe | true
-  plain_file | false
+table Opened | kind: FileKind {
+  pipe       | :pipe
+  other_pipe | :pipe
+  plain_file | :file
 }
 
-// Gives the process's one thread this descriptor.
-fn open(pid: Int, number: Int, target: Target, mode: Mode) {
-  for folder in ["fd", "fdinfo"] { io.make_folders("/proc/{pid}/task/{pid}/{folder}") }
-  path: Path = match target {
-    :pipe => "/pipe"
-    :other_pipe => "/other_pipe"
-    :plain_file => "/plain_file"
-  }
-
-  if not io.exists(path) {
-    if target.is_pipe { file_details.make_pipe(path, 0o600) } else { io.save(path, "") }
-  }
-
-  file_details.make_symlink(path, "/proc/{pid}/task/{pid}/fd/{number}")
-  info = "pos:\t0\nflags:\t{mode.flags}\nmnt_id:\t15\nino:\t77\n"
-  Fs.write_file("/proc/{pid}/task/{pid}/fdinfo/{number}", info)
-}
-
-fn set_call(pid: Int, call: Str) {
-  Fs.write_file("/proc/{pid}/task/{pid}/syscall", "{call} 0x0 0x0 0x0 0x7ffc10 0x7f0020\n")
+fn open(pid: Int, number: Int, opened: Opened, mode: Mode) {
+  _ = fake_proc.make_file(opened.name, opened.kind)
+  fake_proc.set_descriptor(pid, number, opened.name, info_text(mode.flags, inode: 77))
 }
 
 // Makes the process look as if it had thousands of files open.
-fn make_room(pid: Int) {
-  Fs.write_file("/proc/{pid}/task/{pid}/status", "Name:\tapp\nFDSize:\t4096\n")
-}
+fn make_room(pid: Int) { fake_proc.set_sleep(pid, "0", descriptor_room: 4096) }
 
 fn marked(tree: Tree) -> List<Int> {
   var finder = Finder.new()
@@ -62,15 +43,15 @@ fn marked_by(edit finder: Finder, tree: Tree) -> List<Int> {
 data Drawn {
   parent: u8,
   is_reading: Bool,
-  awaited: Target,
+  awaited: Opened,
   is_two_way: Bool,
-  held: (Target, Mode),
+  held: (Opened, Mode),
   has_many_files: Bool,
 }
 
 type Family = List<Drawn> where it.size <= 6
 
-fn Drawn.ends(self) -> List<(Target, Mode)> {
+fn Drawn.ends(self) -> List<(Opened, Mode)> {
   mode: Mode = if @is_two_way { :two_way } else if @is_reading { :read_only } else { :write_only }
   [(@awaited, mode), @held]
 }
@@ -84,16 +65,18 @@ test "a wait is marked if, and only if, a descendant holds its pipe's other end"
     processes.push(process("app", [asleep(10 + at, routine)], parent))
     set_call(10 + at, if drawn.is_reading { "0 0x3 0x4 0x4" } else { "1 0x3 0x4 0x4" })
     if drawn.has_many_files { make_room(10 + at) }
-    for index, (target, mode) in drawn.ends() { open(10 + at, 3 + index, target, mode) }
+    for index, (opened, mode) in drawn.ends() { open(10 + at, 3 + index, opened, mode) }
   }
 
   var expected = Set<Int>()
   for at, holder in family {
     for above in ancestors[at] {
       waiter = family[above]
-      for (target, mode) in holder.ends() {
+      for (opened, mode) in holder.ends() {
         is_other_end = if waiter.is_reading { mode.writes } else { mode.reads }
-        if target == waiter.awaited and target.is_pipe and is_other_end { expected.add(10 + above) }
+        if opened == waiter.awaited and opened.kind == :pipe and is_other_end {
+          expected.add(10 + above)
+        }
       }
     }
   }
@@ -142,7 +125,7 @@ test "nor if the call isn't known, or isn't the one that the routine belongs to"
 
 test "nor on a kernel that doesn't give a descriptor's inode" {
   tree = parent_and_child(on_pipe, read_call)
-  Fs.write_file("/proc/20/task/20/fdinfo/1", "pos:\t0\nflags:\t01\nmnt_id:\t15\n")
+  fake_proc.write_to_thread(20, "fdinfo/1", info_text("01", inode: none))
   expect marked(tree).is_empty()
 }
 
@@ -163,41 +146,32 @@ test "nothing is read for a process with no child, or one that isn't on a pipe" 
   expect marked(tree).is_empty() and Fs.read.calls.is_empty() and Fs.list.calls.is_empty()
 }
 
-// A struct pollfd, as dd prints it.
-fn entry(descriptor: u8, events: u8) -> Text { [descriptor, 0, 0, 0, events, 0, 0, 0].utf8_lossy() }
-
-const poll_in: u8 = 1
-const poll_out: u8 = 4
-
 // Process 10 polls these entries.
-fn polling(entries: [Text]) -> Tree {
-  Exec.register("dd", Script { steps: [:stdout(entries.join(""))] })
-  parent_and_child("do_sys_poll", "7 0x1000 0x{entries.size.hex(1)} 0xffffffff")
-}
+fn polling(entries: [Text]) -> Tree { parent_and_child("do_sys_poll", poll_of(entries)) }
 
 // What else a poll may include: the parent's descriptor, what's asked of it, and the child's.
-data Extra { target: Target, mode: Mode, asks_to_read: Bool, childs: Mode? }
+data Extra { opened: Opened, mode: Mode, asks_to_read: Bool, childs: Mode? }
 
 test "a poll is marked only if all of its descriptors are a descendant's pipes" (extra: Extra) {
-  entries = [entry(3, poll_in), entry(4, if extra.asks_to_read { poll_in } else { poll_out })]
+  entries = [poll_entry(3), poll_entry(4, if extra.asks_to_read { poll_in } else { poll_out })]
   tree = polling(if each(true, false) { entries.reversed() } else { copy entries })
   for pid in [10, 20] {
     if each(false, true) { make_room(pid) }
   }
 
-  open(10, 4, extra.target, extra.mode)
-  if extra.childs is some(mode) { open(20, 4, extra.target, mode) }
+  open(10, 4, extra.opened, extra.mode)
+  if extra.childs is some(mode) { open(20, 4, extra.opened, mode) }
 
   is_reading = extra.mode == :read_only or (extra.mode == :two_way and extra.asks_to_read)
   is_writing = extra.mode == :write_only or (extra.mode == :two_way and not extra.asks_to_read)
-  child_writes = extra.target == :pipe or extra.childs?.writes == true
+  child_writes = extra.opened == :pipe or extra.childs?.writes == true
   is_linked = (is_reading and child_writes) or (is_writing and extra.childs?.reads == true)
-  expect marked(tree) == if is_linked and extra.target.is_pipe { [10] } else { List<Int>() }
+  expect marked(tree) == if is_linked and extra.opened.kind == :pipe { [10] } else { List<Int>() }
 }
 
 test "a wait on a child's output is found without listing anyone's thousands of files" {
   tree = if each(false, true) {
-    polling([entry(3, poll_in)])
+    polling([poll_entry(3)])
   } else {
     parent_and_child(on_pipe, read_call)
   }
@@ -207,16 +181,16 @@ test "a wait on a child's output is found without listing anyone's thousands of 
 }
 
 test "a poll of nothing, or of a descriptor that isn't open, isn't marked" {
-  entries: List<Text> = each([], [entry(3, poll_in), entry(9, poll_in)])
+  entries: List<Text> = each([], [poll_entry(3), poll_entry(9)])
   expect marked(polling(entries)).is_empty()
 }
 
 test "nor is a select, or a poll whose descriptors can't all be read" {
-  whole = entry(3, poll_in) + entry(3, poll_in)
+  whole = poll_entry(3) + poll_entry(3)
   (number, script) = each(
     (23, Script { steps: [:stdout(whole)] }),
     (7, Script { code: 1 }),
-    (7, Script { steps: [:stdout(entry(3, poll_in))] }),
+    (7, Script { steps: [:stdout(poll_entry(3))] }),
     (7, Script { steps: [:sleep(1h)] }),
     (7, Script { runnable: false }),
   )
@@ -225,7 +199,7 @@ test "nor is a select, or a poll whose descriptors can't all be read" {
 }
 
 test "a poll's descriptors are read once for each sleep, and its pipes for each sample" {
-  var tree: List<Process> = polling([entry(3, poll_in)]), finder = Finder.new()
+  var tree: List<Process> = polling([poll_entry(3)]), finder = Finder.new()
   for _ in 0..3 { expect marked_by(edit finder, tree) == [10] }
   expect Exec.calls == [["dd", "iflag=skip_bytes,count_bytes", "skip=4096", "count=8"]]
 

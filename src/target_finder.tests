@@ -1,75 +1,46 @@
 import exec { FakeExec, FakeStreams, Script, Scripts }
-import file_details
 import io
 import system { Disks, FakeDisk }
 import tasks
 import unix { FakeProcess }
-import ./fake_proc { socket_list, socket_row }
+import ./fake_proc { FileKind, info_text, poll_entry, set_memory, set_sleep, write_to_thread }
 import ./scenes { asleep, on_disk, on_file_lock, on_futex, on_socket, on_timer, process }
 
 with Fs, Disk, Disks, FileInfo, FileControl = FakeDisk.new()
 with Exec, Scripts = FakeExec.new(), Net = FakeStreams.new()
 with unix.Process = FakeProcess.new()
 
-const folder: Str = "/proc/10/task/10"
-
 // What a descriptor of process 10 may lead to.
-table Opened | is_socket: Bool | peer: Text? {
-  mail       | true            | "192.0.2.7:25"
-  mail_again | true            | "192.0.2.7:25"
-  web        | true            | "[2001:db8::5]:443"
-  names      | true            | "10.0.0.1:53"
-  listener   | true            | "port 8080"
-  local      | true            | none
-  netlink    | true            | none
-  pipe       | false           | none
-  file       | false           | none
-  other_file | false           | none
+table Opened | kind: FileKind | peer: Text? {
+  mail       | :socket        | "192.0.2.7:25"
+  mail_again | :socket        | "192.0.2.7:25"
+  web        | :socket        | "[2001:db8::5]:443"
+  names      | :socket        | "10.0.0.1:53"
+  listener   | :socket        | "port 8080"
+  local      | :socket        | none
+  netlink    | :socket        | none
+  pipe       | :pipe          | none
+  file       | :file          | none
+  other_file | :file          | none
 }
 
-// Makes this in /opened, unless it's there already.
-fn Opened.stat(self) -> io.Stat {
-  path: Path = "/opened/{@name}"
-  if io.stat(path) is some(made) { return made }
-  io.make_folders("/opened")
-  if @is_socket {
-    _ = Disks.make_socket("/opened/{@name}")
-  } else if self == :pipe {
-    file_details.make_pipe(path, 0o600)
-  } else {
-    io.save(path, "")
-  }
-
-  io.stat(path) else panic("it has just been made")
-}
+fn Opened.stat(self) -> io.Stat { fake_proc.make_file(@name, @kind) }
 
 fn open(number: Int, opened: Opened) {
-  link: Path = "/proc/10/task/10/fd/{number}"
-  io.make_folders("/proc/10/task/10/fd")
-  io.remove(link)
-  file_details.make_symlink(system.any_path("/opened/{opened.name}"), link)
-  flags = if opened is :file | :other_file { "0100002" } else { "02" }
+  flags = if opened.kind == :file { "0100002" } else { "02" }
   extra = if opened == :local { "scm_fds: 0\n" } else { "" }
-  info = "pos:\t0\nflags:\t{flags}\nino:\t{opened.stat().inode}\n{extra}"
-  Fs.write_file("{folder}/fdinfo/{number}", info)
+  fake_proc.set_descriptor(10, number, opened.name, info_text(flags, opened.stat().inode, extra))
 }
 
 fn list_sockets(name: Str, peers: [(Opened, Str)]) {
-  rows = peers.map(((opened, peer)) => socket_row(opened.stat().inode, peer))
-  Fs.write_file("{folder}/net/{name}", socket_list(rows))
+  rows = peers.map(((opened, peer)) => fake_proc.socket_row(opened.stat().inode, peer))
+  fake_proc.list_sockets(10, name, rows)
 }
 
-fn set_status(routine: Str, switches: Int) {
-  counts = "voluntary_ctxt_switches:\t{switches}\nnonvoluntary_ctxt_switches:\t0\n"
-  Fs.write_file("{folder}/status", "Name:\tapp\nState:\tS (sleeping)\nFDSize:\t64\n{counts}")
-  Fs.write_file("{folder}/wchan", routine)
-}
-
-// Process 10 sleeps in this call, whose number is x86-64's. The rest of its arguments are 0.
+// Process 10 sleeps in this call, whose number is x86-64's.
 fn sleeping(routine: Str?, call: Str, switches: Int = 0) -> Tree {
-  zeros = " 0x0".repeat(7 - call.words().count())
-  Fs.write_file("{folder}/syscall", "{call}{zeros} 0x7ffc00001000 0x7f0020\n")
-  set_status(routine else "0", switches)
+  fake_proc.set_call(10, call)
+  set_sleep(10, routine else "0", switches)
   mail = "070200C0:0019"
   list_sockets("tcp", [(:mail, mail), (:mail_again, mail), (:listener, "00000000:0000")])
   list_sockets("tcp6", [(:web, "B80D0120000000000000000005000000:01BB")])
@@ -122,7 +93,7 @@ test "a socket isn't guessed at if any part of it is hidden" {
   tree = sleeping(on_socket, receive)
   var finder = new_finder()
   expect found_by(edit finder, tree) == on_mail
-  Fs.denied.push("{folder}/{each("syscall", "fdinfo/3", "status", "net/tcp")}")
+  Fs.denied.push("/proc/10/task/10/{each("syscall", "fdinfo/3", "status", "net/tcp")}")
   expect found_by(edit finder, tree) is none
 }
 
@@ -141,7 +112,7 @@ test "nor if the thread has woken since it was sampled, even to make the same ca
   open(3, :mail)
   tree = sleeping(on_socket, receive)
   (routine, switches) = each((on_socket, 1), ("0", 0))
-  set_status(routine, switches)
+  set_sleep(10, routine, switches)
   expect found(tree) is none
 }
 
@@ -198,7 +169,7 @@ test "a search that finds nothing isn't repeated for 25 times as long as it took
 test "a search of many files is spread over several samples, and misses none of them" {
   (socket, samples) = each((0, 1), (599, 1), (408, 1), (407, 2), (152, 2), (151, 3), (64, 3))
   for number in 0..600 {
-    Fs.write_file("{folder}/fdinfo/{number}", "pos:\t0\nflags:\t0100002\n")
+    write_to_thread(10, "fdinfo/{number}", info_text("0100002", inode: none))
   }
 
   open(socket, :mail)
@@ -213,16 +184,13 @@ test "a search of many files is spread over several samples, and misses none of 
 
 // Process 10 is in a poll or a select on its descriptors from 1 to `count`, which is at most 6.
 fn watching(count: Int, is_select: Bool, switches: Int = 0) -> Tree {
-  var memory = List<u8>()
   if is_select {
-    memory.push(u8((2 << count) - 2))
-  } else {
-    for number in 1..=count { memory.extend([u8(number), 0, 0, 0, 1, 0, 0, 0]) }
+    set_memory([u8((2 << count) - 2)].utf8_lossy())
+    return sleeping("do_select", "270 0x7 0x0 0x1000", switches)
   }
 
-  Exec.register("dd", Script { steps: [:stdout(memory.utf8_lossy())] })
-  if is_select { return sleeping("do_select", "270 0x7 0x0 0x1000", switches) }
-  sleeping("do_sys_poll", "7 0x1000 0x{count} 0xffffffff", switches)
+  entries = List.filled_by(count, at => poll_entry(u8(at + 1)))
+  sleeping("do_sys_poll", fake_proc.poll_of(entries), switches)
 }
 
 type Watched = List<Opened> where it.size <= 6
@@ -246,7 +214,7 @@ test "a poll or a select is on the network if it has only network sockets" (watc
 
 test "a select's sets are each read, but only as far as the kernel reads them" {
   open(1, :mail)
-  Exec.register("dd", Script { steps: [:stdout("\u{2}" + "\u{0}".repeat(7))] })
+  set_memory("\u{2}" + "\u{0}".repeat(7))
   expect found(sleeping("do_select", "23 0x100000 0x10 0x20 0x30")) == on_mail
   expect Exec.calls.map(call => call[2..].join(" "))
     == ["skip=16 count=8", "skip=32 count=8", "skip=48 count=8"]
@@ -272,7 +240,7 @@ test "nor if the thread wakes while dd is running" {
     () => found(tree),
     () => {
       _ = tasks.sleep(1ms)
-      set_status("do_select", 1)
+      set_sleep(10, "do_select", 1)
     },
   )
 
@@ -282,7 +250,7 @@ test "nor if the thread wakes while dd is running" {
 test "a socket that's closed after its poll isn't taken for something else" {
   open(1, :mail)
   tree = watching(1, is_select: false)
-  set_status("do_sys_poll", 1)
+  set_sleep(10, "do_sys_poll", 1)
   var directory = Directory.new()
   inodes = [Opened.mail.stat().inode, 12_345]
   expect target_of_sockets(inodes, false, 10, tree[0].threads[0], edit directory) is none
@@ -313,12 +281,12 @@ fn in_epoll(watched: [Opened]) -> Tree {
   open(9, :names)
   entries = watched.map(opened => {
     // What isn't a socket has a socket's inode, on another device.
-    socket = (if opened.is_socket { opened } else { Opened.web }).stat()
-    device = socket.device + if opened.is_socket { 0 } else { 1 }
+    socket = (if opened.kind == :socket { opened } else { Opened.web }).stat()
+    device = socket.device + if opened.kind == :socket { 0 } else { 1 }
     "tfd: 9 events: 19 data: 9  pos:0 ino:{socket.inode.hex(1)} sdev:{device.hex(1)}\n"
   })
 
-  Fs.write_file("{folder}/fdinfo/3", "pos:\t0\nflags:\t02\nino:\t1034\n{entries.join("")}")
+  write_to_thread(10, "fdinfo/3", info_text("02", 1034, entries.join("")))
   sleeping("do_epoll_wait", "232 0x3")
 }
 
@@ -370,7 +338,7 @@ test "a file isn't guessed at if the call isn't on one, or it has no path" {
 test "nor if the thread has woken since it was sampled" {
   open(3, :file)
   tree = sleeping(on_disk, fsync)
-  set_status(on_disk, 1)
+  set_sleep(10, on_disk, 1)
   expect found(tree) is none
 }
 
