@@ -60,16 +60,52 @@ test "a program's name can't add a line or control the terminal" {
 
 expect printed([span(0, [])]).starts_with("Elapsed: 0.00s, from 1 sample\n")
 
-// Reads a line's numbers back, in units of their last digits.
-fn amount_on(line: Str) -> Amount {
+// A printed line, without its joints. Its numbers are in units of their last digits.
+data Row { depth: Int, amount: Amount, label: Text }
+
+fn row_on(line: Str) -> Row {
   numbers =
     line.words().filter_map(word => word.trim_chars(ascii_set("%s")).replace(".", "").to_int())
-  Amount { permille: numbers[0], centiseconds: numbers[1] }
+  drawing = line.cut_text("s  ").1 else panic("a label follows the numbers")
+  bare = drawing.replace("│", " ").replace("├─", "  ").replace("└─", "  ")
+  label = bare.trim_start()
+  amount = Amount { permille: numbers[0], centiseconds: numbers[1] }
+  Row { depth: (bare.size - label.size) / 3, amount, label }
 }
 
-fn sum_of(lines: [Str]) -> Amount {
-  amounts = lines.map(amount_on)
-  Amount { permille: amounts.sum(a => a.permille), centiseconds: amounts.sum(a => a.centiseconds) }
+const by_program = 1
+const by_kind = 2
+
+// Returns the lines of one of a report's two trees, without its heading.
+fn tree_in(text: Str, section: Size) -> List<Str> {
+  copy text.split_text("\n\n").list()[section].lines()[1..]
+}
+
+fn rows_in(text: Str, section: Size) -> List<Row> { tree_in(text, section).map(row_on) }
+
+fn rows_below(rows: [Row], at: Size) -> [Row] {
+  later = rows[at + 1..]
+  later[..later.find_where(row => row.depth <= rows[at].depth) else later.size]
+}
+
+fn total_of(rows: [Row]) -> Amount {
+  Amount {
+    permille: rows.sum(row => row.amount.permille),
+    centiseconds: rows.sum(row => row.amount.centiseconds),
+  }
+}
+
+// Returns each row's numbers by its path, such as "ann/bob/[disk]".
+fn amounts_by_path(rows: [Row]) -> Map<Text, Amount> {
+  var path = List<Text>(), amounts = Map<Text, Amount>()
+  for row in rows {
+    path.truncate(row.depth)
+    path.push(row.label.words().first() else panic("each line has a label"))
+    expect not amounts.has(path.join("/"))
+    amounts[path.join("/")] = row.amount
+  }
+
+  amounts
 }
 
 type Name = ann | bob | cy
@@ -87,15 +123,15 @@ test "the printed lines add up, and each program gets its own time" (drawn: List
   elapsed = samples.sum(interval => interval.micros)
   whole = Amount { permille: 1000, centiseconds: (elapsed + 5000) / 10_000 }
   text = printed(samples)
-  sections = text.split_text("\n\n").list()
-  tree = copy sections[1].lines()[1..]
-  expect sum_of(tree.filter(line => not line.contains("─"))) == whole
-  expect sum_of(tree.filter(line => line.contains("[") or line.contains("not sampled"))) == whole
-  expect sum_of(sections[2].lines()[1..]) == whole
+  tree = rows_in(text, by_program)
+  expect total_of(tree.filter(row => row.depth == 0)) == whole
+  expect total_of(tree.filter(row => row.label.contains("[") or row.label == "(not sampled)"))
+    == whole
+  expect total_of(rows_in(text, by_kind)) == whole
 
   for name in Name.all {
     micros = drawn.filter(next => next.name == name).sum(next => Int(next.micros))
-    shown = sum_of(tree.filter(line => line.ends_with("  {name.name}")))
+    shown = total_of(tree.filter(row => row.label == name.name))
     expect (shown.permille * elapsed - micros * 1000).abs() < elapsed
   }
 }
@@ -103,21 +139,6 @@ test "the printed lines add up, and each program gets its own time" (drawn: List
 // The last of these programs sleeps, and each of the others waits for the next.
 data Chain { names: Lineage, wait: Kind, micros: u32 }
 type Lineage = List<Name> where 1 <= it.size <= 3
-
-// Returns each line's path, such as "ann/bob/[disk]", and its numbers.
-fn read_back(lines: [Str]) -> Map<Text, Amount> {
-  var path = List<Text>(), amounts = Map<Text, Amount>()
-  for line in lines {
-    drawing = line.cut_text("s  ").1 else panic("a label follows the numbers")
-    bare = drawing.replace("│", " ").replace("├─", "  ").replace("└─", "  ")
-    path.truncate((bare.size - bare.trim_start().size) / 3)
-    path.push(bare.words().first() else panic("each line has a label"))
-    expect not amounts.has(path.join("/"))
-    amounts[path.join("/")] = amount_on(line)
-  }
-
-  amounts
-}
 
 test "every line of the tree is in its place, with its own time" (chains: List<Chain>) {
   routines = Map.of_pairs([
@@ -157,9 +178,8 @@ test "every line of the tree is in its place, with its own time" (chains: List<C
 
   elapsed = samples.sum(interval => interval.micros)
   text = printed(samples)
-  sections = text.split_text("\n\n").list()
-  for (section, times) in [(1, expected), (2, expected_by_kind)] {
-    shown = read_back(sections[section].lines()[1..])
+  for (section, times) in [(by_program, expected), (by_kind, expected_by_kind)] {
+    shown = amounts_by_path(rows_in(text, section))
     expect Set.of(shown.keys()) == Set.of(times.keys())
     for path, amount in shown {
       // The elapsed time is rounded, and so is each level down to this line.
@@ -243,7 +263,8 @@ fn Sleeper.thread(self, id: Int) -> Thread {
   asleep_on(id, @routine.name, if @ports.is_empty() { none } else { target })
 }
 
-// This is the ticket's rule for the target of a thread that counts for all of these.
+// A plain model of the target of a thread that counts for all of these: their different peers in
+// order, or "many peers" above three. One whose target has no place under its kind adds nothing.
 fn joint_target(sleepers: [Sleeper]) -> Text? {
   named =
     sleepers.filter(one => one.ports.size > 0 and not (one.has_others and one.is_on_network()))
@@ -255,8 +276,7 @@ fn joint_target(sleepers: [Sleeper]) -> Text? {
 }
 
 fn targets_in(text: Str) -> Set<Text> {
-  by_kind = text.cut_text("By kind of wait:\n").1 else panic("there are two trees")
-  rows = by_kind.lines().map(row_on).filter(row => row.depth == 1)
+  rows = rows_in(text, by_kind).filter(row => row.depth == 1)
   Set.of(rows.map(row => copy row.label).filter(label => label != "(not identified)"))
 }
 
@@ -308,25 +328,23 @@ test "a kind's targets add up to its line, and move no other" (drawn: List<Targe
   }
 
   text = printed(samples, shows_targets: true)
-  (by_program, by_kind) = text.cut_text("By kind of wait:\n")
-  lines = (by_kind else panic("there are two trees")).lines()
-  kind_lines = lines.filter(line => not line.contains("─")).map(line => "{line}\n")
-  expect "{by_program}By kind of wait:\n{kind_lines.join("")}" == printed(unnamed)
+  kind_lines = tree_in(text, by_kind).filter(line => not line.contains("─")).map(line => "{line}\n")
+  above = text.cut_text("By kind of wait:\n").0
+  expect "{above}By kind of wait:\n{kind_lines.join("")}" == printed(unnamed)
   expect printed(samples) == printed(unnamed)
 
   elapsed = samples.sum(interval => interval.micros)
-  shown = read_back(lines)
+  rows = rows_in(text, by_kind)
+  shown = amounts_by_path(rows)
   for path, micros in expected {
     expect (shown[path].permille * elapsed - micros * 1000).abs() < 2 * elapsed
   }
 
-  for kind in shown.keys().filter(path => not path.contains("/")) {
-    below = shown.filter((path, _) => path.starts_with("{kind}/")).values()
-    expect below.is_empty() == not expected.any((path, _) => path.starts_with(kind))
-    if below.size > 0 {
-      expect below.sum(part => part.permille) == shown[kind].permille
-      expect below.sum(part => part.centiseconds) == shown[kind].centiseconds
-    }
+  for at, kind in rows {
+    if kind.depth > 0 { continue }
+    below = rows_below(rows, at)
+    expect below.is_empty() == not expected.any((path, _) => path.starts_with(kind.label))
+    if below.size > 0 { expect total_of(below) == kind.amount }
   }
 }
 
@@ -396,16 +414,6 @@ test "small lines that show no time leave no line behind" {
   expect printed(samples, min_permille: 1).ends_with(ending)
 }
 
-// A printed line, without its joints.
-data Row { depth: Int, amount: Amount, label: Text }
-
-fn row_on(line: Str) -> Row {
-  drawing = line.cut_text("s  ").1 else panic("a label follows the numbers")
-  bare = drawing.replace("│", " ").replace("├─", "  ").replace("└─", "  ")
-  label = bare.trim_start()
-  Row { depth: (bare.size - label.size) / 3, amount: amount_on(line), label }
-}
-
 // Whether the branch at this depth has another line among the rows that follow.
 fn goes_on(later: [Row], depth: Int) -> Bool {
   later.first_where(row => row.depth <= depth)?.depth == depth
@@ -426,13 +434,6 @@ fn redrawn(rows: [Row]) -> List<Text> {
 
     "{row.amount.text()}  {joints}{row.label}"
   })
-}
-
-fn total_of(rows: [Row]) -> Amount {
-  Amount {
-    permille: rows.sum(row => row.amount.permille),
-    centiseconds: rows.sum(row => row.amount.centiseconds),
-  }
 }
 
 // Lengths are 0 to 3 of a unit, so that ties are common, and some are far shorter than the rest.
@@ -459,34 +460,31 @@ test "only the small lines go, and the sums and joints still fit" (
   full = printed(samples, shows_targets)
 
   // The least is just what some line shows, or just above that.
-  shown = full.lines().filter(line => line.contains("%")).map(line => amount_on(line).permille)
+  shown = (rows_in(full, by_program) + rows_in(full, by_kind)).map(row => row.amount.permille)
   picked = if shown.is_empty() { 0 } else { shown[Int(pick) % shown.size] }
   least = picked + each(0, 1)
-  before = full.split_text("\n\n").list()
   text = printed(samples, shows_targets, min_permille: least)
-  after = text.split_text("\n\n").list()
-  expect after.size == 3 and after[0] == before[0]
+  sections = text.split_text("\n\n").list()
+  expect sections.size == 3 and sections[0] == full.cut_text("\n\n").0
 
-  for section in 1..=2 {
-    all_rows = before[section].lines()[1..].map(row_on)
-    rows = after[section].lines()[1..].map(row_on)
+  for section in [by_program, by_kind] {
+    all_rows = rows_in(full, section)
+    rows = rows_in(text, section)
     expect rows.filter(row => not row.label.contains("small line"))
       == all_rows.filter(row => row.amount.permille >= least)
-    expect after[section].lines()[1..].join("\n") == redrawn(rows).join("\n")
+    expect tree_in(text, section).join("\n") == redrawn(rows).join("\n")
     expect total_of(rows.filter(row => row.depth == 0))
       == total_of(all_rows.filter(row => row.depth == 0))
 
     for at, row in rows {
       if row.label.contains("small line") {
-        expect row.depth == 0 or section == 2
+        expect row.depth == 0 or section == by_kind
         expect not goes_on(rows[at + 1..], row.depth) and row.amount != total_of([])
       }
 
       // Only a disk has targets here.
-      if section == 2 and row.label == "[disk]" and all_rows.any(other => other.depth == 1) {
-        below = rows[at + 1..]
-        end = below.find_where(other => other.depth == 0) else below.size
-        expect total_of(below[..end]) == row.amount
+      if section == by_kind and row.label == "[disk]" and all_rows.any(other => other.depth == 1) {
+        expect total_of(rows_below(rows, at)) == row.amount
       }
     }
   }
