@@ -111,7 +111,7 @@ test "a pipe isn't guessed at if any part of it is hidden" {
   expect marked(tree).is_empty()
 }
 
-test "nor if the call isn't known, or isn't the one that the routine belongs to" {
+test "a pipe isn't guessed at if the call isn't known, or doesn't belong to the routine" {
   (routine, call): (Str?, Str) = each(
     (on_pipe, "running"),
     (on_pipe, "-1"),
@@ -123,13 +123,13 @@ test "nor if the call isn't known, or isn't the one that the routine belongs to"
   expect marked(parent_and_child(routine, call)).is_empty()
 }
 
-test "nor on a kernel that doesn't give a descriptor's inode" {
+test "a pipe isn't guessed at on a kernel that doesn't give a descriptor's inode" {
   tree = parent_and_child(on_pipe, read_call)
   fake_proc.write_to_thread(20, "fdinfo/1", info_text("01", inode: none))
   expect marked(tree).is_empty()
 }
 
-test "nor if the thread has gone on to another descriptor by the end of the look" {
+test "a wait isn't marked if its thread has gone on to another descriptor by the end of the look" {
   tree = parent_and_child(on_pipe, "0 0x5 0x7ffc00 0x80")
   Fs.read.answer_next(:ok(copy read_call.bytes))
   expect marked(tree).is_empty()
@@ -185,7 +185,7 @@ test "a poll of nothing, or of a descriptor that isn't open, isn't marked" {
   expect marked(polling(entries)).is_empty()
 }
 
-test "nor is a select, or a poll whose descriptors can't all be read" {
+test "a select, or a poll whose descriptors can't all be read, isn't marked" {
   whole = poll_entry(3) + poll_entry(3)
   (number, script) = each(
     (23, Script { steps: [:stdout(whole)] }),

@@ -18,7 +18,7 @@ test "a thread that never wakes is spare" {
   expect spare_at(50, at => [waking(1, on_timer, at), asleep(2, routine)]) == [2]
 }
 
-test "a thread that wakes between samples isn't, though it's always seen in one place" {
+test "a thread that wakes between samples isn't spare, though it's always seen in one place" {
   routine = each(on_pipe, on_timer, "wait_woken")
   expect spare_at(50, at => [running(1), waking(2, routine, at)]).is_empty()
 }
@@ -28,7 +28,7 @@ test "a thread that's stuck on a disk, a file lock or a child is never spare" {
   expect spare_at(50, at => [waking(1, on_timer, at), asleep(2, routine)]).is_empty()
 }
 
-test "nor is one in a sleep that can't be interrupted" {
+test "a thread in a sleep that can't be interrupted is never spare" {
   expect spare_at(50, _ => [running(1), Thread { id: 2, state: :blocked }]).is_empty()
 }
 

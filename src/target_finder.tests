@@ -97,18 +97,18 @@ test "a socket isn't guessed at if any part of it is hidden" {
   expect found_by(edit finder, tree) is none
 }
 
-test "nor if the call isn't known, or its descriptor is closed" {
+test "a socket isn't guessed at if the call isn't known, or its descriptor is closed" {
   open(3, :mail)
   expect found(sleeping(on_socket, each("running", "3 0x3", "426 0x3", "45 0x9"))) is none
 }
 
-test "nor on a processor whose calls aren't known" {
+test "a socket isn't guessed at on a processor whose calls aren't known" {
   open(3, :mail)
   var finder = Finder.new(waits.built_in(), none, wants_targets: true)
   expect found_by(edit finder, sleeping(on_socket, receive)) is none
 }
 
-test "nor if the thread has woken since it was sampled, even to make the same call" {
+test "a socket isn't guessed at if the thread has woken, even to make the same call" {
   open(3, :mail)
   tree = sleeping(on_socket, receive)
   (routine, switches) = each((on_socket, 1), ("0", 0))
@@ -230,7 +230,7 @@ test "a poll isn't guessed at if a descriptor is closed, or if dd fails" {
   expect found(tree) is none
 }
 
-test "nor if the thread wakes while dd is running" {
+test "a select isn't guessed at if the thread wakes while dd is running" {
   open(1, :mail)
   tree = watching(1, is_select: true)
   Exec.register("dd", Script { steps: [:sleep(2ms), :stdout("\u{2}")] })
@@ -335,7 +335,7 @@ test "a file isn't guessed at if the call isn't on one, or it has no path" {
   expect found(sleeping(on_disk, call)) is none
 }
 
-test "nor if the thread has woken since it was sampled" {
+test "a file isn't guessed at if the thread has woken since it was sampled" {
   open(3, :file)
   tree = sleeping(on_disk, fsync)
   set_sleep(10, on_disk, 1)
