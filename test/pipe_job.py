@@ -11,35 +11,12 @@ import struct
 import sys
 import time
 
-libc = ctypes.CDLL(None)
-
-
-def poll(*entries):
-    array = b"".join(struct.pack("ihh", fd, events, 0) for fd, events in entries)
-    libc.poll(ctypes.create_string_buffer(array), len(entries), -1)
-
-
-def ppoll(fd, events):
-    libc.ppoll(ctypes.create_string_buffer(struct.pack("ihh", fd, events, 0)), 1, None, None)
+from polling import epoll, libc, poll, poll_with_pause, ppoll
 
 
 def vmsplice(fd):
     byte = ctypes.create_string_buffer(1)
     libc.vmsplice(fd, struct.pack("PN", ctypes.addressof(byte), 1), 1, 0)
-
-
-def poll_with_pause(fd):
-    """The kernel resumes a poll that was stopped as another call."""
-    waiter = os.getpid()
-    fork(lambda: (time.sleep(0.03), os.kill(waiter, signal.SIGSTOP),
-                  time.sleep(0.03), os.kill(waiter, signal.SIGCONT)))
-    poll((fd, IN))
-
-
-def epoll(fd):
-    watched = select.epoll()
-    watched.register(fd, IN)
-    watched.poll()
 
 
 def own_pipe(contents=b""):
@@ -56,7 +33,7 @@ READS = {
     "splice from": lambda fd: os.splice(fd, own_pipe()[1], 1),
     "tee from": lambda fd: libc.tee(fd, own_pipe()[1], 1, 0),
     "poll to read": lambda fd: poll((fd, IN)),
-    "ppoll": lambda fd: ppoll(fd, IN),
+    "ppoll": ppoll,
     "poll for anything": lambda fd: poll((fd, IN | OUT | select.POLLPRI)),
     "poll for the end": lambda fd: poll((fd, 0)),
     "poll with gaps": lambda fd: poll((-1, IN), (fd, IN), (-1, OUT)),

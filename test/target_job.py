@@ -11,9 +11,9 @@ import signal
 import socket
 import struct
 import sys
-import time
 
-libc = ctypes.CDLL(None)
+from polling import epoll, libc, poll, poll_with_pause, ppoll
+
 kept = []
 
 
@@ -81,26 +81,6 @@ def send_file(line):
     forever(lambda: os.sendfile(line.fileno(), source, 0, 1 << 20))
 
 
-def poll_array(lines):
-    numbers = [line if isinstance(line, int) else line.fileno() for line in lines]
-    return ctypes.create_string_buffer(b"".join(struct.pack("ihh", number, select.POLLIN, 0) for number in numbers))
-
-
-def poll(*lines):
-    libc.poll(poll_array(lines), len(lines), -1)
-
-
-def poll_with_pause(line):
-    """The kernel resumes a poll that was stopped as another call."""
-    waiter = os.getpid()
-    if os.fork() == 0:
-        for number in [signal.SIGSTOP, signal.SIGCONT]:
-            time.sleep(0.02)
-            os.kill(waiter, number)
-        os._exit(0)
-    poll(line)
-
-
 def select_past_its_set(line):
     """Old programs give their limit on descriptors as the count, however short the set is."""
     bits = (1 << line.fileno()).to_bytes(128, "little") + b"\xff" * 128
@@ -124,7 +104,7 @@ CALLS = {
     "splice to": lambda line: splice_to(filled(line)),
     "sendfile": send_file,
     "poll": poll,
-    "ppoll": lambda line: libc.ppoll(poll_array([line]), 1, None, None),
+    "ppoll": ppoll,
     "poll with gaps": lambda line: poll(-1, line, -1),
     "poll with a pause": poll_with_pause,
     "poll with a timeout": lambda line: (line.settimeout(9), line.recv(1)),
@@ -175,13 +155,6 @@ def on_several(call, count, *others):
     if others:
         wait("[unknown]", f"{target} or something else", lambda: call(*lines, *others))
     wait("[network]", target, lambda: call(*lines))
-
-
-def epoll(*lines, call=select.epoll.poll):
-    loop = select.epoll()
-    for line in lines:
-        loop.register(line, select.EPOLLIN)
-    call(loop)
 
 
 def epoll_pwait(loop):
