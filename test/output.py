@@ -6,9 +6,8 @@ import re
 import subprocess
 from pathlib import Path
 
-from profiling import WITHOUT_ROOT
+from profiling import PROGRAM, WITHOUT_ROOT
 
-PROGRAM = os.environ["PROGRAM"]
 JOB = ["sh", "-c", "echo printed; echo warned >&2; exit 3"]
 
 # Wherever the profile goes, it comes after all that would have been there without the profiler.

@@ -1,10 +1,9 @@
 #!/usr/bin/env python3
 """Profiles parents that wait on pipes, on the real kernel, with the built program, $PROGRAM."""
 import sys
-from concurrent.futures import ThreadPoolExecutor
 
 import pipe_job
-from profiling import WITHOUT_ROOT, expect, profile, python, shell
+from profiling import WITHOUT_ROOT, check_all, expect, profile, python, shell
 
 expect(shell("x=$(sleep 2; echo sent); test $x = sent"), {"sh/sleep/[timer]": 80})
 expect(python("subprocess.run(['sleep', '3'], capture_output=True)"), {"job/sleep/[timer]": 80})
@@ -62,6 +61,4 @@ cases |= {
     for kind in ["pipe", "fifo", "two-way fifo"]
     for holder in DESCENDANTS + ["itself", "sibling", "parent", "outsider"]
 }
-with ThreadPoolExecutor(8) as pool:
-    failures = [failure for failure in pool.map(lambda case: check(*case), sorted(cases)) if failure]
-assert not failures, "".join(failures) + f"{len(failures)} of {len(cases)} cases failed"
+check_all(check, sorted(cases), at_once=8)

@@ -4,7 +4,9 @@ import re
 import subprocess
 import sys
 import time
+from concurrent.futures import ThreadPoolExecutor
 
+PROGRAM = os.environ["PROGRAM"]
 LINE = re.compile(r" *([\d.]+)% +([\d.]+)s  ([│├└─ ]*)(\S+)")
 WITHOUT_ROOT = ["setpriv", "--bounding-set=-all", "--inh-caps=-all"] if os.geteuid() == 0 else []
 
@@ -12,7 +14,7 @@ WITHOUT_ROOT = ["setpriv", "--bounding-set=-all", "--inh-caps=-all"] if os.geteu
 def profile(*arguments, wrapper=()):
     """Returns the report, and each line's percentage by its path, such as "sh/sleep/[timer]"."""
     began = time.monotonic()
-    command = [*wrapper, os.environ["PROGRAM"], "run", *arguments]
+    command = [*wrapper, PROGRAM, "run", *arguments]
     run = subprocess.run(command, capture_output=True, check=True)
     took = time.monotonic() - began
     text = run.stderr.decode().removeprefix("\n")
@@ -38,6 +40,21 @@ def expect(arguments, minimums, wrapper=()):
     for path, minimum in minimums.items():
         assert shares.get(path, 0) >= minimum, f"expected {minimum}% in {path}:\n{text}"
     return text
+
+
+def start_in_session(arguments, wrapper=()):
+    """Starts the profiler in a session and a group of its own, with no signal ignored, and returns at once."""
+    return subprocess.Popen(
+        ["env", "--default-signal", *wrapper, PROGRAM, "run", *arguments],
+        stdin=subprocess.PIPE, stdout=subprocess.PIPE, stderr=subprocess.PIPE,
+        bufsize=0, start_new_session=True)
+
+
+def check_all(check, cases, at_once):
+    """Reports every case that fails. `check` takes a case's parts, and returns what's wrong, if anything."""
+    with ThreadPoolExecutor(at_once) as pool:
+        failures = [failure for failure in pool.map(lambda case: check(*case), cases) if failure]
+    assert not failures, "".join(failures) + f"{len(failures)} of {len(cases)} cases failed"
 
 
 def by_kind(text):

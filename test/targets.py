@@ -2,10 +2,9 @@
 """Profiles waits on each sort of target, on the real kernel, with the built program, $PROGRAM."""
 import json
 import sys
-from concurrent.futures import ThreadPoolExecutor
 
 import target_job
-from profiling import WITHOUT_ROOT, by_kind, profile
+from profiling import WITHOUT_ROOT, by_kind, check_all, profile
 
 
 def has_ipv6():
@@ -39,6 +38,4 @@ cases = [
     for case in target_job.CASES if has_ipv6() or "IPv6" not in case
     for options in [[], ["--targets"]]
 ]
-with ThreadPoolExecutor(6) as pool:
-    failures = [failure for failure in pool.map(lambda case: check(*case), cases) if failure]
-assert not failures, "".join(failures) + f"{len(failures)} of {len(cases)} cases failed"
+check_all(check, cases, at_once=6)

@@ -4,14 +4,13 @@ import itertools
 import os
 import pty
 import signal
-import subprocess
 import sys
 import time
-from concurrent.futures import ThreadPoolExecutor
 from pathlib import Path
 from signal import SIGCONT, SIGHUP, SIGINT, SIGKILL, SIGSTOP, SIGTERM, SIGUSR1
 
-PROGRAM = os.environ["PROGRAM"]
+from profiling import PROGRAM, check_all, start_in_session
+
 KINDS = [SIGTERM, SIGHUP]
 
 # Python may merge two calls of a handler, but it writes a byte here for each signal that arrives.
@@ -54,9 +53,7 @@ def send(run, whom, kind):
 def check(steps, expected, wrapper=(), setup="", first_act=""):
     """Each step is a pause in seconds, or whom to send a signal to. Only KINDS are counted."""
     job = [sys.executable, "-S", "-c", JOB.format(setup=setup, first_act=first_act)]
-    run = subprocess.Popen(
-        ["env", "--default-signal", *wrapper, PROGRAM, "run", *job],
-        stdin=subprocess.PIPE, stdout=subprocess.PIPE, stderr=subprocess.PIPE, bufsize=0, start_new_session=True)
+    run = start_in_session(job, wrapper)
     early = b"".join(iter(lambda: run.stdout.read(1), b"\0"))
     for step in [*steps, 1.5]:
         send(run, *step) if isinstance(step, tuple) else time.sleep(step)
@@ -91,13 +88,10 @@ for kind in KINDS:
 cases.append(([("group", SIGTERM), 0.7, ("profiler", SIGTERM)], [SIGTERM] * 2, ["--ignore-signal=TERM"]))
 
 signal.alarm(120)
-with ThreadPoolExecutor(12) as pool:
-    failures = [failure for failure in pool.map(lambda case: check(*case), cases) if failure]
-assert not failures, "".join(failures) + f"{len(failures)} of {len(cases)} cases failed"
+check_all(check, cases, at_once=12)
 
 # A profiler that's killed leaves only the job running.
-run = subprocess.Popen([PROGRAM, "run", "sh", "-c", "echo $$; read line"],
-                       stdin=subprocess.PIPE, stdout=subprocess.PIPE, start_new_session=True)
+run = start_in_session(["sh", "-c", "echo $$; read line"])
 job = int(run.stdout.readline())
 run.send_signal(SIGKILL)
 while in_session(run.pid) != [job]:

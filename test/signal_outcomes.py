@@ -1,13 +1,17 @@
 #!/usr/bin/env python3
-"""Sends real signals to the built program, $PROGRAM, as a terminal, a shell or `kill` would."""
+"""Checks what becomes of the job and its profile after each sort of real signal, with the built program, $PROGRAM.
+
+signal_counts.py checks that a SIGTERM or a SIGHUP arrives just once.
+"""
 import os
 import re
 import select
 import signal
-import subprocess
 import sys
 import time
 from signal import SIGHUP, SIGINT, SIGQUIT, SIGTERM
+
+from profiling import start_in_session
 
 # These are all the signals that end a program, apart from those that tell of its own faults and limits.
 HARMLESS = "CHLD CONT STOP TSTP TTIN TTOU URG WINCH"
@@ -29,11 +33,8 @@ SLEEPER = ["sh", "-c", "ulimit -c 0; echo ready; exec sleep 30"]
 
 
 def start(job, wrapper=()):
-    """Starts the profiler in a group of its own, and waits for its job to be ready."""
-    run = subprocess.Popen(
-        ["env", "--default-signal", *wrapper, os.environ["PROGRAM"], "run", *job],
-        stdin=subprocess.PIPE, stdout=subprocess.PIPE, stderr=subprocess.PIPE,
-        bufsize=0, start_new_session=True)
+    """Starts the profiler, and waits for its job to be ready."""
+    run = start_in_session(job, wrapper)
     assert run.stdout.readline() == b"ready\n"
     return run
 
