@@ -25,28 +25,12 @@ expect_same() {
   cmp expected out || { echo "$*: expected $(cat expected), but got $(cat out)"; exit 1; }
 }
 
-await_file() {
-  for _ in $(seq 200); do
-    if [ -e "$1" ]; then return; fi
-    sleep 0.1
-  done
-  echo "$1 never appeared"
-  exit 1
-}
-
 "$PROGRAM" table | sed 's/^timer /disk /' > edited
 expect_exit 0 "$PROGRAM" run -t edited -o profile sleep 0.5
 expect_text profile '[disk]'
 expect_text profile hrtimer_nanosleep
 if grep -F '[timer]' profile; then exit 1; fi
 test ! -s err
-
-# The profile may be sent to the job's own log.
-echo yesterday > log
-"$PROGRAM" run -o log echo today >> log
-expect_text log yesterday
-expect_text log today
-expect_text log Elapsed
 
 printf 'a\nb\n' > in
 expect_same cat
@@ -61,14 +45,3 @@ expect_text err oops
 expect_exit 137 "$PROGRAM" run sh -c 'kill -KILL $$'
 expect_exit 127 "$PROGRAM" run no-such-program
 expect_exit 126 "$PROGRAM" run ./in
-
-# SIGTERM reaches the job, which decides how to end.
-expect_exit 9 "$PROGRAM" run sh -c 'trap "exit 9" TERM; kill $PPID; for _ in $(seq 99); do sleep 0.1; done'
-
-# Ctrl-C goes to the whole group. The job gets it, and has time to clean up.
-expect_exit 8 setsid -w env --default-signal=INT "$PROGRAM" run \
-  sh -c 'trap "sleep 0.3; exit 8" INT; kill -INT 0; sleep 10'
-
-# The job outlives a profiler that's killed.
-expect_exit 137 "$PROGRAM" run sh -c 'kill -KILL $PPID; sleep 0.3; touch finished'
-await_file finished

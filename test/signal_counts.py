@@ -90,13 +90,13 @@ cases.append(([("group", SIGTERM), 0.7, ("profiler", SIGTERM)], [SIGTERM] * 2, [
 signal.alarm(120)
 check_all(check, cases, at_once=12)
 
-# A profiler that's killed leaves only the job running.
-run = start_in_session(["sh", "-c", "echo $$; read line"])
+# A profiler that's killed leaves only the job running, and that runs to its end.
+run = start_in_session(["sh", "-c", "echo $$; read line; sleep 0.3; echo finished"])
 job = int(run.stdout.readline())
 run.send_signal(SIGKILL)
 while in_session(run.pid) != [job]:
     time.sleep(0.1)
-run.communicate()
+assert run.communicate()[0] == b"finished\n"
 
 # The job keeps its terminal, and hears once that it has hung up.
 pid, screen = pty.fork()
