@@ -3,14 +3,12 @@
 import itertools
 import os
 import re
+import shlex
 import subprocess
 from pathlib import Path
 
-from profiling import PROGRAM, WITHOUT_ROOT
+from profiling import WITHOUT_ROOT
 
-JOB = ["sh", "-c", "echo printed; echo warned >&2; exit 3"]
-
-# Wherever the profile goes, it comes after all that would have been there without the profiler.
 LOGS = [Path("log"), Path("other")]
 for log in LOGS:
     log.touch()
@@ -18,40 +16,40 @@ os.symlink("log", "link")
 os.link("log", "alias")
 
 
-def logs_after(command, redirection):
+def logs_after(script, before="yesterday\n", code=0):
+    """Returns the text of both logs. The script can run the program as `waiting`."""
     for log in LOGS:
-        log.write_text("yesterday\n")
-    assert subprocess.run(["sh", "-c", f'exec "$@" {redirection}', "sh", *command]).returncode == 3
+        log.write_text(before)
+    run = subprocess.run(["sh", "-ec", f'waiting() {{ "$PROGRAM" "$@"; }}; {script}'], capture_output=True)
+    assert (run.returncode, run.stderr) == (code, b""), (script, run)
     return [log.read_text() for log in LOGS]
 
 
+def outline(text):
+    """Returns a log's lines, with PROFILE in place of each profile."""
+    profile = r"^\n?Elapsed: .*\n\nBy program:\n( *[\d.]+% .*\n)*\nBy kind of wait:\n( *[\d.]+% .*\n)*"
+    return re.sub(profile, "PROFILE\n", text, flags=re.M).splitlines()
+
+
+def expect_log(script, lines, **options):
+    log, _ = logs_after(script, **options)
+    assert outline(log) == lines, (script, log)
+
+
+# Wherever the profile goes, it comes after all that would have been there without the profiler.
+JOB = "sh -c 'echo printed; echo warned >&2; exit 3'"
 for name, redirection in itertools.product(
     ["log", "./log", os.path.abspath("log"), "link", "alias", "other", "/dev/stdout", "/dev/stderr"],
     [">log 2>other", ">>log 2>>other", ">other 2>log", ">>other 2>>log"],
 ):
-    plain = logs_after(JOB, redirection)
-    profiled = logs_after([PROGRAM, "run", "-o", name, *JOB], redirection)
+    plain = logs_after(f"{JOB} {redirection}", code=3)
+    profiled = logs_after(f"waiting run -o {shlex.quote(name)} {JOB} {redirection}", code=3)
     case = (name, redirection, profiled)
     assert all(text.startswith(start) for text, start in zip(profiled, plain)), case
     assert "".join(profiled).count("Elapsed: ") == 1, case
     named = {"/dev/stdout": "printed", "/dev/stderr": "warned"}.get(name)
     holder = next(text for text in profiled if named in text) if named else Path(name).read_text()
     assert "Elapsed: " in holder, case
-
-
-def log_after(script, before="yesterday\n"):
-    """Returns the log's lines, with PROFILE in place of each profile."""
-    Path("log").write_text(before)
-    run = subprocess.run(["sh", "-ec", f'waiting() {{ "$PROGRAM" "$@"; }}; {script}'], capture_output=True)
-    assert (run.returncode, run.stderr) == (0, b""), (script, run)
-    profile = r"^\n?Elapsed: .*\n\nBy program:\n( *[\d.]+% .*\n)*\nBy kind of wait:\n( *[\d.]+% .*\n)*"
-    return re.sub(profile, "PROFILE\n", Path("log").read_text(), flags=re.M).splitlines()
-
-
-def expect_log(script, lines, **options):
-    found = log_after(script, **options)
-    assert found == lines, (script, found)
-
 
 # A log that the profiler can't know of is kept too.
 for job in [
@@ -76,14 +74,13 @@ expect_log("{ waiting run -o log echo sent; echo done; } > log", ["sent", "PROFI
 
 def check_order(job, redirection, option):
     """The log has all that the job leaves there by itself, then the profile, then the script's last line."""
-    Path("log").write_text("yesterday\n")
-    subprocess.run(["sh", "-ec", f"{{ sh -c '{job}'; }} {redirection}"], check=True)
-    alone = Path("log").read_text().splitlines()
+    alone = logs_after(f"{{ sh -c '{job}'; }} {redirection}")[0].splitlines()
     warning = ['waiting: couldn\'t save the profile: "missing/log": no such file or folder'] * ("missing" in option)
     for stream in [1, 2]:
         if re.search(f"{stream}<?>+(log|&)", redirection):
             run = f"waiting run {option} sh -c '{job}'"
-            found = [line for line in log_after(f"{{ {run}; echo done >&{stream}; }} {redirection}") if line]
+            log, _ = logs_after(f"{{ {run}; echo done >&{stream}; }} {redirection}")
+            found = [line for line in outline(log) if line]
             assert found == [*alone, *warning, "PROFILE", "done"], (job, redirection, option, stream, found)
 
 
