@@ -63,6 +63,10 @@ expect_log("waiting run -o log sh -c 'exec >>log 2>&1; sleep 0.2'", ["yesterday"
 expect_log("rm log; waiting run -o log true; waiting run -o log true; ln -f log alias", ["PROFILE", "PROFILE"])
 expect_log("waiting run -o log true", ["unfinished", "PROFILE"], before="unfinished")
 
+# A warning begins a line too.
+NOT_SAVED = 'waiting: couldn\'t save the profile: "missing/log": no such file or folder'
+expect_log("waiting run -o missing/log sh -c 'printf half >&2; exit 3' 2>log", ["half", NOT_SAVED, "PROFILE"], code=3)
+
 # The job may write past the place that the profiler's own streams have reached.
 MEMBERS = [f"sent to member {number}" for number in range(1, 101)]
 Path("members").write_text("".join(f"{line}\n" for line in MEMBERS))
@@ -75,7 +79,7 @@ expect_log("{ waiting run -o log echo sent; echo done; } > log", ["sent", "PROFI
 def check_order(job, redirection, option):
     """The log has all that the job leaves there by itself, then the profile, then the script's last line."""
     alone = logs_after(f"{{ sh -c '{job}'; }} {redirection}")[0].splitlines()
-    warning = ['waiting: couldn\'t save the profile: "missing/log": no such file or folder'] * ("missing" in option)
+    warning = [NOT_SAVED] * ("missing" in option)
     for stream in [1, 2]:
         if re.search(f"{stream}<?>+(log|&)", redirection):
             run = f"waiting run {option} sh -c '{job}'"

@@ -18,6 +18,17 @@ expect_text() {
   grep -qF -- "$2" "$1" || { echo "expected '$2' in $1, but got: $(cat "$1")"; exit 1; }
 }
 
+# The command isn't started, and the profiler prints just this message.
+expect_refusal() {
+  refusal_code=$1 message=$2
+  shift 2
+  expect_exit "$refusal_code" "$PROGRAM" run "$@"
+  if [ -s out ] || [ "$(cat err)" != "waiting: $message" ]; then
+    echo "$*: expected only '$message', but got: $(cat out err)"
+    exit 1
+  fi
+}
+
 # The output has to be the same with and without the profiler.
 expect_same() {
   "$@" < in > expected 3< in
@@ -42,6 +53,17 @@ expect_same grep -E '^Sig(Blk|Ign)' /proc/self/status
 
 expect_exit 7 "$PROGRAM" run sh -c 'echo oops >&2; exit 7'
 expect_text err oops
-expect_exit 137 "$PROGRAM" run sh -c 'kill -KILL $$'
-expect_exit 127 "$PROGRAM" run no-such-program
+expect_exit 137 "$PROGRAM" run sh -c 'cat; kill -KILL $$' < in
+cmp in out
+expect_text err Elapsed
+
+expect_refusal 127 'no-such-program: command not found' no-such-program
 expect_exit 126 "$PROGRAM" run ./in
+echo 'echo sent' > plain
+chmod +x plain
+expect_refusal 126 './plain: not a program, or a script without #!' ./plain
+expect_exit 2 "$PROGRAM" run --every 0s echo sent
+test ! -s out
+printf '# mine\ntimer nap\n\ndisk nap\n' > twice
+expect_refusal 2 'twice: line 4: this routine is already listed' -t twice echo sent
+expect_refusal 2 'the profile would be saved over the table' -t edited -o ./edited echo sent

@@ -13,6 +13,7 @@ assert float(re.match(r"Elapsed: ([\d.]+)s", text)[1]) >= 1, text
 expect(["--every", "5s", "sleep", "1"], {"sleep/[timer]": 80})
 
 expect(shell("timeout 9 sleep 1; true"), {"sh/timeout/sleep/[timer]": 75})
+expect(["--min", "20", *shell("timeout 9 sh -c '(sleep 2); true'; true")], {"sh/timeout/sh/sleep/[timer]": 75})
 expect(shell("sleep 1 & wait"), {"sh/sleep/[timer]": 75})
 expect(shell("sleep 1 | cat"), {"sh/sleep/[timer]": 38, "sh/cat/[pipe]": 38})
 expect(shell("yes | sleep 1"), {"sh/sleep/[timer]": 38, "sh/yes/[pipe]": 38})
