@@ -1,6 +1,8 @@
 # Notes
 
 ## Rules that must always hold
+README.md's limits say where the program falls short of one of these.
+
 1. No time is lost or counted twice. The shares add up to the elapsed time, and a kind's targets add
    up to that kind's line, as printed. Naming targets moves no time between programs or kinds.
 2. While a parent waits for a child that can be seen, the time goes to what the child is doing. That
@@ -42,8 +44,7 @@ These are the ones that neither SPEC.md nor README.md gives.
 - Named pipes count as pipes, and `splice`, `tee`, `vmsplice` and `sendfile` as reads and writes of
   them. A poll's negative descriptors are skipped, and a poll of nothing is on neither pipes nor the
   network. What a poll asks of a pipe matters only if that descriptor is open both ways.
-- A child with its parent's name shares the parent's line. Names are the kernel's, cut to 15 bytes,
-  and a process that renames itself gets a line for each name.
+- A child with its parent's name shares the parent's line. Names are the kernel's, cut to 15 bytes.
 - The profile ends when the command's own process does. A process that outlives its parent is left
   running, and one that lives between two samples is missed.
 
@@ -91,9 +92,8 @@ These are the ones that neither SPEC.md nor README.md gives.
   succeeded.
 
 ### Signals, and starting the command
-- Signals that would end the profiler, such as SIGTERM, SIGHUP and SIGUSR1, are passed on to the
-  command. SIGINT and SIGQUIT aren't, since a terminal sends them to both. If the profiler is killed,
-  by SIGKILL, a fault or one of its own limits, the command runs on.
+- Every signal that would end the profiler is passed on to the command, apart from SIGINT and SIGQUIT.
+  If the profiler is killed, by SIGKILL, a fault or one of its own limits, the command runs on.
 - A SIGTERM or SIGHUP is held for 250ms, and dropped if the group got one of its kind within 250ms
   either way. It's passed on at once if the job has left the group, as `timeout` does, or if it came
   before the job started. One that the group gets in the very instant of that start can be missed.

@@ -101,51 +101,92 @@ time, and a kind's targets to its line. It's only printed in those places, and n
   debugger. `(not sampled)` is time when nothing could be seen, as after Ctrl-Z.
 
 ## Limits
+The everyday limits come first, and the details of the kernel last. A few of them fall short of a rule
+in [NOTES.md](NOTES.md), and say so. Those rules still stand.
+
+### Shares that can mislead you
+- **Idle processes share the time.** One busy worker in a pool of eight processes gets an eighth of it,
+  and a script that logs with `exec > >(tee log)` shows half of its time as `tee`'s `[pipe]`. Only
+  threads are set aside, since the rule that no program is hidden (rule 5) wins over the rule that
+  idle threads don't drown out the real wait (rule 4).
+- **On one processor, short bursts of work are shown as waits.** A job that ran for half of its time,
+  in 2ms bursts, showed 24% `[running]`. This falls short of the rule that the samples are a fair draw
+  (rule 7).
+- **A parent that waits for its child by a timer, `select` or `epoll` shares the time with it,** as
+  Node does.
+- **A process whose parent has ended isn't followed,** so `(job &) | cat` shows only `cat`'s wait.
+- **A job that keeps renaming itself gets a line for each name.** If it shows its progress in its name,
+  read "By kind of wait" instead.
+- **A sleep that's resumed after Ctrl-Z may become `[unknown]`,** since the kernel may give it a name
+  that's too general for the table.
+
+### Jobs with several threads
+- **One slow task in a thread pool can be set aside, which leaves the time to `[lock]`.** Its one long
+  sleep looks idle, while the workers that have finished count as working. The real wait is then lost
+  among threads that have nothing to do, which rule 4 is meant to prevent.
+- **An idle listener beside a parked main thread takes all of the time.** If the main thread is in
+  `Event().wait(3)`, and another is in an `accept` that nobody calls, the profile shows `[network]`.
+  This falls short of the rule that idle threads don't drown out the real wait (rule 4).
 - **A worker's one long sleep can't be told from idleness.** It's set aside beside a working thread.
   Beside one that's nearly always parked but wakes now and then, such as a main thread that calls
   `join(0.1)` or one of Java's helpers, it gets half of the time, and `[lock]` gets the other half.
-- **Idle means at rest for nine tenths of a thread's life.** A pool that polls on a timer, or rests on
-  a pipe for only part of the run, counts as working, and can outweigh the real wait.
-- **A parent that waits for its child by a timer, `select` or `epoll` shares the time with it,** as
-  Node does.
-- **A wait on a child's pipe stays with the parent if the pipe can't be identified.** That takes
-  Linux 5.14, a 64-bit program on x86-64 or ARM64, and a system that lets you debug your own children.
-  A child that runs as another user hides its pipes. A wait may also end before it's identified, so a
-  parent keeps some of the time of children that live for only a few milliseconds.
-- **Where looking fails, a wait keeps the table's kind and has no target,** so a wait for the network
-  stays `[unknown]`. Looking takes a 64-bit program on x86-64 or ARM64, a system that lets you debug
-  your own children, and a routine that's in the table. It doesn't see a UDP socket that has no port
-  yet, a socket from another network namespace, an `epoll` inside another, or io_uring's work.
-- **So does a wait that ends before the look does.** That takes about a tenth of a millisecond, which
-  is longer than many of a fast disk's waits. For a `poll` or a `select` it takes about two, and more
-  if many threads poll, so a fifth of a job's 10ms polls may stay `[unknown]`. A socket that's closed
-  within a few milliseconds of the sample is missed too.
-- **A process's first network socket may be noticed late,** by about a third of a second and four
-  samples for each thousand files that it has open, and by more if many processes are waiting. That's what keeps a job
-  with no network socket sampled as often as ever.
-- **Not every wait for a disk has a file.** Opening a file, a mapped page, a copy between two files
-  and a file that's been removed have none. A mapped page that's fetched in the middle of a read or a
-  write is put down to that call's file.
-- **A `poll` or a `select` is identified by running `dd`,** which has to be on your PATH. It copies the
-  list of descriptors from the command's memory, without stopping it, in a millisecond or two.
-- **Slow samples are fewer, so their shares are rougher.** They're slow if a parent has many polling
-  threads, or waits on something other than the standard streams of children that have thousands of
-  open files. They are for a job that uses the network too, if it has many polling threads or the machine
-  has thousands of connections. Every sample is then given as long, so no wait gains by being slow. If
-  fewer than one sample in 25 is slow, the extra time may go to the sample after it.
-- **`sigsuspend` is always `[child]`,** since shells wait there, even if a program wants an alarm.
-- **A process whose parent has ended isn't followed,** so `(job &) | cat` shows only `cat`'s wait.
+- **A thread is only idle if it's at rest for nine tenths of its life.** A pool that polls on a timer,
+  or rests on a pipe for only part of the run, counts as working, and can outweigh the real wait.
+
+### Logs and signals
 - **Another writer has to append, or it may write over the profile.** So use `3>>log` and `tee -a log`,
   and not `3>log` or `tee log`. Standard output and error can be opened either way. A `tee` that's
   behind may add the command's last lines after the profile.
+- **A SIGINT that's sent to the profiler alone never reaches the job,** so `kill -INT` doesn't stop it.
+  Ctrl-C does, since the terminal sends it to both. This falls short of the rule that your job runs as
+  it would have without the profiler (rule 6).
+- **Some signals can reach the command twice,** which falls short of rule 6 too. That happens to one
+  that's sent to both the profiler and the command by name, as `pkill -f` may do, and to one such as
+  SIGUSR1 that's sent to the whole process group. The command shares the profiler's group, so that it
+  keeps the terminal. The group's SIGTERM, SIGHUP, SIGINT and SIGQUIT arrive once.
 - **A SIGTERM or SIGHUP that's sent to the profiler alone may be passed on up to half a second late,**
   and two of a kind within that time may count as one. That's how long it takes to rule out that it
   went to the whole process group, as by `kill %1`, and so has reached the command already. A
   `/bin/sh` waits in the group to tell, and ends with the profiler. If it can't run, or is killed, every
-  signal is passed on.
-- **Some signals can still reach the command twice:** any other that's sent to the group, such as
-  SIGUSR1, and one that's sent to both the profiler and the command by name, as `pkill -f` may do.
-  The command shares the profiler's group, so that it keeps the terminal.
+  SIGTERM and SIGHUP is passed on.
+- **Short-lived children that poll a socket can cause a stray message on standard error,** which begins
+  "Exec: a child couldn't be started". It's about the profiler's `dd`, and not your job. It falls short
+  of rule 6, since the job's standard error wouldn't have had it.
+
+### Very large jobs
+- **A very large pool gets almost no profile.** `multiprocessing.Pool(700)` gave 92% `(not sampled)`,
+  because its samples took too long to count. The few that do count aren't a fair draw of the run, so
+  this falls short of rule 7.
+- **Slow samples are fewer, so their shares are rougher.** They're slow if a parent has many polling
+  threads, or waits on something other than the standard streams of children that have thousands of
+  open files. They're also slow for a job that uses the network, if it has many polling threads or the
+  machine has thousands of connections. Every sample is then given as long, so no wait gains by being
+  slow. If fewer than one sample in 25 is slow, the extra time may go to the sample after it.
+- **A process's first network socket may be noticed late.** The delay is about a third of a second and
+  four samples for each thousand files that it has open, and more if many processes are waiting. That's
+  what keeps a job with no network socket sampled as often as ever.
+
+### What the kernel doesn't show
+To find a wait's pipe, socket or file, the profiler *looks* at the thread's system call. That takes a
+64-bit program on x86-64 or ARM64, a system that lets you debug your own children, and a routine that's
+in the table.
+
+- **A `poll` or a `select` is identified by running `dd`,** which has to be on your PATH. It copies the
+  list of descriptors from the command's memory, without stopping it, in a millisecond or two.
+- **A wait on a child's pipe stays with the parent if the pipe can't be identified.** That also takes
+  Linux 5.14, and a child that runs as another user hides its pipes. A wait may end before it's
+  identified, so a parent keeps some of the time of children that live for only a few milliseconds.
+- **Where looking fails, a wait keeps the table's kind and has no target,** so a wait for the network
+  stays `[unknown]`. Looking doesn't see a UDP socket that has no port yet, a socket from another
+  network namespace, an `epoll` inside another, or io_uring's work.
+- **A wait that ends before the look does is treated in the same way.** A look takes about a tenth of a
+  millisecond, which is longer than many of a fast disk's waits. For a `poll` or a `select` it takes
+  about two, and more if many threads poll, so a fifth of a job's 10ms polls may stay `[unknown]`. A
+  socket that's closed within a few milliseconds of the sample is missed too.
+- **Not every wait for a disk has a file.** Opening a file, a mapped page, a copy between two files
+  and a file that's been removed have none. A mapped page that's fetched in the middle of a read or a
+  write is put down to that call's file.
+- **`sigsuspend` is always `[child]`,** since shells wait there, even if a program wants an alarm.
 
 ## Editing the table
 Routines' names differ between kernels. If you know what an unknown one is, add a line for it:
