@@ -1,97 +1,66 @@
 # Where the Waiting Goes
 
-`waiting` shows why a command is slow when it's barely using the processor. It runs the command on
-Linux, samples the state of each thread and the kernel routine in which it sleeps, and prints the
-elapsed time by program and kind of wait. It doesn't need root.
+`waiting` shows why a command is slow when it's barely using the processor. Say that a mailing job takes
+an hour. This tool runs the job, and tells you how much of that hour each of its programs spent waiting
+for a disk, a pipe, a lock, a timer or the network.
 
-Build it with `stet release -o out/waiting`, and put out/ on your PATH. Then put `waiting run` in
-front of a command:
+It works by taking about 50 samples a second, each of which notes whether every thread is running or
+asleep, and the name of the kernel routine in which it sleeps. A table that you can edit sorts those
+names into kinds of wait. It runs on Linux, and doesn't need root.
 
-    waiting run sh -c 'sleep 1 | cat; python3 -c "
-    import threading, time
-    for _ in range(8): threading.Thread(target=threading.Event().wait, daemon=True).start()
-    time.sleep(3)"'
+## Profiling a command
+Build the program in this folder, and put it on your PATH:
 
-When the command ends, a profile like this one goes to standard error:
+```sh
+stet release -o out/waiting
+export PATH="$PWD/out:$PATH"
+```
 
-    Elapsed: 4.04s, from 233 samples
+Then put `waiting run` in front of a command. This one sleeps for three seconds, and then runs a
+pipeline for one more:
 
-    By program:
-    100.0%      4.04s  sh
-     75.2%      3.04s  ├─ python3  (+ 8 spare threads: 8 lock)
-     74.2%      3.00s  │  ├─ [timer] hrtimer_nanosleep
-      1.0%      0.04s  │  └─ [running]
-     12.4%      0.50s  ├─ sleep
-     12.4%      0.50s  │  └─ [timer] hrtimer_nanosleep
-     12.4%      0.50s  └─ cat
-     12.4%      0.50s     └─ [pipe] anon_pipe_read (for something to read)
+```sh
+waiting run sh -c 'sleep 3; sleep 1 | cat'
+```
 
-    By kind of wait:
-     86.6%      3.50s  [timer]
-     12.4%      0.50s  [pipe]
-      1.0%      0.04s  [running]
+When the command ends, its profile goes to standard error. Your numbers will differ a little, and so
+may the routines' names.
 
-| Option, before the command | What it does |
-|-|-|
-| `-o FILE` | Adds the profile to the end of that file, on a new line, or creates it. A file is never replaced, so two runs leave two profiles. If saving fails, the profile is printed. |
-| `-t FILE` | Uses your table of waits in place of the built-in one. |
-| `--targets` | Shows which servers and files each kind of wait was on. |
-| `--min PERCENT` | Leaves out the lines that show less than this, such as `1`, `0.5` or `2.5%`. |
-| `--every TIME` | Sets the average time between samples, which is 20ms by default. They're closer at first, so that a short run has enough. |
+```text
+Elapsed: 4.00s, from 251 samples
+
+By program:
+100.0%      4.00s  sh
+ 87.5%      3.50s  ├─ sleep
+ 87.5%      3.50s  │  └─ [timer] hrtimer_nanosleep
+ 12.5%      0.50s  ├─ cat
+ 12.5%      0.50s  │  └─ [pipe] anon_pipe_read (for something to read)
+  0.0%      0.00s  └─ [running]
+
+By kind of wait:
+ 87.5%      3.50s  [timer]
+ 12.5%      0.50s  [pipe]
+  0.0%      0.00s  [running]
+```
 
 The command keeps its input, output and exit code. If it wasn't started, the code is 2 for a wrong
 option or table, 127 if it wasn't found, and otherwise 126. Ctrl-C still gives you the profile so far.
 In a log, the profile comes after the command's output, and before what your script writes next.
 
-## Which server, or which file
-This job waits two seconds for a server that never answers, and then sleeps for one:
-
-    waiting run --targets python3 -c '
-    import select, socket, time
-    server = socket.create_server(("127.0.0.1", 2525))
-    select.select([socket.create_connection(("127.0.0.1", 2525))], [], [], 2)
-    time.sleep(1)'
-
-"By program" is as it would be without the option, and the profile ends like this:
-
-    By kind of wait:
-     65.6%      2.00s  [network]
-     65.6%      2.00s  └─ 127.0.0.1:2525
-     32.8%      1.00s  [timer]
-      1.6%      0.05s  [running]
-
-| Target | What was waited on |
-|-|-|
-| `192.0.2.7:25`, `[2001:db8::5]:443` | A socket with that peer, or one that's connecting to it. Names are never looked up. |
-| `port 8080` | A socket with no peer, such as a listening one. |
-| `192.0.2.7:25, port 8080`, `many peers` | Several sockets at once, or idle threads on several, when nothing says which one matters. Up to three different targets are listed. |
-| `192.0.2.7:25 or something else` | An `epoll` that watches that socket, or a `poll` or `select` that has other things too. These stay `[unknown]`. |
-| `/srv/club/list.lock` | A lock on that file, or a disk while that file was read, written or synced. |
-| `(not identified)` | The rest of that kind's time. A kind with no target at all has no lines below it. |
-
-## Leaving out the small lines
-With `--min 1`, a line that would show less than 1.0% is left out, along with all that's below it. The
-line above still counts its time, and the others keep their order and their numbers. So with
-`--targets`, a job that talks to many servers may end like this:
-
-    By kind of wait:
-     99.5%     59.70s  [network]
-     40.0%     24.00s  ├─ 192.0.2.7:25
-     59.5%     35.70s  └─ (199 small lines)
-      0.5%      0.30s  (2 small lines)
-
-A line such as `(199 small lines)` has their sum, so that the top level still adds up to the elapsed
-time, and a kind's targets to its line. It's only printed in those places, and not for `0.0% 0.00s`.
-
 ## Reading a profile
+"By program" shows each program below the one that started it, with its kinds of wait in brackets.
+"By kind of wait" adds up the same time over all of the programs.
+
 - **Each moment is counted once.** Programs that are alive together share it equally, and a program's
-  threads share its part. Above, `sleep` and `cat` share one second.
-- **A wait for a child goes to the child,** so `sh` has no time of its own. `[child]` is left only
+  threads share its part. Above, `sleep` and `cat` share the last second.
+- **A wait for a child goes to the child,** so `sh` has no wait of its own. `[child]` is left only
   when no child could be seen. Reading, writing or polling only pipes whose other ends a process's
   descendants hold is a wait for a child too, as in `x=$(job)` or Python's `capture_output`.
-- **Spare threads take no time.** They were idle for nearly all of their lives, and are summed up on
-  their program's line. A thread that's stuck on a pipe or a socket for the whole run can look the
-  same, so their kinds are given too.
+- **Spare threads take no time.** They were idle for nearly all of their lives, so they're *set aside*,
+  and summed up on their program's line, as in `python3  (+ 8 spare threads: 8 lock)`. A thread that's
+  stuck on a pipe or a socket for the whole run can look the same, so their kinds are given too.
+- **`[lock]`** is a wait for a lock, such as one on a file. It's also shown for a *parked* thread, which
+  is waiting for another thread or to be given work.
 - **`[network]`** is reading, writing, connecting or accepting on a TCP or UDP socket, or a `poll` or
   `select` on only those. It's found with or without `--targets`.
 - **`[unknown]`** is a routine that the table doesn't sort, or whose name the kernel hides, as it does
@@ -99,6 +68,76 @@ time, and a kind's targets to its line. It's only printed in those places, and n
   every `epoll`, since an event loop watches idle connections too.
 - `[running]` includes waiting for a free processor, and `[stopped]` is a pause by a signal or a
   debugger. `(not sampled)` is time when nothing could be seen, as after Ctrl-Z.
+
+## Options
+Options go between `run` and the command.
+
+| Option | What it does |
+|-|-|
+| `-o FILE` | It adds the profile to the end of that file, on a new line, or creates the file. A file is never replaced, so two runs leave two profiles. If saving fails, the profile is printed. |
+| `--targets` | It shows which servers and files each kind of wait was on. |
+| `--min PERCENT` | It leaves out the lines that show less than this, such as `1`, `0.5` or `2.5%`. |
+| `-t FILE` | It uses your table of waits in place of the built-in one. |
+| `--every TIME` | It sets the average time between samples, which is 20ms by default. They're closer at first, so that a short run has enough. |
+
+### Which server, or which file
+A wait's *target* is the server or the file that it was on. This job waits two seconds for a server
+that never answers, and then sleeps for one:
+
+```sh
+waiting run --targets python3 -c '
+import select, socket, time
+server = socket.create_server(("127.0.0.1", 2525))
+select.select([socket.create_connection(("127.0.0.1", 2525))], [], [], 2)
+time.sleep(1)'
+```
+
+"By program" is as it would be without the option, and the profile ends like this:
+
+```text
+By kind of wait:
+ 65.6%      2.00s  [network]
+ 65.6%      2.00s  └─ 127.0.0.1:2525
+ 32.8%      1.00s  [timer]
+  1.6%      0.05s  [running]
+```
+
+| Target | What it means |
+|-|-|
+| `192.0.2.7:25`, `[2001:db8::5]:443` | The wait was on a socket with that peer, or one that was connecting to it. Names are never looked up. |
+| `port 8080` | The socket had no peer, as a listening one doesn't. |
+| `192.0.2.7:25, port 8080`, `many peers` | The wait was on several sockets at once, or idle threads were on several, and nothing says which one matters. Up to three different peers are listed. |
+| `192.0.2.7:25 or something else` | An `epoll` watched that socket, or a `poll` or `select` had other things too. These stay `[unknown]`. |
+| `/srv/club/list.lock` | The wait was for a lock on that file, or for a disk while that file was read, written or synced. |
+| `(not identified)` | This is the rest of that kind's time. A kind with no target at all has no lines below it. |
+
+### Leaving out the small lines
+With `--min 1`, a line that would show less than 1.0% is left out, along with all that's below it. The
+line above still counts its time, and the others keep their order and their numbers. So with
+`--targets`, a job that talks to many servers may end like this:
+
+```text
+By kind of wait:
+ 99.5%     59.70s  [network]
+ 40.0%     24.00s  ├─ 192.0.2.7:25
+ 59.5%     35.70s  └─ (199 small lines)
+  0.5%      0.30s  (2 small lines)
+```
+
+A line such as `(199 small lines)` has their sum, so that the top level still adds up to the elapsed
+time, and a kind's targets to its line. It's only printed in those places, and not for `0.0% 0.00s`.
+
+### Editing the table
+Routines' names differ between kernels. If you know what an unknown one is, add a line for it:
+
+```sh
+waiting table > waits.txt
+echo 'disk zil_commit_impl  # ZFS is saving' >> waits.txt
+waiting run -t waits.txt -o profile.txt sleep 1
+```
+
+A routine that's listed as `unknown` becomes `[network]` whenever its thread is seen to be on the
+network. Any other kind stands, including `network` itself.
 
 ## Limits
 The everyday limits come first, and the details of the kernel last. A few of them fall short of a rule
@@ -188,20 +227,16 @@ in the table.
   write is put down to that call's file.
 - **`sigsuspend` is always `[child]`,** since shells wait there, even if a program wants an alarm.
 
-## Editing the table
-Routines' names differ between kernels. If you know what an unknown one is, add a line for it:
-
-    waiting table > waits.txt
-    echo 'disk zil_commit_impl  # ZFS is saving' >> waits.txt
-    waiting run -t waits.txt -o profile.txt sleep 1
-
-A routine that's listed as `unknown` becomes `[network]` whenever its thread is seen to be on the
-network. Any other kind stands, including `network` itself.
-
 ## What's proved, and what's tested
-The proofs take the samples as given. Whether those show what your job really did is only tested.
+A promise that's *proved* has been checked by Stet's prover for every possible input. One that's *only
+tested* has been tried on examples.
 
-Proved of the profile, for any samples and any table, unless the profiler crashes:
+In short, it's proved that no time is lost or counted twice, that a wait for a child gets no time while
+a child is seen, that an unfamiliar name stays unknown, and that your job is started at most once.
+But the proofs take the samples as given. Whether those show what your job really did is only tested.
+
+### What's proved
+These hold of the profile, for any samples and any table, unless the profiler crashes:
 - Its times add up to the samples' lengths, to the microsecond. Once the spare threads are chosen, each
   program's wait gets exactly the share that "Reading a profile" describes.
 - A sample's time is `(not sampled)` if, and only if, the sample has no process. Otherwise it only goes
@@ -216,7 +251,7 @@ Proved of the profile, for any samples and any table, unless the profiler crashe
 - A target's name changes neither the wait's kind nor whether it goes to a child.
 - Every process in a sample gets a share, unless one of its threads waits for a child that's seen.
 
-Proved of spare threads, where *parked* means asleep in one of the table's `parking` routines:
+These hold of spare threads, where *parked* means asleep in one of the table's `parking` routines:
 - A *real* thread is never set aside. That's one that is:
   - running, stopped, or in a sleep that can't be interrupted;
   - waiting for a disk, a child, or a lock in which it isn't parked; or
@@ -235,7 +270,7 @@ along with its target.
 The shares are defined in src/proofs/profile.stet, and the promises about them in
 src/proofs/promises.stet.
 
-Proved of the rest:
+These hold of the rest of the program:
 - The samples' lengths add up to the time that was recorded, even after a long run's are thinned by
   keeping one of each pair.
 - Time is only recorded as `(not sampled)` if nothing was seen, a pause was reported, or a sample would
@@ -254,33 +289,42 @@ Proved of the rest:
 - Once the command has ended, the exit code is the command's, or 128 plus its signal's number, unless
   the profiler itself crashes or ends by a signal.
 
-Only tested:
-- **Taking the samples:** reading the clock and /proc, finding the children, noticing a pause, and
-  handing the samples on to the profile. That they're a fair draw is tested on simulated jobs, for a
-  job's start, its rhythm, the average of 100 runs, thinning, and waits that are slow to look at. Real
-  jobs with thousands of files are compared with their own clocks. The end of a run, after its last
-  sample, is the exception: that sample stands for it too.
-- **Finding the waits on descendants' pipes:** on drawn families of processes, and on the real kernel
-  without root's capabilities, for each kind of call, pipe and holder of the other end. ARM64's numbers
-  for the calls haven't been tried on a real machine.
-- **Finding the network and the targets:** on drawn sets of descriptors, and on the real kernel without
-  root's capabilities, for nearly every call on a socket, each sort of socket and file lock, and a synced file.
-  That looking leaves a job's data and locks alone, and adds nothing to a wait's share, is tried there
-  too. ARM64 and a second network namespace haven't been tried on a real machine.
-- **Pauses:** that one of any length leaves each thread's share as it was.
-- **The table:** reading it, and that each built-in line has the kind that its name suggests. Only
-  the names that the test machine's kernel uses are tried for real.
-- **The report:** grouping the times into a tree, which is compared with a plain model, that a
-  kind's targets add up to its line and move no other, the notes on spare threads, and writing it out.
-  That it follows the command's output is tried on real logs, for each way to open and write one.
-  A profile with `--min` is compared with the same one without it, for its lines, sums and joints.
-  Reading PERCENT is tested too.
-- **The command:** that it's started and waited for, that its streams and arguments pass through, that
-  each signal is caught or passed on, and that the profiler ends by SIGINT if the command did. That a
-  SIGTERM or SIGHUP arrives once, and in time, is tried with drawn timings and with real groups.
+### What's only tested
+- **Taking the samples** is only tested. That covers reading the clock and /proc, finding the children,
+  noticing a pause, and handing the samples on to the profile. That they're a fair draw is tested on
+  simulated jobs, for a job's start, its rhythm, the average of 100 runs, thinning, and waits that are
+  slow to look at. Real jobs with thousands of files are compared with their own clocks. The end of a
+  run, after its last sample, is the exception: that sample stands for it too.
+- **Finding the waits on descendants' pipes** is tested on generated families of processes. It's also
+  tried on the real kernel without root's capabilities, for each kind of call, pipe and holder of the
+  other end. ARM64's numbers for the calls haven't been tried on a real machine.
+- **Finding the network and the targets** is tested on generated sets of descriptors. It's also tried on
+  the real kernel without root's capabilities, for nearly every call on a socket, each sort of socket
+  and file lock, and a synced file. That looking leaves a job's data and locks alone, and adds nothing
+  to a wait's share, is tried there too. ARM64 and a second network namespace haven't been tried on a
+  real machine.
+- **Pauses** are tested to leave each thread's share as it was, however long they are.
+- **The table** is tested for how it's read, and each built-in line for having the kind that its name
+  suggests. Only the names that the test machine's kernel uses are tried for real.
+- **The report's** tree is compared with a plain model. Tests also check that a kind's targets add up
+  to its line and move no other, the notes on spare threads, and how PERCENT is read. A profile with
+  `--min` is compared with the same one without it, for its lines, sums and joints. That the profile
+  follows the command's output is tried on real logs, for each way to open and write one.
+- **Running the command** is tested: it's started and waited for, its streams and arguments pass
+  through, each signal is caught or passed on, and the profiler ends by SIGINT if the command did. That
+  a SIGTERM or SIGHUP arrives once, and in time, is tried with generated timings and with real groups.
 
 The scripts in test/ run real commands on the real kernel, with up to 2,000 threads, real signals,
 hidden names and a real disk. The disk's script is skipped unless it's on ext4, XFS or Btrfs.
 
-Checked at run time: indexes, arithmetic, that each process has a thread and comes after its parent,
-and that every thread has a history.
+Some things are checked as the program runs, and would make it crash: indexes, arithmetic, that each
+process has a thread and comes after its parent, and that every thread has a history.
+
+## Changing the program
+[NOTES.md](NOTES.md) has the rules that a change has to keep. To check one, run `stet prove --thorough`,
+and then `stet test --thorough --scripts`.
+
+In src/, sampler.stet takes each sample at the time that slots.stet gives. proc.stet reads the threads,
+and pipes.stet and target_finder.stet look at what they're waiting on. recording.stet keeps the samples
+until the job ends. Then spare.stet finds the idle threads, profile.stet divides the time, and
+report.stet draws the tree.
